@@ -1,0 +1,37 @@
+# Notes
+
+## Open questions for the owner
+- **Is a batch a number of copies?** The brief speaks of spare copies, so a batch counts finished booklets, and not sheets. Each copy takes whole sheets of its own, and a press's pages per sheet count both sides.
+- **Is setup paid once?** It's charged once for a job, however many batches that takes.
+- **Is there a markup?** None is added, and no tax or delivery. The rates are what customers pay, in US dollars.
+- **How secret are the rates?** No customer is sent a press's name or its rates. But the brief asks for exact prices, blank pages and spare copies, and someone who compares enough of those can work out the rates of the presses that won them.
+- **What if the rates change between accepting and confirming?** The accepted price stands. The estimator is shown today's price beside it, and may decline.
+
+## Rules that must always hold
+Who may see and do what:
+- A visitor can only join, sign in or reset a password. Whoever joins is a customer.
+- A customer sees only their own quotes, and never the shop's presses or their rates.
+- Only its customer can ask for, change, accept, withdraw or delete a quote.
+- Only an estimator can see, add, change or remove a press.
+- An estimator sees a quote once it's accepted. Only an estimator can confirm or decline it.
+- An admin is an estimator who also gives out roles.
+
+Prices:
+- Every price pays for whole sheets and whole batches, and for no more of them than the booklet needs.
+- Every price uses the cheapest press.
+- No version is offered or accepted that bends further than the customer allowed.
+- A version that's called cheaper costs less. One that's called more for the same money costs the same, and has no fewer pages or copies.
+- A quote is only accepted at today's price, and only if that's the price that the customer saw.
+- A quote has at most one accepted version, and that version and its price are what the estimator confirms.
+- A confirmed quote never changes, and is never deleted.
+
+## Other rules that a user would notice
+- A booklet has 1 to 1,000 pages, and an order is for 1 to 100,000 copies. A bend stops at those limits.
+- A sheet can be priced to a tenth of a cent, and can't be free. A job's total is rounded up to a whole cent.
+- If presses tie on price, the one that leaves the fewest blank pages wins, and then the fewest spare copies.
+- No two presses have the same name, whatever its capitals.
+- An open quote follows the shop's rates. With no presses it's saved, but has no price and can't be accepted.
+- A customer can withdraw an accepted quote until it's confirmed, and can reopen a declined one. Either makes it open again, at today's prices, and takes it off the estimators' lists.
+- Only an open quote can be changed or deleted.
+- An estimator has to give a reason to decline, and the customer sees it.
+- An estimator can have quotes of their own, as for a customer at the counter, and may confirm those too.
