@@ -1,0 +1,39 @@
+// The shop's rate list, which is only for estimators.
+import calls
+import fields
+import unicode
+import server/backend { Staff, Tx }
+import server/private_rows { Private }
+import ./access
+import ./rates { Rates }
+import ./state { State }
+
+pub data Press { name: state.PressName, rates: Rates }
+pub data ListedPress { key id: Text, press: Press }
+pub ListedPress is fields.Fields
+
+fn Press.new(saved: state.Press) -> Press { Press { name: saved.name, rates: saved.rates } }
+
+// Gives the presses in the order that they were added.
+export query list(estimator: Staff, db: State) -> List<ListedPress> {
+  db.presses.all().map(row => ListedPress {
+    id: row.key(),
+    press: Press(access.for_estimator(estimator, row.value())),
+  })
+}
+
+export mutation add(estimator: Staff, edit db: State, edit tx: Tx, press: Press) -> Text {
+  id = tx.new_id()
+  save(estimator, edit db, id, press)
+  id
+}
+
+fn save(estimator: Staff, edit db: State, id: Str, press: Press) {
+  name = unicode.name_key(press.name)
+  if list(estimator, db)
+      .any(other => other.id != id and unicode.name_key(other.press.name) == name) {
+    fail calls.invalid("Another press has that name.", field: "name")
+  }
+
+  db.presses.put(id, Private(state.shop, state.Press { name: press.name, rates: press.rates }))
+}
