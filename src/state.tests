@@ -17,12 +17,12 @@ fn is_allowed(user_id: Str, role: Int = 0, make_edit: fn(edit State)) -> Bool {
 test "only staff can set someone else's name" {
   expect is_allowed("ann", current => current.names.put("ann", "Ann"))
   expect not is_allowed("bo", current => current.names.put("ann", "Ann"))
-  expect is_allowed("bo", Role.staff.rank(), current => current.names.put("ann", "Ann"))
+  expect is_allowed("bo", Role.estimator.rank(), current => current.names.put("ann", "Ann"))
 }
 
 test "only an estimator can change the presses" {
-  role = each(Role.member, Role.staff)
-  may = role is :staff
+  role = each(Role.customer, Role.estimator)
+  may = role is :estimator
   id = each("digital", "new")
   expect is_allowed("eve", role.rank(), db => db.presses.put(id, saved_press(offset.rates))) == may
   expect is_allowed("eve", role.rank(), db => db.presses.remove("digital")) == may

@@ -1,18 +1,81 @@
 // What the screens share.
+import avatar { Avatar }
+import icons { Icon }
+import router
+import widgets/dialog
+import widgets/toasts
+import ../../src/account
 import ./sign_in { SignInAgain }
 
 // Goes around every screen.
-pub view Layout(children: view()) {
+view Layout(children: view()) {
   <title>"The Nearby Cheaper Booklet"</title>
   if Server.session_ended { <SignInAgain/> }
 
-  // Put any header in here too. An invisible screen keeps its typing and its scroll position.
-  <div class.signed-out={Server.session_ended}>
-    <main class="flow narrow">children()</main>
-  </div>
+  // An invisible screen keeps its typing and its scroll position.
+  <div class.signed-out={Server.session_ended}>children()</div>
+  <dialog.ConfirmDialog/>
+  <toasts.ToastList/>
 
   // The last title wins, and the screen's may be private.
   if Server.session_ended { <title>"Sign in again"</title> }
+}
+
+// Goes around the screens that a visitor can reach.
+pub view Entrance(children: view()) in Layout {
+  <main class="flow narrow entrance">
+    <a class="brand" href="/"><Inks/>"The Nearby Cheaper Booklet"</a>
+    children()
+  </main>
+}
+
+// Goes around the screens that need an account.
+pub view Shell(children: view()) in Layout {
+  live name = await Server.account.my_name()
+  live is_estimator = await Server.account.is_estimator()
+
+  task live { await Server.follow_changes() }
+
+  <div class="shell">
+    <header>
+      <a class="brand" href="/"><Inks/>"Nearby Cheaper Booklet"</a>
+      <nav>
+        <SectionLink section="quotes" href="/">
+          <Icon name={icons.book_open}/>"My quotes"
+        </SectionLink>
+        if @is_estimator { <EstimatorLinks/> }
+      </nav>
+      <div class="row">
+        <a href="/account" aria-label="Your account" title={@name}><Avatar name={@name}/></a>
+        <button class="ghost" aria-label="Sign out" on.click={Server.sign_out("/")}>
+          <Icon name={icons.log_out}/>
+          <span class="wide-only">"Sign out"</span>
+        </button>
+      </div>
+    </header>
+    <main class="flow">children()</main>
+  </div>
+}
+
+view EstimatorLinks() {
+  <SectionLink section="presses" href="/presses"><Icon name={icons.printer}/>"Presses"</SectionLink>
+  <SectionLink section="people" href="/people"><Icon name={icons.users}/>"People"</SectionLink>
+}
+
+view SectionLink(section: Str, children: view(), ...a) {
+  live is_current = (router.segments().first() else "quotes") == section
+
+  <a aria-current={if @is_current { "page" }} ...>
+    children()
+  </a>
+}
+
+view Inks() {
+  <svg class="inks" viewBox="0 0 32 32" aria-hidden="true">
+    <circle cx="16" cy="11" r="9" fill="#ffd400"/>
+    <circle cx="10.5" cy="20.5" r="9" fill="#00a6e0"/>
+    <circle cx="21.5" cy="20.5" r="9" fill="#e5177b"/>
+  </svg>
 }
 
 // An input and its label. If what's typed is refused, Stet puts the reason after the label, inside

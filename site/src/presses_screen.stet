@@ -2,9 +2,9 @@
 import locale
 import extra/data_table { column }
 import ../../src/presses { ListedPress }
-import ./layout { Layout }
+import ./layout { Shell }
 
-view PressesScreen() at "/presses" in Layout {
+view PressesScreen() at "/presses" in Shell {
   live listed = await Server.presses.list()
 
   <title>"Presses"</title>

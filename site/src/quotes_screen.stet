@@ -1,12 +1,7 @@
 // A customer's own quotes.
-import ../../src/account
-import ./layout { Layout }
+import ./layout { Shell }
 
-view QuotesScreen() at "/" in Layout {
-  live name = await Server.account.my_name()
-
-  <header>
-    <h1><a href="/account">{@name}</a></h1>
-    <button on.click={Server.sign_out("/")}>"Sign out"</button>
-  </header>
+view QuotesScreen() at "/" in Shell {
+  <title>"My quotes"</title>
+  <h1>"My quotes"</h1>
 }
