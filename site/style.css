@@ -16,6 +16,7 @@ h2 { font-size: 1.35rem }
 .entrance > .brand { display: flex; gap: 0.6rem; align-items: center; justify-content: center; margin-top: 6vh; font-size: 1.4rem; font-weight: 600; color: inherit; text-decoration: none }
 .entrance .inks { width: 2.75rem; height: 2.75rem }
 .short-form { max-width: 30rem }
+.field-row { display: grid; grid-auto-flow: column; grid-auto-columns: minmax(0, 1fr); gap: 0.75rem }
 
 .sign-in { width: 100%; max-width: 24rem; margin-inline: auto }
 .signed-out { visibility: hidden }

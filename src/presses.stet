@@ -1,5 +1,5 @@
 // The shop's rate list, which is only for estimators.
-import calls
+import calls { Edit, Seen }
 import fields
 import unicode
 import server/backend { Staff, Tx }
@@ -26,6 +26,18 @@ export mutation add(estimator: Staff, edit db: State, edit tx: Tx, press: Press)
   id = tx.new_id()
   save(estimator, edit db, id, press)
   id
+}
+
+export mutation update(estimator: Staff, edit db: State, id: Text, change: Edit<Press>) -> Press {
+  press = change.over(Press(access.press(db, estimator, id)))
+  save(estimator, edit db, id, press)
+  press
+}
+
+export mutation remove(estimator: Staff, edit db: State, seen: Seen<ListedPress>) {
+  id = seen.value.id
+  seen.check_unchanged(ListedPress { id, press: Press(access.press(db, estimator, id)) })
+  db.presses.remove(id)
 }
 
 fn save(estimator: Staff, edit db: State, id: Str, press: Press) {

@@ -1,7 +1,8 @@
-import test_tabs { css }
+import test_tabs { BrowserTab, css }
 import server/scenarios { anonymous }
 import ./account { joined, signed_in }
 import ./main { play }
+import ./people { invited }
 import ./sample_shop { digital, offset }
 
 test "an estimator sees each press and its rates" with scenarios, test_tabs {
@@ -23,11 +24,74 @@ test "two presses can't have the same name" with scenarios {
   })
 }
 
-test "customers and visitors can't see or add presses" with scenarios {
+test "customers and visitors can't see or change the presses" with scenarios {
   play(() => {
     ann = joined("ann")
+    id = signed_in("admin").send(Server.presses.add(offset))
+    expect ann.send(Server.presses.update(id, Edit.of(offset, digital))) fails e
+      and e.kind is :forbidden
+    expect ann.send(Server.presses.remove(Seen.of(ListedPress { id, press: offset }))) fails e
+      and e.kind is :forbidden
     expect ann.send(Server.presses.list()) fails e and e.kind is :forbidden
     expect ann.send(Server.presses.add(digital)) fails e and e.kind is :forbidden
     expect anonymous().send(Server.presses.list()) fails e and e.kind is :signed_out
+  })
+}
+
+fn fill_in_riso(tab: BrowserTab) {
+  tab.click("Add a press")
+  tab.type("Name", "Riso")
+  tab.type("Setup cost ($)", "12.50")
+  tab.type("Cost per sheet ($)", "0.045")
+  tab.type("Pages per sheet", "8")
+  tab.type("Batch size", "50")
+}
+
+test "an estimator adds a press, changes it and removes it" with scenarios, test_tabs {
+  play(() => {
+    tab = invited("eve", :estimator).0.open_tab("/presses")
+    expect tab.is_visible("No presses yet")
+    fill_in_riso(tab)
+    tab.click("Save")
+    expect tab.texts(css("tbody tr")) == ["Riso $12.50 $0.045 8 50"]
+
+    tab.click("Edit Riso")
+    tab.type("Batch size", "100")
+    tab.click("Save")
+    expect tab.texts(css("tbody tr")) == ["Riso $12.50 $0.045 8 100"]
+
+    tab.click("Remove Riso")
+    tab.click("Remove")
+    expect tab.is_visible("No presses yet")
+  })
+}
+
+test "a rate that makes no sense is explained" with scenarios, test_tabs {
+  play(() => {
+    (label, typed, message) = each(
+      ("Setup cost ($)", "-1", "Enter a setup cost from 0 to 100,000."),
+      ("Cost per sheet ($)", "0", "Enter a cost from 0.001 to 1,000."),
+      ("Pages per sheet", "0", "Enter from 1 to 128 pages."),
+      ("Batch size", "0", "Enter from 1 to 100,000 copies."),
+    )
+    tab = signed_in("admin").open_tab("/presses")
+    fill_in_riso(tab)
+    tab.type(label, typed)
+    tab.click("Save")
+    expect tab.is_visible(message) and tab.value("Name") == "Riso"
+  })
+}
+
+test "an old screen can't overwrite or remove a press that has changed" with scenarios {
+  play(() => {
+    (admin, (eve, _)) = (signed_in("admin"), invited("eve", :estimator))
+    id = admin.send(Server.presses.add(digital))
+    _ = eve.send(Server.presses.update(id, Edit.of(digital, offset)))
+
+    renaming = Edit.of(digital, Press { ..digital, name: "Indigo" })
+    expect admin.send(Server.presses.update(id, renaming)) fails e and e.code == "changed_elsewhere"
+    as_it_was = Seen.of(ListedPress { id, press: digital })
+    expect admin.send(Server.presses.remove(as_it_was)) fails e and e.code == "changed_elsewhere"
+    expect admin.send(Server.presses.list()) == [ListedPress { id, press: offset }]
   })
 }

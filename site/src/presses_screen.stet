@@ -1,35 +1,84 @@
 // The shop's rate list. For a customer the query is refused, and they get the error page.
-import locale
+import calls
+import icons { Icon }
 import extra/data_table { column }
+import widgets/dialog
 import ../../src/presses { ListedPress }
 import ./layout { Shell }
+import ./press_forms { EditPressDialog, NewPressDialog }
+import ./words { dollars, fine_dollars }
 
 view PressesScreen() at "/presses" in Shell {
   live listed = await Server.presses.list()
+  var is_adding = false
+  var editing_id: Text? = none
 
   <title>"Presses"</title>
-  <h1>"Presses"</h1>
-  <PressTable listed={@listed}/>
+  <header>
+    <hgroup>
+      <h1>"Presses"</h1>
+      <p>"Customers never see this list. Changing it reprices every open quote."</p>
+    </hgroup>
+    <button class="primary" on.click={@is_adding = true}>
+      <Icon name={icons.plus}/>"Add a press"
+    </button>
+  </header>
+  if @listed.is_empty() {
+    <div class="empty">
+      <Icon name={icons.printer}/>
+      <h2>"No presses yet"</h2>
+      <p>"Customers get prices as soon as you add one."</p>
+    </div>
+  } else {
+    <PressTable listed={@listed} on.open={@editing_id = value}/>
+  }
+  if @is_adding { <NewPressDialog on.close={@is_adding = false}/> }
+  if @listed.first_where(row => row.id == @editing_id) is some(row) {
+    <EditPressDialog listed={row} on.close={@editing_id = none}/>
+  }
 }
 
-view PressTable(listed: List<ListedPress>) {
+view PressTable(listed: List<ListedPress>, on.open: Text) {
   live columns = [
     column("press.name", "Press"),
     column("press.rates.setup_cost", "Setup"),
     column("press.rates.sheet_cost", "Per sheet"),
     column("press.rates.pages_per_sheet", "Pages on a sheet"),
     column("press.rates.batch_size", "Copies in a batch"),
+    data_table.actions_column("Actions", width: 104),
   ]
   live table =
     data_table.table(listed, row => row.id, @columns, default_sort: "press.name", is_paged: false)
 
-  <data_table.Table table={@table} label="Presses">
+  <data_table.Table table={@table} label="Rate list">
     view cell(row, field) {
       match field {
-        "press.rates.setup_cost" => "{locale.money(row.press.rates.setup_cost, "USD")}"
-        "press.rates.sheet_cost" => "{locale.money(row.press.rates.sheet_cost, "USD", decimals: 3)}"
+        "press.rates.setup_cost" => "{dollars(row.press.rates.setup_cost)}"
+        "press.rates.sheet_cost" => "{fine_dollars(row.press.rates.sheet_cost)}"
+        "actions" => <PressButtons listed={row} on.open={on.open(row.id)}/>
         else => "{@table.cell_text(row, field)}"
       }
     }
   </data_table.Table>
+}
+
+view PressButtons(listed: ListedPress, on.open) {
+  live name = listed.press.name
+  live decision = calls.deciding_on(listed)
+
+  <button class="ghost icon" aria-label="Edit {@name}" on.click={on.open()}>
+    <Icon name={icons.pencil}/>
+  </button>
+  <button
+    class="ghost icon"
+    aria-label="Remove {@name}"
+    on.click={
+      detail = "Open quotes will be priced without it. Accepted ones keep their price."
+      if await dialog.confirm("Remove {@name}?", detail, accept: "Remove", is_destructive: true) {
+        await Server.presses.remove(@decision.seen)
+      }
+    }
+  >
+    <Icon name={icons.trash}/>
+  </button>
 }
