@@ -1,0 +1,46 @@
+// Prices any booklet on the cheapest press. The rates are private to this file, so code that's
+// given a PriceList can quote a customer, and has no rates to leak.
+import ../share/booklet { Booklet, Offer }
+import ../share/money { Usd }
+import ./rates { Rates }
+
+pub type PriceList { presses: List<Rates> } where presses.size > 0
+
+pub fn PriceList.for_presses(presses: [Rates]) -> PriceList? {
+  if presses.is_empty() { none } else { PriceList { presses } }
+}
+
+pub fn PriceList.offer(self, booklet: Booklet) -> Offer {
+  claim result.booklet == booklet
+
+  // One of the presses makes just this offer, and no press would charge less.
+  claim any press in @presses {
+    run = press.run(booklet)
+    run.price == result.price
+      and run.blank_pages == result.blank_pages
+      and run.spare_copies == result.spare_copies
+  }
+
+  claim every press in @presses { result.price <= press.run(booklet).price }
+
+  runs = @presses.map(press => press.run(booklet))
+  best = runs.min_by(run => run.rank()) else panic("a price list has a press")
+  Offer {
+    booklet,
+    price: best.price,
+    blank_pages: best.blank_pages,
+    spare_copies: best.spare_copies,
+  }
+}
+
+pub fn PriceList.price(self, booklet: Booklet) -> Usd { @offer(booklet).price }
+
+// Nobody pays more by asking for less, even where a different press takes over.
+pub proof fn less_never_costs_more(prices: PriceList, less: Booklet, more: Booklet) {
+  require less.pages <= more.pages and less.copies <= more.copies
+  claim prices.price(less) <= prices.price(more)
+
+  prove every press in prices.presses { press.run(less).price <= press.run(more).price } by {
+    rates.less_never_costs_more(press, less, more)
+  }
+}
