@@ -9,5 +9,42 @@ pub type Copies = Int where 1 <= it <= max_copies, "Enter from 1 to 100,000 copi
 
 pub data Booklet { pages: Pages, copies: Copies }
 
+pub fn Booklet.is_at_least(self, other: Booklet) -> Bool {
+  @pages >= other.pages and @copies >= other.copies
+}
+
 // One version of a booklet, with what its price pays for besides. It doesn't name a press.
 pub data Offer { booklet: Booklet, price: Usd, blank_pages: Int, spare_copies: Int }
+
+pub type Bend = Int where 0 <= it <= max_copies, "Enter a number from 0 to 100,000."
+
+// A booklet, and how far its customer will let it bend each way.
+pub data Request {
+  booklet: Booklet,
+  fewer_pages: Bend,
+  more_pages: Bend,
+  fewer_copies: Bend,
+  more_copies: Bend,
+}
+
+pub fn Request.smallest(self) -> Booklet {
+  Booklet {
+    pages: max(1, @booklet.pages - @fewer_pages),
+    copies: max(1, @booklet.copies - @fewer_copies),
+  }
+}
+
+pub fn Request.largest(self) -> Booklet {
+  Booklet {
+    pages: min(max_pages, @booklet.pages + @more_pages),
+    copies: min(max_copies, @booklet.copies + @more_copies),
+  }
+}
+
+pub fn Request.allows(self, version: Booklet) -> Bool {
+  claim result
+    == (-@fewer_pages <= version.pages - @booklet.pages <= @more_pages
+      and -@fewer_copies <= version.copies - @booklet.copies <= @more_copies)
+
+  version.is_at_least(@smallest()) and @largest().is_at_least(version)
+}

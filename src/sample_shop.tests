@@ -1,4 +1,5 @@
 // The shop that the tests share. Its rates are round, so that prices can be worked out by hand.
+import ../share/booklet { Booklet, Request }
 import ./presses { Press }
 import ./rates { Rates }
 
@@ -12,4 +13,13 @@ pub const digital = Press {
 pub const offset = Press {
   name: "Offset",
   rates: Rates { setup_cost: 200, sheet_cost: 0.12, pages_per_sheet: 16, batch_size: 250 },
+}
+
+// This allows 28 to 38 pages and 470 to 600 copies. As asked, it costs $470 on the offset press.
+pub const program_request = Request {
+  booklet: Booklet { pages: 34, copies: 520 },
+  fewer_pages: 6,
+  more_pages: 4,
+  fewer_copies: 50,
+  more_copies: 80,
 }
