@@ -1,0 +1,24 @@
+import ./price_list { prices_of }
+import ./rates { Rates }
+import ./sample_shop { digital, offset, program_request }
+
+test "the grid stops at the request, and wherever the price is about to rise" {
+  grid = Neighbors(prices_of([digital.rates, offset.rates]), program_request).grid
+  expect grid.map(row => row[0].booklet.pages) == [32, 34, 38]
+  expect grid[0].map(offer => offer.booklet.copies) == [500, 520, 600]
+  expect grid.map(row => row.map(offer => "{offer.price}").join(" "))
+    == ["320.00 380.00 380.00", "380.00 470.00 470.00", "380.00 470.00 470.00"]
+}
+
+test "any request gets a small grid, within its bends" (
+  first: Rates,
+  second: Rates,
+  request: Request,
+) {
+  found = Neighbors(prices_of([first, second]), request)
+  offers = found.grid.flat_map(row => row)
+  expect offers.size <= 81
+  expect offers.all(offer => request.allows(offer.booklet))
+  expect offers.has(found.asked)
+  expect found.suggestions.all(suggestion => offers.has(suggestion.offer))
+}
