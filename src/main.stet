@@ -17,8 +17,12 @@ import ./people
 import ./routes
 import ./state { database }
 
-// Only these functions can look inside a saved press. Each claims whom it reads for.
-claim never uses private_rows.read_as except [access.for_estimator]
+// Only these functions can look inside a saved press or quote.
+claim never uses private_rows.read_as except [
+  access.for_estimator,
+  state.State.price_list,
+  state.State.rules,
+]
 
 fn main() {
   system.private_file_modes()  // so that this machine's other users can't read what it saves

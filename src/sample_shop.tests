@@ -1,5 +1,6 @@
 // The shop that the tests share. Its rates are round, so that prices can be worked out by hand.
 import ../share/booklet { Booklet, Request }
+import ../share/quote { Details }
 import ./presses { Press }
 import ./rates { Rates }
 
@@ -23,3 +24,5 @@ pub const program_request = Request {
   fewer_copies: 50,
   more_copies: 80,
 }
+
+pub const program = Details { title: "Program", request: program_request, note: "Matte paper." }

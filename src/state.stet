@@ -4,6 +4,9 @@ import server/members
 import server/private_rows { Private }
 import server/saved_state
 import server/store
+import ../share/quote { Details, Stage }
+import ./price_list { PriceList }
+import ./quote_rules
 import ./rates { Rates }
 import ./roles { Role }
 
@@ -16,6 +19,19 @@ pub type PressName = Text
 
 pub data Press { name: PressName, rates: Rates }
 
+// `revision` goes up with each change, so that a late request can't act on a quote that has been
+// changed and then changed back.
+pub data Quote { details: Details, stage: Stage, asked_at: Moment, revision: Int }
+
+pub data QuoteIndexes { customer: store.Index<Text>, status: store.Index<Text> }
+
+pub QuoteIndexes is store.Indexes<Text, Private<Quote>> {
+  fn add_keys(edit self, _id: Text, stored: Private<Quote>) {
+    @customer.add(stored.owner)
+    @status.add(stored.read_for_index(@status).stage.status().name)
+  }
+}
+
 // The owner of the private rows that are only for estimators.
 pub const shop = "shop"
 
@@ -23,6 +39,10 @@ pub type State {
   // By user id. Show these to others, and not email addresses.
   pub names: store.Table<Text, UserName> = store.Table(),
   pub presses: store.Table<Text, Private<Press>> = store.Table(),
+  pub quotes: store.Table<Text, Private<Quote>, store.InMemory, QuoteIndexes> = store.Table(),
+
+  // The press that priced each accepted quote, with its rates as they were then. By quote id.
+  pub job_presses: store.Table<Text, Private<Press>> = store.Table(),
 }
 
 pub State is store.Tables
@@ -48,20 +68,73 @@ pub State is saved_state.Stored {
   // This runs after every change, whichever mutation, job or sign-up made it. If a rule is broken,
   // nothing is saved.
   fn rules(before: State, after: State, edit tx: saved_state.Tx) {
-    State { names, presses } = after
+    State { names, presses, quotes, job_presses } = after
+    is_estimator = tx.role >= Role.estimator.rank()
 
     only_own_name = names.all_changes(before.names, (member_id, _, _) => member_id == tx.user_id)
-    tx.guard_rule(
-      "only staff can set someone else's name",
-      only_own_name or tx.role >= Role.estimator.rank(),
-    )
+    tx.guard_rule("only an estimator can set someone else's name", only_own_name or is_estimator)
 
-    is_estimator = tx.role >= Role.estimator.rank()
     presses_are_unchanged = presses.all_changes(before.presses, (_, _, _) => false)
     kept_presses = tx.keeps_rule(
       "only an estimator can change the presses",
       is_estimator or presses_are_unchanged,
     )
     proved require kept_presses
+
+    only_own_quotes = quotes.all_changes(before.quotes, (_, was, now) => {
+      is_own =
+        (was?.owner else tx.user_id) == tx.user_id and (now?.owner else tx.user_id) == tx.user_id
+      is_own
+        or (was?.owner == now?.owner and quote_rules.is_only_an_answer(inside(was), inside(now)))
+    })
+
+    kept_owners = tx.keeps_rule(
+      "all that anyone but its customer can do to a quote is answer it",
+      only_own_quotes,
+    )
+    proved require kept_owners
+
+    only_estimators_answer = quotes.all_changes(before.quotes, (_, was, now) => {
+      not quote_rules.is_answered(inside(now))
+        or (is_estimator and quote_rules.is_only_an_answer(inside(was), inside(now)))
+    })
+
+    kept_answers = tx.keeps_rule(
+      "only an estimator answers a quote, and just as it was accepted",
+      only_estimators_answer,
+    )
+    proved require kept_answers
+
+    accepted_fairly = quotes.all_changes(before.quotes, (_, was, now) => {
+      quote_rules.accepts_fairly(inside(was), inside(now), before.price_list())
+    })
+
+    kept_prices =
+      tx.keeps_rule("a quote is accepted at today's price, within its bends", accepted_fairly)
+    proved require kept_prices
+
+    confirmed_is_final = quotes.all_old_rows(
+      before.quotes,
+      was => not quote_rules.is_confirmed(inside(was)),
+    )
+      and job_presses.all_changes(
+        before.job_presses,
+        (id, _, _) => not quote_rules.is_confirmed(inside(before.quotes.get(id))),
+      )
+    kept_confirmed = tx.keeps_rule("a confirmed quote never changes", confirmed_is_final)
+    proved require kept_confirmed
   }
+}
+
+// The claim in main.stet lets only the rules call this.
+fn inside(row: Private<Quote>?) -> Quote? {
+  stored = try row
+  stored.read(private_rows.read_as(stored.owner))
+}
+
+// Today's prices, or none if the shop has no presses. Anyone may have these, since a PriceList
+// doesn't give out its rates.
+pub fn State.price_list(self) -> PriceList? {
+  reader = private_rows.read_as(shop)
+  PriceList.for_presses(@presses.all().values().filter_map(stored => stored.read(reader)?.rates))
 }

@@ -1,29 +1,84 @@
 // These tests break each rule in `State.rules` on purpose. The mutations never do, so nothing else
 // would notice if a rule were weakened or removed.
-import ./sample_shop { digital, offset }
+import ../share/booklet { Booklet, Offer }
+import ../share/money { Usd }
+import ../share/quote { Acceptance, Answer }
+import ./sample_shop { digital, offset, program }
+
+const answer = Answer { estimator_name: "Eve", message: "Thanks.", at: Moment.epoch() }
 
 fn saved_press(rates: Rates) -> Private<Press> { Private(shop, Press { name: "A press", rates }) }
 
-// Returns whether the rules let `user_id` make this edit, starting from a shop with one press.
-fn is_allowed(user_id: Str, role: Int = 0, make_edit: fn(edit State)) -> Bool {
-  var before = State {}
-  before.presses.insert("digital", saved_press(digital.rates))
-  var after = copy before, tx = saved_state.fake_tx(user_id, Moment.epoch(), role)
-  make_edit(edit after)
-  saved_state.run_rules(before, after, edit tx)
-  tx.broken_rule is none  // It's an Error, whose text() is the rule's message, or else its name.
+fn quote_at(stage: Stage, owner: Str = "ann", title: Str = "Program") -> Private<Quote> {
+  details = Details { ..program, title }
+  Private(owner, Quote { details, stage, asked_at: Moment.epoch(), revision: 1 })
 }
 
-test "only staff can set someone else's name" {
-  expect is_allowed("ann", current => current.names.put("ann", "Ann"))
-  expect not is_allowed("bo", current => current.names.put("ann", "Ann"))
-  expect is_allowed("bo", Role.estimator.rank(), current => current.names.put("ann", "Ann"))
+// The defaults are a version that the request allows, and the offset press's price for it.
+fn taking(copies: Int = 500, price: Usd = 320) -> Acceptance {
+  offer = Offer { booklet: Booklet { pages: 32, copies }, price, blank_pages: 0, spare_copies: 0 }
+  Acceptance { offer, at: Moment.epoch() }
+}
+
+// Returns whether the rules let someone make this edit, in a shop that has the offset press, and
+// Ann's quote at `stage`. Eve is its estimator.
+fn is_allowed(user_id: Str, stage: Stage = :open, make_edit: fn(edit State)) -> Bool {
+  var before = State {}
+  before.presses.insert("offset", saved_press(offset.rates))
+  before.quotes.insert("1", quote_at(stage))
+  role = if user_id == "eve" { Role.estimator } else { Role.customer }
+  var after = copy before, tx = saved_state.fake_tx(user_id, Moment.epoch(), role.rank())
+  make_edit(edit after)
+  saved_state.run_rules(before, after, edit tx)
+  tx.broken_rule is none
+}
+
+fn may_move(user_id: Str, was: Stage, now: Stage) -> Bool {
+  is_allowed(user_id, was, db => db.quotes.put("1", quote_at(now)))
+}
+
+test "only an estimator can set someone else's name" {
+  expect is_allowed(each("ann", "eve"), db => db.names.put("ann", "Ann"))
+  expect not is_allowed("bo", db => db.names.put("ann", "Ann"))
 }
 
 test "only an estimator can change the presses" {
-  role = each(Role.customer, Role.estimator)
-  may = role is :estimator
-  id = each("digital", "new")
-  expect is_allowed("eve", role.rank(), db => db.presses.put(id, saved_press(offset.rates))) == may
-  expect is_allowed("eve", role.rank(), db => db.presses.remove("digital")) == may
+  (user, id) = (each("ann", "eve"), each("offset", "new"))
+  expect is_allowed(user, db => db.presses.put(id, saved_press(digital.rates))) == (user == "eve")
+  expect is_allowed(user, db => db.presses.remove("offset")) == (user == "eve")
+}
+
+test "only its customer can ask for, change, accept, withdraw or delete a quote" {
+  user = each("ann", "bo", "eve")
+  is_hers = user == "ann"
+  expect is_allowed(user, db => db.quotes.put("2", quote_at(:open))) == is_hers
+  expect is_allowed(user, db => db.quotes.put("1", quote_at(:open, title: "Menu"))) == is_hers
+  expect may_move(user, :open, :accepted(taking())) == is_hers
+  expect may_move(user, :accepted(taking()), :open) == is_hers
+  expect is_allowed(user, db => db.quotes.remove("1")) == is_hers
+  expect not is_allowed(user, db => db.quotes.put("1", quote_at(:open, owner: "bo")))
+}
+
+test "only an estimator answers a quote, and just as it was accepted" {
+  answered = each(Stage.confirmed(taking(), answer), Stage.declined(taking(), answer))
+  expect may_move("eve", :accepted(taking()), answered)
+  expect not may_move(each("ann", "bo"), :accepted(taking()), answered)
+  expect not may_move("eve", each(Stage.open, Stage.accepted(taking(price: 300))), answered)
+
+  altered = each(quote_at(answered, title: "Menu"), quote_at(answered, owner: "eve"))
+  expect not is_allowed("eve", :accepted(taking()), db => db.quotes.put("1", altered))
+}
+
+test "a quote is accepted at today's price, within its bends" {
+  expect not may_move("ann", :open, :accepted(taking(price: each(319.99, 320.01))))
+  expect not may_move("ann", :open, :accepted(taking(copies: 250, price: 260)))
+  expect not may_move("ann", :accepted(taking(price: 400)), :accepted(taking()))
+}
+
+test "a confirmed quote never changes" {
+  confirmed = Stage.confirmed(taking(), answer)
+  expect not may_move("ann", confirmed, :open)
+  expect not may_move("eve", confirmed, :declined(taking(), answer))
+  expect not is_allowed("ann", confirmed, db => db.quotes.remove("1"))
+  expect not is_allowed("eve", confirmed, db => db.job_presses.put("1", saved_press(digital.rates)))
 }

@@ -1,0 +1,38 @@
+// A quote, and the stages that it goes through.
+import ./booklet { Offer, Request }
+
+pub type Title = Text
+  where not it.is_blank() and it.char_count() <= 80, "Enter a title of up to 80 characters."
+
+pub type Note = Text where it.char_count() <= 1_000, "Keep this to 1,000 characters."
+
+// What its customer fills in.
+pub data Details { title: Title, request: Request, note: Note }
+
+pub data Acceptance { offer: Offer, at: Moment }
+pub data Answer { estimator_name: Text, message: Note, at: Moment }
+
+// An open quote has no saved price, since it follows the shop's rates.
+pub type Stage =
+  | open
+  | accepted(Acceptance)
+  | confirmed(Acceptance, Answer)
+  | declined(Acceptance, Answer)
+
+pub type Status = open | accepted | confirmed | declined
+
+pub fn Stage.status(self) -> Status {
+  match self {
+    :open => :open
+    :accepted(_) => :accepted
+    :confirmed(_, _) => :confirmed
+    :declined(_, _) => :declined
+  }
+}
+
+pub fn Stage.acceptance(self) -> Acceptance? {
+  match self {
+    :open => none
+    :accepted(acceptance) | :confirmed(acceptance, _) | :declined(acceptance, _) => acceptance
+  }
+}
