@@ -36,3 +36,9 @@ pub fn Stage.acceptance(self) -> Acceptance? {
     :accepted(acceptance) | :confirmed(acceptance, _) | :declined(acceptance, _) => acceptance
   }
 }
+
+// A quote as a screen shows it. A button sends this back, and is refused if it's out of date.
+pub data ShownQuote { id: Text, details: Details, stage: Stage, asked_at: Moment, revision: Int }
+
+// A short name for a quote, to read out on the phone. An id's last digits are random.
+pub fn reference(id: Str) -> Text { "Q-{id.last_bytes(6).upper_ascii()}" }

@@ -1,9 +1,13 @@
 import server/access_test { Customer }
-import server/scenarios { anonymous }
+import server/scenarios { Reply, TestClient, anonymous }
 import server/two_worlds
 import ./account { joined, signed_in }
 import ./main { play }
 import ./people { invited }
+import ./presses
+import ./rates { Rates, SetupCost }
+import ./sample_shop { digital, open_shop, program }
+import ./quotes
 
 // This fails if a user can see or change what's another's, or use what's only for staff. It finds
 // each export by itself.
@@ -15,10 +19,9 @@ test "each route keeps users apart" with scenarios {
   ])
 }
 
-// The test above lets a `:shared` route send anything. This one plays a scene twice, changing only
-// a secret, and fails if any route then sends an outsider something different. Copy it for each
-// thing that your app hides, such as a private title or a bid.
-test "only staff can tell what a member's email address is" with scenarios {
+// The test above lets a `:shared` route send anything. These play a scene twice, changing only
+// a secret, and fail if any route then sends an outsider something different.
+test "only estimators can tell what a customer's email address is" with scenarios {
   set_time_limit(5m)
   two_worlds.run(play, worlds => {
     (admin, (bo, _)) = (signed_in("admin"), invited("bo"))
@@ -29,6 +32,44 @@ test "only staff can tell what a member's email address is" with scenarios {
       () => admin.post_call(Server.people.invite("Ann", "amy@example.com", :customer)),
     )
   })
+}
+
+test "a customer can't tell that another has a quote" with scenarios {
+  set_time_limit(5m)
+  two_worlds.run(play, worlds => {
+    (_, ann, bo) = (open_shop(), joined("ann"), joined("bo"))
+    _ = worlds.secretly(
+      owner: ann,
+      outsiders: [copy bo, anonymous()],
+      () => ann.post_call(Server.quotes.ask(program)),
+    )
+    _ = bo.send(Server.quotes.ask(program))
+  })
+}
+
+test "a customer learns nothing of a press beyond the prices that it wins" with scenarios {
+  set_time_limit(5m)
+  two_worlds.run(play, worlds => {
+    (admin, bo) = (signed_in("admin"), joined("bo"))
+    _ = worlds.secretly_either(
+      owner: admin,
+      outsiders: [copy bo, anonymous()],
+      () => add_winner_and_loser(admin, "Indigo", 30),
+      () => add_winner_and_loser(admin, "Xeikon", 40),
+    )
+    _ = bo.send(Server.quotes.ask(program))
+    _ = bo.send(Server.quotes.preview(program.request))
+  })
+}
+
+fn add_winner_and_loser(admin: TestClient, winners_name: Str, losers_setup: SetupCost) -> Reply {
+  loser = presses.Press {
+    name: "Spare",
+    rates: Rates { ..digital.rates, setup_cost: losers_setup },
+  }
+
+  _ = admin.send(Server.presses.add(loser))
+  admin.post_call(Server.presses.add(presses.Press { ..digital, name: winners_name }))
 }
 
 // List what a lower role may use after `except`, so that a route that's added later is refused too.

@@ -19,6 +19,7 @@ import ./state { database }
 
 // Only these functions can look inside a saved press or quote.
 claim never uses private_rows.read_as except [
+  access.for_customer,
   access.for_estimator,
   state.State.price_list,
   state.State.rules,

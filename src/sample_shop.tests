@@ -1,8 +1,11 @@
 // The shop that the tests share. Its rates are round, so that prices can be worked out by hand.
+import calls { Edit }
+import server/scenarios { TestClient }
 import ../share/booklet { Booklet, Request }
 import ../share/quote { Details }
-import ./presses { Press }
-import ./rates { Rates }
+import ./account { signed_in }
+import ./presses { ListedPress, Press }
+import ./rates { Rates, SetupCost }
 
 // This is the cheaper press for a short run.
 pub const digital = Press {
@@ -26,3 +29,17 @@ pub const program_request = Request {
 }
 
 pub const program = Details { title: "Program", request: program_request, note: "Matte paper." }
+
+// Adds both presses, and returns the estimator who did.
+pub fn open_shop() -> TestClient {
+  estimator = signed_in("admin")
+  for press in [digital, offset] { _ = estimator.send(Server.presses.add(press)) }
+  estimator
+}
+
+// This moves each of the program's prices by as much as it moves the offset press's $200.
+pub fn set_offset_setup(estimator: TestClient, setup_cost: SetupCost) {
+  ListedPress { id, press } = copy estimator.send(Server.presses.list())[1]
+  changed = Press { ..press, rates: Rates { ..press.rates, setup_cost } }
+  _ = estimator.send(Server.presses.update(id, Edit.of(press, changed)))
+}

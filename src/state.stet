@@ -4,7 +4,7 @@ import server/members
 import server/private_rows { Private }
 import server/saved_state
 import server/store
-import ../share/quote { Details, Stage }
+import ../share/quote { Details, ShownQuote, Stage }
 import ./price_list { PriceList }
 import ./quote_rules
 import ./rates { Rates }
@@ -22,6 +22,10 @@ pub data Press { name: PressName, rates: Rates }
 // `revision` goes up with each change, so that a late request can't act on a quote that has been
 // changed and then changed back.
 pub data Quote { details: Details, stage: Stage, asked_at: Moment, revision: Int }
+
+pub fn Quote.shown(self, id: Str) -> ShownQuote {
+  ShownQuote { id, details: @details, stage: @stage, asked_at: @asked_at, revision: @revision }
+}
 
 pub data QuoteIndexes { customer: store.Index<Text>, status: store.Index<Text> }
 
@@ -130,6 +134,10 @@ pub State is saved_state.Stored {
 fn inside(row: Private<Quote>?) -> Quote? {
   stored = try row
   stored.read(private_rows.read_as(stored.owner))
+}
+
+pub fn State.save_quote(edit self, id: Str, customer_id: Str, quote: Quote) {
+  @quotes.put(id, Private(customer_id, Quote { ..quote, revision: quote.revision + 1 }))
 }
 
 // Today's prices, or none if the shop has no presses. Anyone may have these, since a PriceList

@@ -1,0 +1,89 @@
+// A customer's own quotes.
+import calls { Edit, Seen }
+import fields
+import server/backend { Tx, User }
+import server/private_rows { Private }
+import ../share/booklet { Booklet, Request }
+import ../share/money { Usd }
+import ../share/quote { Details, ShownQuote, Status, reference }
+import ./access
+import ./neighbors { Neighbors }
+import ./state { Quote, State }
+
+pub data QuoteRow {
+  id: Text,
+  reference: Text,
+  title: Text,
+  booklet: Booklet,
+  price: Usd?,
+  status: Status,
+  asked_at: Moment,
+}
+
+pub QuoteRow is fields.Fields
+
+// Gives the newest first. Each has the version that was accepted, or else the one that's asked for.
+export query mine(user: User, db: State) -> List<QuoteRow> {
+  prices = db.price_list()
+  access.own_quotes(db, user).reversed().map(((id, saved)) => {
+    asked = saved.details.request.booklet
+    offer = saved.stage.acceptance()?.offer else prices?.offer(asked)
+    QuoteRow {
+      id,
+      reference: reference(id),
+      title: saved.details.title,
+      booklet: offer?.booklet else asked,
+      price: offer?.price,
+      status: saved.stage.status(),
+      asked_at: saved.asked_at,
+    }
+  })
+}
+
+// Prices a request without saving it. This gives none if the shop has no presses.
+export query preview(_user: User, db: State, request: Request) -> Neighbors? {
+  Neighbors(try db.price_list(), request)
+}
+
+// Only an open quote has `neighbors`.
+pub data PricedQuote { quote: ShownQuote, neighbors: Neighbors? }
+
+export query one(user: User, db: State, id: Text) -> PricedQuote {
+  saved = access.own_quote(db, user, id)
+  priced = if saved.stage is :open { preview(user, db, saved.details.request) } else { none }
+  PricedQuote { quote: saved.shown(id), neighbors: priced }
+}
+
+export mutation ask(user: User, edit db: State, edit tx: Tx, details: Details) -> Text {
+  id = tx.new_id()
+  db.quotes.insert(id, Private(user.id, Quote {
+    details,
+    stage: :open,
+    asked_at: tx.now,
+    revision: 1,
+  }))
+
+  id
+}
+
+export mutation update(user: User, edit db: State, id: Text, change: Edit<Details>) -> Details {
+  saved = open_quote(db, user, id)
+  details = change.over(saved.details)
+  db.save_quote(id, user.id, Quote { ..saved, details })
+  details
+}
+
+export mutation delete(user: User, edit db: State, seen: Seen<ShownQuote>) {
+  id = seen.value.id
+  seen.check_unchanged(open_quote(db, user, id).shown(id))
+  db.quotes.remove(id)
+}
+
+fn open_quote(db: State, user: User, id: Str) -> Quote {
+  saved = access.own_quote(db, user, id)
+  if saved.stage is not :open {
+    fail calls.invalid("This quote has already been {saved.stage.status().name}.")
+  }
+
+  saved
+}
