@@ -5,11 +5,14 @@
 
 :root {
   --font-heading: "Iowan Old Style", Charter, Georgia, "Liberation Serif", serif;
+  --font-size: 0.9375rem;
   --radius: 6px;
+  --inked: light-dark(#4a4340, #b9b0aa);
 }
 
 h1 { font-size: 2rem }
-h2 { font-size: 1.35rem }
+h2 { font-size: 1.15rem }
+form > p, .stack > p { margin: 0 }
 
 .brand { font-family: var(--font-heading); font-size: 1.15rem }
 .brand .inks { width: 1.9rem; height: 1.9rem; flex: none; fill-opacity: 0.8 }
@@ -17,6 +20,13 @@ h2 { font-size: 1.35rem }
 .entrance .inks { width: 2.75rem; height: 2.75rem }
 .short-form { max-width: 30rem }
 .field-row { display: grid; grid-auto-flow: column; grid-auto-columns: minmax(0, 1fr); gap: 0.75rem }
+.stale { opacity: 0.5; transition: opacity 0.2s 0.3s }
+
+.with-aside { display: grid; grid-template-columns: minmax(0, 1fr); gap: 2rem; align-items: start }
+@media (min-width: 56rem) {
+  .with-aside { grid-template-columns: minmax(0, 1fr) 22rem }
+  .with-aside > aside { position: sticky; top: 5rem }
+}
 
 .sign-in { width: 100%; max-width: 24rem; margin-inline: auto }
 .signed-out { visibility: hidden }

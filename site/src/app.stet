@@ -3,6 +3,7 @@ import calls { CallError }
 import site
 import ./layout { Entrance }
 import ./account_screen
+import ./new_quote_screen
 import ./people_screen
 import ./presses_screen
 import ./quotes_screen

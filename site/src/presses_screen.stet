@@ -55,6 +55,7 @@ view PressTable(listed: List<ListedPress>, on.open: Text) {
       match field {
         "press.rates.setup_cost" => "{dollars(row.press.rates.setup_cost)}"
         "press.rates.sheet_cost" => "{fine_dollars(row.press.rates.sheet_cost)}"
+        "press.rates.batch_size" => "{row.press.rates.batch_size.with_commas()}"
         "actions" => <PressButtons listed={row} on.open={on.open(row.id)}/>
         else => "{@table.cell_text(row, field)}"
       }

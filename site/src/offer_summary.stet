@@ -1,0 +1,55 @@
+// One version's price, and a drawing of what that pays for.
+import ../../share/booklet { Offer }
+import ../../share/money { FineUsd }
+import ./words { dollars, fine_dollars }
+
+// A longer booklet is drawn by its last pages.
+const most_pages_drawn = 64
+
+pub view OfferSummary(offer: Offer) {
+  live per_copy = FineUsd.units(offer.price.units * 10).div(offer.booklet.copies, :half_up)
+
+  <div class="offer">
+    <h2>{words.size(offer.booklet)}</h2>
+    <p class="total">{dollars(offer.price)}</p>
+    <p class="muted">"{fine_dollars(@per_copy)} a copy"</p>
+  </div>
+  <BlankPages pages={offer.booklet.pages} blank={offer.blank_pages}/>
+  <SpareCopies copies={offer.booklet.copies} spare={offer.spare_copies}/>
+}
+
+view BlankPages(pages: Int, blank: Int) {
+  <figure>
+    <div class="leaves" aria-hidden="true">
+      if pages > most_pages_drawn { <small>"From page {pages - most_pages_drawn + 1}"</small> }
+      for _page in 0..min(pages, most_pages_drawn) { <span class="inked"></span> }
+      for _page in 0..blank { <span class="unused"></span> }
+    </div>
+    <figcaption>
+      if blank == 0 {
+        "No blank pages: every sheet is full."
+      } else {
+        "You're already paying for "
+        <strong>{blank.with_noun("blank page", "blank pages")}</strong>
+        " in each copy."
+      }
+    </figcaption>
+  </figure>
+}
+
+view SpareCopies(copies: Int, spare: Int) {
+  <figure>
+    <div class="pile" aria-hidden="true">
+      <span class="inked" style.flex-grow="{copies}"></span>
+      if spare > 0 { <span class="unused" style.flex-grow="{spare}"></span> }
+    </div>
+    <figcaption>
+      if spare == 0 {
+        "No spare copies: every batch is full."
+      } else {
+        "You're already paying for "
+        <strong>{spare.with_noun("spare copy", "spare copies")}</strong> "."
+      }
+    </figcaption>
+  </figure>
+}
