@@ -8,9 +8,13 @@
   --font-size: 0.9375rem;
   --radius: 6px;
   --inked: light-dark(#4a4340, #b9b0aa);
+  --cheaper: light-dark(#dff5e4, #16301f);
+  --cheaper-text: light-dark(#0b612e, #86dda3);
+  --same: light-dark(#dcf1fb, #12303d);
+  --same-text: light-dark(#075a7d, #88d3f2);
 }
 
-h1 { font-size: 2rem }
+h1 { font-size: 2rem; overflow-wrap: anywhere }
 h2 { font-size: 1.15rem }
 form > p, .stack > p { margin: 0 }
 
@@ -20,6 +24,7 @@ form > p, .stack > p { margin: 0 }
 .entrance .inks { width: 2.75rem; height: 2.75rem }
 .short-form { max-width: 30rem }
 .field-row { display: grid; grid-auto-flow: column; grid-auto-columns: minmax(0, 1fr); gap: 0.75rem }
+.badge.same { background: var(--same); color: var(--same-text) }
 .stale { opacity: 0.5; transition: opacity 0.2s 0.3s }
 
 .with-aside { display: grid; grid-template-columns: minmax(0, 1fr); gap: 2rem; align-items: start }

@@ -6,6 +6,7 @@ import ./account_screen
 import ./new_quote_screen
 import ./people_screen
 import ./presses_screen
+import ./quote_screen
 import ./quotes_screen
 import ./reset_screens
 import ./sign_in { SignInForm }

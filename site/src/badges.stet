@@ -19,7 +19,7 @@ pub view PriceChangeBadge(offer: Offer, asked: Offer) {
   <span
     class="badge"
     class.success={offer.price < asked.price}
-    class.primary={offer.price == asked.price}
+    class.same={offer.price == asked.price}
   >
     {words.price_change(offer, asked)}
   </span>

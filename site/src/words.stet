@@ -20,6 +20,20 @@ fn range_start(low: Int, high: Int) -> Text {
   if low == high { "exactly" } else { "{low.with_commas()} to" }
 }
 
+pub fn size_change(version: Booklet, asked: Booklet) -> Text {
+  changes = [
+    count_change(version.pages - asked.pages, "page", "pages"),
+    count_change(version.copies - asked.copies, "copy", "copies"),
+  ]
+  changes.filter_map(change => change).join(", ")
+}
+
+fn count_change(change: Int, one: Str, many: Str) -> Text? {
+  if change == 0 { return none }
+  direction = if change > 0 { "more" } else { "fewer" }
+  change.abs().with_noun("{direction} {one}", "{direction} {many}")
+}
+
 pub fn price_change(offer: Offer, asked: Offer) -> Text {
   if offer.price < asked.price { return "Save {dollars(asked.price - offer.price)}" }
   if offer.price > asked.price { return "{dollars(offer.price - asked.price)} more" }

@@ -1,0 +1,24 @@
+.choices { display: grid; gap: 0.5rem }
+
+.choice {
+  display: flex;
+  gap: 0.9rem;
+  align-items: center;
+  padding: 0.6rem 1rem;
+  border: 1px solid var(--border);
+  border-radius: calc(var(--radius) + 2px);
+  background: var(--card);
+  text-align: start;
+  white-space: normal;
+}
+.choice:hover { border-color: var(--muted-foreground) }
+.choice[aria-pressed=true] { border-color: var(--primary-text); box-shadow: 0 0 0 1px var(--primary-text) }
+
+/* This is drawn as a radio button. */
+.choice::before { content: ""; flex: none; width: 1.1rem; height: 1.1rem; border: 1px solid var(--muted-foreground); border-radius: 50% }
+.choice[aria-pressed=true]::before { border: 0.35rem solid var(--primary-text) }
+
+.what { display: flex; flex: 1; flex-wrap: wrap; gap: 0 0.6rem; align-items: baseline }
+.what strong { flex-basis: 100% }
+.cost { display: grid; justify-items: end }
+.cost strong { font: 600 1.25rem / 1.2 var(--font-heading) }

@@ -1,0 +1,69 @@
+// Where a customer compares the versions of an open quote, and picks one.
+import ../../share/booklet { Booklet, Offer }
+import ../../src/neighbors { Neighbors }
+import ./badges { PriceChangeBadge }
+import ./offer_summary { OfferSummary }
+import ./price_grid { PriceGrid }
+import ./words { dollars }
+
+pub view Chooser(neighbors: Neighbors) {
+  var picked = neighbors.asked.booklet
+  live offers = neighbors.grid.flat_map(row => row)
+
+  <div class="with-aside">
+    <div class="stack">
+      <div class="choices" role="group" aria-label="Suggested versions">
+        <Choice
+          heading="As you asked"
+          offer={neighbors.asked}
+          asked={neighbors.asked}
+          picked={edit @picked}
+        />
+        for suggestion in neighbors.suggestions key suggestion.reason {
+          <Choice
+            heading={words.heading(suggestion.reason)}
+            offer={suggestion.offer}
+            asked={neighbors.asked}
+            picked={edit @picked}
+          />
+        }
+      </div>
+      if neighbors.suggestions.is_empty() {
+        <p class="muted">
+          "Nothing in that range costs less. Letting it bend further may find a saving."
+        </p>
+      }
+      if @offers.size > 1 { <PriceGrid neighbors={neighbors} picked={edit @picked}/> }
+    </div>
+    <aside class="card stack" aria-label="Your choice">
+      // New rates can move the grid. No other version is put in the place of the one that's gone.
+      if @offers.first_where(offer => offer.booklet == @picked) is some(offer) {
+        <OfferSummary offer={offer}/>
+      } else {
+        <p class="alert warning">
+          "The shop's prices have just changed. Please pick a version again."
+        </p>
+      }
+    </aside>
+  </div>
+}
+
+view Choice(heading: Str, offer: Offer, asked: Offer, edit picked: Booklet) {
+  <button
+    class="plain choice"
+    aria-pressed={@picked == offer.booklet}
+    on.click={@picked = offer.booklet}
+  >
+    <span class="what">
+      <strong>{heading}</strong>
+      <span>{words.size(offer.booklet)}</span>
+      if offer != asked {
+        <small class="muted">{words.size_change(offer.booklet, asked.booklet)}</small>
+      }
+    </span>
+    <span class="cost">
+      <strong>{dollars(offer.price)}</strong>
+      if offer != asked { <PriceChangeBadge offer={offer} asked={asked}/> }
+    </span>
+  </button>
+}

@@ -1,0 +1,83 @@
+// One of a customer's own quotes.
+import calls
+import editing { Draft }
+import icons { Icon }
+import router
+import widgets/dialog { Dialog }
+import ../../share/quote { ShownQuote, reference }
+import ../../src/quotes
+import ./badges { StatusBadge }
+import ./chooser { Chooser }
+import ./layout { Shell }
+import ./quote_fields { QuoteFields }
+import ./words
+
+view QuoteScreen(id: Text) at "/quotes/{id}" in Shell {
+  live priced = await Server.quotes.one(id)
+  live shown = @priced.quote
+  live request = @shown.details.request
+
+  <title>{@shown.details.title}</title>
+  <header>
+    <hgroup>
+      <h1>{@shown.details.title}</h1>
+      <p class="row"><StatusBadge status={@shown.stage.status()}/>{reference(id)}</p>
+    </hgroup>
+    if @shown.stage is :open { <OpenQuoteButtons shown={@shown}/> }
+  </header>
+  <p>
+    "You asked for "
+    <strong>{words.size(@request.booklet)}</strong>
+    ", and would take {words.range(@request)}."
+  </p>
+  if @priced.neighbors is some(neighbors) {
+    <Chooser key={@shown.revision} neighbors={neighbors}/>
+  } else {
+    <p class="empty">"The shop has no prices yet. Yours will appear here as soon as it does."</p>
+  }
+}
+
+view OpenQuoteButtons(shown: ShownQuote) {
+  live decision = calls.deciding_on(shown)
+  var is_editing = false
+
+  <div class="row">
+    <button on.click={@is_editing = true}><Icon name={icons.pencil}/>"Change request"</button>
+    <button
+      class="ghost"
+      on.click={
+        if await dialog.confirm("Delete this quote?", accept: "Delete it", is_destructive: true) {
+          await Server.quotes.delete(@decision.seen)
+          router.replace("/")
+        }
+      }
+    >
+      <Icon name={icons.trash}/>"Delete"
+    </button>
+    if @is_editing {
+      <RequestEditor shown={shown} on.close={@is_editing = false}/>
+    }
+  </div>
+}
+
+view RequestEditor(shown: ShownQuote, on.close) {
+  var draft = Draft.of(shown.details)
+
+  <Dialog aria-label="Your request" on.close={on.close()}>
+    <form
+      edits={edit @draft}
+      key={shown.id}
+      on.submit={
+        await Server.quotes.update(shown.id, form)
+        on.close()
+      }
+    >
+      <h2>"Your request"</h2>
+      <QuoteFields details={edit @draft}/>
+      <footer>
+        <button type="button" on.click={on.close()}>"Cancel"</button>
+        <button class="primary">"Save"</button>
+      </footer>
+    </form>
+  </Dialog>
+}
