@@ -1,6 +1,7 @@
 import server/access_test { Customer }
 import server/scenarios { Reply, TestClient, anonymous }
 import server/two_worlds
+import ./accepting { accept_lowest }
 import ./account { joined, signed_in }
 import ./main { play }
 import ./people { invited }
@@ -43,7 +44,7 @@ test "a customer can't tell that another has a quote" with scenarios {
       outsiders: [copy bo, anonymous()],
       () => ann.post_call(Server.quotes.ask(program)),
     )
-    _ = bo.send(Server.quotes.ask(program))
+    _ = accept_lowest(bo)
   })
 }
 
@@ -57,7 +58,7 @@ test "a customer learns nothing of a press beyond the prices that it wins" with 
       () => add_winner_and_loser(admin, "Indigo", 30),
       () => add_winner_and_loser(admin, "Xeikon", 40),
     )
-    _ = bo.send(Server.quotes.ask(program))
+    _ = accept_lowest(bo)
     _ = bo.send(Server.quotes.preview(program.request))
   })
 }
@@ -85,6 +86,8 @@ fn set_up_users(name: Str) -> Customer {
   expect signed_out.post("/_calls/sign_out", "").status() == 204
   ((clerk, _), (leaver, leaver_id)) =
     (invited("clerk-{name}", :estimator), invited("left-{name}", :estimator))
+  _ = admin.send(Server.presses.add(presses.Press { ..digital, name: "Press {name}" }))
+  _ = accept_lowest(user, title: "{name}'s program")
   Customer {
     people: [user],
     staff: [copy admin, copy clerk],  // They may see every user's data.

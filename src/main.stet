@@ -21,6 +21,7 @@ import ./state { database }
 claim never uses private_rows.read_as except [
   access.for_customer,
   access.for_estimator,
+  state.State.press_behind,
   state.State.price_list,
   state.State.rules,
 ]

@@ -14,13 +14,7 @@ pub fn PriceList.offer(self, booklet: Booklet) -> Offer {
   claim result.booklet == booklet
 
   // One of the presses makes just this offer, and no press would charge less.
-  claim any press in @presses {
-    run = press.run(booklet)
-    run.price == result.price
-      and run.blank_pages == result.blank_pages
-      and run.spare_copies == result.spare_copies
-  }
-
+  claim any press in @presses { press.run(booklet).gives(result) }
   claim every press in @presses { result.price <= press.run(booklet).price }
 
   runs = @presses.map(press => press.run(booklet))

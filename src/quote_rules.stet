@@ -1,6 +1,6 @@
 // The tests that `State.rules` makes of each change to a quote. `was` is none for a quote that's
 // being added, and `now` for one that's being deleted.
-import ./price_list { PriceList }
+import ../share/booklet { Offer }
 import ./state { Quote }
 
 pub fn is_confirmed(quote: Quote?) -> Bool { quote?.stage is some(:confirmed(_, _)) }
@@ -18,14 +18,15 @@ pub fn is_only_an_answer(was: Quote?, now: Quote?) -> Bool {
     and later.details == earlier.details
 }
 
-// Whether this, if it leaves a quote accepted, takes an open one at a price from the list.
-pub fn accepts_fairly(was: Quote?, now: Quote?, prices: PriceList?) -> Bool {
-  later = now else return true
-  :accepted(acceptance) = later.stage else return true
-  (some(earlier), some(today)) = (was, prices) else return false
-  version = acceptance.offer.booklet
+// The offer that's waiting for an estimator's answer, if there is one.
+pub fn waiting_offer(quote: Quote?) -> Offer? {
+  if quote?.stage is some(:accepted(acceptance)) { acceptance.offer } else { none }
+}
+
+// Whether a quote was open, and asks as it did then for a range that has this offer in it.
+pub fn was_open_to(was: Quote?, now: Quote?, offer: Offer) -> Bool {
+  (some(earlier), some(later)) = (was, now) else return false
   earlier.stage is :open
     and later.details == earlier.details
-    and later.details.request.allows(version)
-    and acceptance.offer == today.offer(version)
+    and later.details.request.allows(offer.booklet)
 }

@@ -79,7 +79,7 @@ export mutation delete(user: User, edit db: State, seen: Seen<ShownQuote>) {
   db.quotes.remove(id)
 }
 
-fn open_quote(db: State, user: User, id: Str) -> Quote {
+pub fn open_quote(db: State, user: User, id: Str) -> Quote {
   saved = access.own_quote(db, user, id)
   if saved.stage is not :open {
     fail calls.invalid("This quote has already been {saved.stage.status().name}.")

@@ -1,5 +1,5 @@
 // What a press charges. A form shows the message that follows each `where`.
-import ../share/booklet { Booklet }
+import ../share/booklet { Booklet, Offer }
 import ../share/money { FineUsd, Usd }
 
 pub type SetupCost = Usd where 0 <= it <= 100_000, "Enter a setup cost from 0 to 100,000."
@@ -52,6 +52,12 @@ pub fn Rates.run(self, booklet: Booklet) -> Run {
     spare_copies: printed_copies - booklet.copies,
     price: @setup_cost + money.round_up(@sheet_cost * sheets),
   }
+}
+
+pub fn Run.gives(self, offer: Offer) -> Bool {
+  @price == offer.price
+    and @blank_pages == offer.blank_pages
+    and @spare_copies == offer.spare_copies
 }
 
 // The run with the lowest rank gets the job. If prices tie, that's the one that wastes least.

@@ -4,6 +4,7 @@ import server/members
 import server/private_rows { Private }
 import server/saved_state
 import server/store
+import ../share/booklet { Offer }
 import ../share/quote { Details, ShownQuote, Stage }
 import ./price_list { PriceList }
 import ./quote_rules
@@ -109,12 +110,20 @@ pub State is saved_state.Stored {
     )
     proved require kept_answers
 
-    accepted_fairly = quotes.all_changes(before.quotes, (_, was, now) => {
-      quote_rules.accepts_fairly(inside(was), inside(now), before.price_list())
+    within_bends = quotes.all_changes(before.quotes, (_, was, now) => {
+      offer = quote_rules.waiting_offer(inside(now)) else return true
+      quote_rules.was_open_to(inside(was), inside(now), offer)
     })
 
-    kept_prices =
-      tx.keeps_rule("a quote is accepted at today's price, within its bends", accepted_fairly)
+    kept_bends = tx.keeps_rule("only an open quote is accepted, within its bends", within_bends)
+    proved require kept_bends
+
+    at_todays_price = quotes.all_changes(before.quotes, (_, _, now) => {
+      offer = quote_rules.waiting_offer(inside(now)) else return true
+      before.price_list() is some(today) and offer == today.offer(offer.booklet)
+    })
+
+    kept_prices = tx.keeps_rule("a quote is accepted at today's price", at_todays_price)
     proved require kept_prices
 
     confirmed_is_final = quotes.all_old_rows(
@@ -137,12 +146,29 @@ fn inside(row: Private<Quote>?) -> Quote? {
 }
 
 pub fn State.save_quote(edit self, id: Str, customer_id: Str, quote: Quote) {
+  claim inside(@quotes.row(id)) is some(saved)
+    and identical(saved.stage, quote.stage)
+    and identical(saved.details, quote.details)
+
   @quotes.put(id, Private(customer_id, Quote { ..quote, revision: quote.revision + 1 }))
 }
 
 // Today's prices, or none if the shop has no presses. Anyone may have these, since a PriceList
 // doesn't give out its rates.
 pub fn State.price_list(self) -> PriceList? {
+  PriceList.for_presses(@opened_presses().map(press => press.rates))
+}
+
+// The press that makes one of today's offers. It stays private, so a caller can only save it.
+pub fn State.press_behind(self, offer: Offer) -> Private<Press> {
+  for press in @opened_presses() {
+    if press.rates.run(offer.booklet).gives(offer) { return Private(shop, press) }
+  }
+
+  panic("every offer comes from a press")
+}
+
+fn State.opened_presses(self) -> List<Press> {
   reader = private_rows.read_as(shop)
-  PriceList.for_presses(@presses.all().values().filter_map(stored => stored.read(reader)?.rates))
+  @presses.all().values().filter_map(stored => stored.read(reader))
 }

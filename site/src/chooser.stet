@@ -1,26 +1,29 @@
-// Where a customer compares the versions of an open quote, and picks one.
+// Where a customer compares the versions of an open quote, and accepts one.
+import calls
 import ../../share/booklet { Booklet, Offer }
+import ../../share/quote { ShownQuote }
+import ../../src/accepting
 import ../../src/neighbors { Neighbors }
 import ./badges { PriceChangeBadge }
 import ./offer_summary { OfferSummary }
 import ./price_grid { PriceGrid }
 import ./words { dollars }
 
-pub view Chooser(neighbors: Neighbors) {
+pub view Chooser(shown: ShownQuote, neighbors: Neighbors) {
   var picked = neighbors.asked.booklet
   live offers = neighbors.grid.flat_map(row => row)
 
   <div class="with-aside">
     <div class="stack">
       <div class="choices" role="group" aria-label="Suggested versions">
-        <Choice
+        <VersionButton
           heading="As you asked"
           offer={neighbors.asked}
           asked={neighbors.asked}
           picked={edit @picked}
         />
         for suggestion in neighbors.suggestions key suggestion.reason {
-          <Choice
+          <VersionButton
             heading={words.heading(suggestion.reason)}
             offer={suggestion.offer}
             asked={neighbors.asked}
@@ -39,6 +42,10 @@ pub view Chooser(neighbors: Neighbors) {
       // New rates can move the grid. No other version is put in the place of the one that's gone.
       if @offers.first_where(offer => offer.booklet == @picked) is some(offer) {
         <OfferSummary offer={offer}/>
+        <AcceptForm
+          key={@picked}
+          choice={accepting.Choice { quote_id: shown.id, revision: shown.revision, offer }}
+        />
       } else {
         <p class="alert warning">
           "The shop's prices have just changed. Please pick a version again."
@@ -48,7 +55,19 @@ pub view Chooser(neighbors: Neighbors) {
   </div>
 }
 
-view Choice(heading: Str, offer: Offer, asked: Offer, edit picked: Booklet) {
+// If the price changes while this is on the screen, the next press is stopped, and says so.
+view AcceptForm(choice: accepting.Choice) {
+  live decision = calls.deciding_on(choice)
+
+  <form on.submit={await Server.accepting.accept(@decision.seen)}>
+    <button class="primary full-width">"Accept for {dollars(choice.offer.price)}"</button>
+    <small class="muted">
+      "Accepting holds this price. You can withdraw until the shop confirms."
+    </small>
+  </form>
+}
+
+view VersionButton(heading: Str, offer: Offer, asked: Offer, edit picked: Booklet) {
   <button
     class="plain choice"
     aria-pressed={@picked == offer.booklet}

@@ -4,18 +4,22 @@ import editing { Draft }
 import icons { Icon }
 import router
 import widgets/dialog { Dialog }
+import ../../share/booklet { Offer }
 import ../../share/quote { ShownQuote, reference }
+import ../../src/accepting
+import ../../src/neighbors { Neighbors }
 import ../../src/quotes
 import ./badges { StatusBadge }
 import ./chooser { Chooser }
 import ./layout { Shell }
+import ./offer_summary { OfferSummary }
+import ./progress { Progress }
 import ./quote_fields { QuoteFields }
 import ./words
 
 view QuoteScreen(id: Text) at "/quotes/{id}" in Shell {
   live priced = await Server.quotes.one(id)
   live shown = @priced.quote
-  live request = @shown.details.request
 
   <title>{@shown.details.title}</title>
   <header>
@@ -25,16 +29,51 @@ view QuoteScreen(id: Text) at "/quotes/{id}" in Shell {
     </hgroup>
     if @shown.stage is :open { <OpenQuoteButtons shown={@shown}/> }
   </header>
+  if @shown.stage.acceptance() is some(acceptance) {
+    <AcceptedQuote shown={@shown} offer={acceptance.offer}/>
+  } else {
+    <OpenQuote shown={@shown} neighbors={@priced.neighbors}/>
+  }
+}
+
+view OpenQuote(shown: ShownQuote, neighbors: Neighbors?) {
+  live request = shown.details.request
+
   <p>
     "You asked for "
     <strong>{words.size(@request.booklet)}</strong>
     ", and would take {words.range(@request)}."
   </p>
-  if @priced.neighbors is some(neighbors) {
-    <Chooser key={@shown.revision} neighbors={neighbors}/>
+  if neighbors is some(priced) {
+    <Chooser key={@request} shown={shown} neighbors={priced}/>
   } else {
     <p class="empty">"The shop has no prices yet. Yours will appear here as soon as it does."</p>
   }
+}
+
+view AcceptedQuote(shown: ShownQuote, offer: Offer) {
+  live decision = calls.deciding_on(shown)
+
+  fn withdraw() {
+    detail = "You'll give up this price, and can choose again at today's prices."
+    if await dialog.confirm("Withdraw your acceptance?", detail, accept: "Withdraw it") {
+      await Server.accepting.reopen(@decision.seen)
+    }
+  }
+
+  <div class="with-aside">
+    <div class="card"><Progress shown={shown}/></div>
+    <aside class="card stack" aria-label="Your choice">
+      <OfferSummary offer={offer}/>
+      if shown.stage is :accepted(_) {
+        <button on.click={await withdraw()}>"Withdraw"</button>
+      } else if shown.stage is :declined(_, _) {
+        <button class="primary" on.click={await Server.accepting.reopen(@decision.seen)}>
+          "Choose again"
+        </button>
+      }
+    </aside>
+  </div>
 }
 
 view OpenQuoteButtons(shown: ShownQuote) {

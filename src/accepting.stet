@@ -1,0 +1,61 @@
+// A customer accepts one version of a quote, or takes that back.
+import calls { Seen }
+import server/backend { Tx, User }
+import ../share/booklet { Offer, Request }
+import ../share/quote { Acceptance, ShownQuote }
+import ./access
+import ./price_list { PriceList }
+import ./quotes { open_quote }
+import ./state { Quote, State }
+
+pub data Choice { quote_id: Text, revision: Int, offer: Offer }
+
+export mutation accept(user: User, edit db: State, edit tx: Tx, seen: Seen<Choice>) {
+  // A screen whose price is out of date is refused, whether the price has risen or fallen.
+  claim if succeeds {
+    (old db).price_list() is some(today)
+      and today.price(seen.value.offer.booklet) == seen.value.offer.price
+  }
+
+  id = seen.value.quote_id
+  saved = open_quote(db, user, id)
+  prices = db.price_list() else fail calls.invalid("The shop has no prices at the moment.")
+  offer = todays_offer(prices, saved.details.request, seen.value.offer)
+  seen.check_unchanged(Choice { quote_id: id, revision: saved.revision, offer })
+  db.save_quote(id, user.id, Quote { ..saved, stage: :accepted(Acceptance { offer, at: tx.now }) })
+  db.job_presses.put(id, db.press_behind(offer))
+}
+
+fn todays_offer(prices: PriceList, request: Request, shown: Offer) -> Offer {
+  // The rules would all hold if every version were refused, so this claims just when one is.
+  claim succeeds == (request.allows(shown.booklet) and prices.price(shown.booklet) == shown.price)
+  claim if succeeds {
+    result.booklet == shown.booklet and result.price == shown.price
+  }
+
+  if not request.allows(shown.booklet) {
+    fail calls.invalid("That version is outside the range that your request allows.")
+  }
+
+  offer = prices.offer(shown.booklet)
+  if offer.price != shown.price {
+    fail calls.invalid(
+      "The price has changed from ${shown.price} to ${offer.price}, so nothing was accepted."
+    )
+  }
+
+  offer
+}
+
+// Withdraws an acceptance, or starts again after one was declined.
+export mutation reopen(user: User, edit db: State, seen: Seen<ShownQuote>) {
+  id = seen.value.id
+  saved = access.own_quote(db, user, id)
+  if saved.stage is :confirmed(_, _) {
+    fail calls.invalid("The shop has confirmed this quote, so it can't be withdrawn.")
+  }
+
+  seen.check_unchanged(saved.shown(id))
+  db.save_quote(id, user.id, Quote { ..saved, stage: :open })
+  db.job_presses.remove(id)
+}
