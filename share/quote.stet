@@ -9,7 +9,8 @@ pub type Note = Text where it.char_count() <= 1_000, "Keep this to 1,000 charact
 // What its customer fills in.
 pub data Details { title: Title, request: Request, note: Note }
 
-pub data Acceptance { offer: Offer, at: Moment }
+// `email` is where the shop can reach the customer.
+pub data Acceptance { offer: Offer, email: Text, at: Moment }
 pub data Answer { estimator_name: Text, message: Note, at: Moment }
 
 // An open quote has no saved price, since it follows the shop's rates.

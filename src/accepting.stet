@@ -22,7 +22,10 @@ export mutation accept(user: User, edit db: State, edit tx: Tx, seen: Seen<Choic
   prices = db.price_list() else fail calls.invalid("The shop has no prices at the moment.")
   offer = todays_offer(prices, saved.details.request, seen.value.offer)
   seen.check_unchanged(Choice { quote_id: id, revision: saved.revision, offer })
-  db.save_quote(id, user.id, Quote { ..saved, stage: :accepted(Acceptance { offer, at: tx.now }) })
+
+  email = tx.members.get(user.id)?.name else panic("whoever is signed in has an account")
+  acceptance = Acceptance { offer, email, at: tx.now }
+  db.save_quote(id, user.id, Quote { ..saved, stage: :accepted(acceptance) })
   db.job_presses.put(id, db.press_behind(offer))
 }
 

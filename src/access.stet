@@ -3,6 +3,7 @@
 import calls
 import server/backend { Staff, User }
 import server/private_rows { Private }
+import ../share/quote { Acceptance }
 import ./state { Press, Quote, State }
 
 // ## Customers
@@ -37,7 +38,33 @@ pub fn for_estimator<T>(_estimator: Staff, stored: Private<T>) -> read T {
   stored.read(private_rows.read_as(stored.owner)) else panic("a row's owner can read it")
 }
 
+pub fn all_presses(db: State, estimator: Staff) -> List<(Text, Press)> {
+  db.presses.all().keys().map(id => (id, press(db, estimator, id)))
+}
+
 pub fn press(db: State, estimator: Staff, id: Str) -> Press {
   stored = db.presses.get(id) else fail calls.not_found("That press has been removed.")
+  for_estimator(estimator, stored)
+}
+
+// A quote that its customer has accepted. It may have been answered since.
+pub data Order { id: Text, customer_id: Text, quote: Quote, acceptance: Acceptance }
+
+// An open quote is still its customer's own business, and gets the same refusal as a missing one.
+pub fn order(db: State, estimator: Staff, id: Str) -> Order {
+  claim if succeeds { result.quote.stage is not :open }
+
+  if db.quotes.get(id) is some(stored) {
+    saved = for_estimator(estimator, stored)
+    if saved.stage.acceptance() is some(acceptance) {
+      return Order { id, customer_id: stored.owner, quote: saved, acceptance }
+    }
+  }
+
+  fail calls.not_found("There's no such order. Its customer may have withdrawn it.")
+}
+
+pub fn job_press(db: State, estimator: Staff, accepted: Order) -> Press {
+  stored = db.job_presses.get(accepted.id) else panic("accepting a quote saves its press")
   for_estimator(estimator, stored)
 }

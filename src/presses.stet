@@ -4,8 +4,9 @@ import fields
 import unicode
 import server/backend { Staff, Tx }
 import server/private_rows { Private }
+import ../share/booklet { Booklet }
 import ./access
-import ./rates { Rates }
+import ./rates { Rates, Run }
 import ./state { State }
 
 pub data Press { name: state.PressName, rates: Rates }
@@ -16,10 +17,7 @@ fn Press.new(saved: state.Press) -> Press { Press { name: saved.name, rates: sav
 
 // Gives the presses in the order that they were added.
 export query list(estimator: Staff, db: State) -> List<ListedPress> {
-  db.presses.all().map(row => ListedPress {
-    id: row.key(),
-    press: Press(access.for_estimator(estimator, row.value())),
-  })
+  access.all_presses(db, estimator).map(((id, saved)) => ListedPress { id, press: Press(saved) })
 }
 
 export mutation add(estimator: Staff, edit db: State, edit tx: Tx, press: Press) -> Text {
@@ -48,4 +46,18 @@ fn save(estimator: Staff, edit db: State, id: Str, press: Press) {
   }
 
   db.presses.put(id, Private(state.shop, state.Press { name: press.name, rates: press.rates }))
+}
+
+// How one press would print a booklet, and what that comes to.
+pub data Costing { press: Press, run: Run }
+pub Costing is fields.Fields
+
+pub fn Costing.new(saved: state.Press, booklet: Booklet) -> Costing {
+  Costing { press: Press(saved), run: saved.rates.run(booklet) }
+}
+
+// Gives the press that would get the job first.
+export query compare(estimator: Staff, db: State, booklet: Booklet) -> List<Costing> {
+  costings = access.all_presses(db, estimator).map(((_, saved)) => Costing(saved, booklet))
+  costings.sorted_by(costing => costing.run.rank())
 }

@@ -17,7 +17,7 @@ fn quote_at(stage: Stage, owner: Str = "ann", title: Str = "Program") -> Private
 // The defaults are a version that the request allows, and the offset press's price for it.
 fn taking(copies: Int = 500, price: Usd = 320) -> Acceptance {
   offer = Offer { booklet: Booklet { pages: 32, copies }, price, blank_pages: 0, spare_copies: 0 }
-  Acceptance { offer, at: Moment.epoch() }
+  Acceptance { offer, email: "ann@example.com", at: Moment.epoch() }
 }
 
 // Returns whether the rules let someone make this edit, in a shop that has the offset press, and

@@ -1,0 +1,60 @@
+// The quotes that customers have accepted, which estimators confirm or decline.
+import calls { Seen }
+import unicode
+import server/backend { Staff, Tx }
+import ../share/money { Usd }
+import ../share/quote { Answer, Note, ShownQuote, Stage }
+import ./access
+import ./account
+import ./presses { Costing }
+import ./state { Quote, State }
+
+// All that an answer depends on.
+pub data Review { quote: ShownQuote, price_today: Usd? }
+
+// `job` is on the press that priced it, at the rates of that time.
+pub data Order { review: Review, customer: Text, email: Text, job: Costing }
+
+export query one(estimator: Staff, db: State, id: Text) -> Order {
+  order = access.order(db, estimator, id)
+  Order {
+    review: review_of(db, order),
+    customer: account.name_of(db, order.customer_id),
+    email: order.acceptance.email,
+    job: Costing(access.job_press(db, estimator, order), order.acceptance.offer.booklet),
+  }
+}
+
+fn review_of(db: State, order: access.Order) -> Review {
+  price_today = db.price_list()?.price(order.acceptance.offer.booklet)
+  Review { quote: order.quote.shown(order.id), price_today }
+}
+
+pub type Verdict = confirm | decline
+
+export mutation answer(
+  estimator: Staff,
+  edit db: State,
+  edit tx: Tx,
+  seen: Seen<Review>,
+  verdict: Verdict,
+  message: Note,
+) {
+  order = access.order(db, estimator, seen.value.quote.id)
+  if order.quote.stage is not :accepted(_) {
+    fail calls.invalid("This order has already been {order.quote.stage.status().name}.")
+  }
+
+  if verdict is :decline and unicode.trim(message).is_empty() {
+    fail calls.invalid("Tell the customer why you're declining.", field: "message")
+  }
+
+  seen.check_unchanged(review_of(db, order))
+  given = Answer { estimator_name: account.name_of(db, estimator.id), message, at: tx.now }
+  stage: Stage = match verdict {
+    :confirm => :confirmed(order.acceptance, given)
+    :decline => :declined(order.acceptance, given)
+  }
+
+  db.save_quote(order.id, order.customer_id, Quote { ..order.quote, stage })
+}

@@ -1,0 +1,103 @@
+// These scenes call the server directly, as anyone could.
+import calls { ExportCall }
+import tasks
+import server/scenarios { TestClient }
+import ./accepting { accept_lowest, choices }
+import ./account { joined }
+import ./main { play }
+import ./people { invited }
+import ./quotes { quote_of }
+import ./sample_shop { open_shop, program, set_offset_setup }
+
+with scenarios
+
+// The call that an estimator's screen would make, if it were opened now.
+pub fn answering(estimator: TestClient, id: Str, verdict: Verdict) -> ExportCall<()> {
+  review = estimator.send(Server.orders.one(id)).review
+  Server.orders.answer(Seen.of(review), verdict, "Thank you.")
+}
+
+fn reopening(customer: TestClient, id: Str) -> ExportCall<()> {
+  Server.accepting.reopen(Seen.of(quote_of(customer, id)))
+}
+
+test "a customer can't see how their order is costed, or confirm it" {
+  play(() => {
+    (estimator, ann) = (open_shop(), joined("ann"))
+    id = accept_lowest(ann)
+    expect ann.send(Server.orders.one(id)) fails e and e.kind is :forbidden
+    expect ann.send(Server.presses.compare(program.request.booklet)) fails e
+      and e.kind is :forbidden
+    expect ann.send(answering(estimator, id, :confirm)) fails e and e.kind is :forbidden
+  })
+}
+
+test "a confirmed order can't be withdrawn, deleted or declined" {
+  play(() => {
+    (estimator, ann) = (open_shop(), joined("ann"))
+    id = accept_lowest(ann)
+    estimator.send(answering(estimator, id, :confirm))
+    expect ann.send(reopening(ann, id)) fails e and e.message.contains("can't be withdrawn")
+    expect ann.send(Server.quotes.delete(Seen.of(quote_of(ann, id)))) fails e
+      and e.message == "This quote has already been confirmed."
+    expect estimator.send(answering(estimator, id, :decline)) fails e
+      and e.message == "This order has already been confirmed."
+  })
+}
+
+test "an old screen can't confirm an order that was withdrawn, or swapped for another version" {
+  play(() => {
+    (estimator, ann) = (open_shop(), joined("ann"))
+    id = accept_lowest(ann)
+    confirming = answering(estimator, id, :confirm)
+    ann.send(reopening(ann, id))
+    expect estimator.send(Server.orders.one(id)) fails e and e.kind is :not_found
+    expect estimator.send(confirming) fails e and e.message.contains("may have withdrawn it")
+    ann.send(Server.accepting.accept(Seen.of(choices(ann, id)[1])))
+    expect estimator.send(confirming) fails e and e.code == "changed_elsewhere"
+  })
+}
+
+test "after the rates change, an estimator has to look again, and confirms the accepted price" {
+  play(() => {
+    (estimator, ann) = (open_shop(), joined("ann"))
+    id = accept_lowest(ann)
+    confirming = answering(estimator, id, :confirm)
+    set_offset_setup(estimator, 210)
+    expect estimator.send(confirming) fails e and e.code == "changed_elsewhere"
+    estimator.send(answering(estimator, id, :confirm))
+    expect quote_of(ann, id).stage is :confirmed(acceptance, _) and acceptance.offer.price == 320
+  })
+}
+
+test "if an order is confirmed, declined and withdrawn at once, just one of those happens" {
+  play(() => {
+    people = [open_shop(), invited("eve", :estimator).0, joined("ann")]
+    id = accept_lowest(people[2])
+    moves = [
+      answering(people[0], id, :confirm),
+      answering(people[1], id, :decline),
+      reopening(people[2], id),
+    ]
+    simulate(only: [], () => {
+      replies = tasks.map_index(3, i => people[i].post_call(moves[i]))
+      expect replies.count(reply => reply.status() == 200) == 1
+      winner = replies.find_where(reply => reply.status() == 200) else never
+      expect quote_of(people[2], id).stage.status().name
+        == ["confirmed", "declined", "open"][winner]
+    })
+  })
+}
+
+test "an acceptance and its press are saved together, even if the server crashes" {
+  play(() => {
+    (estimator, ann) = (open_shop(), joined("ann"))
+    id = ann.send(Server.quotes.ask(program))
+    call = Server.accepting.accept(Seen.of(choices(ann, id)[0]))
+    same_call = ann.with_header("idempotency-key", "k1")
+    _ = simulate(() => same_call.post_call(call))
+    same_call.send(call)
+    order = estimator.send(Server.orders.one(id))
+    expect order.review.quote.revision == 2 and order.job.press.name == "Offset"
+  })
+}
