@@ -13,14 +13,13 @@ import ./state { Quote, State }
 pub data Review { quote: ShownQuote, price_today: Usd? }
 
 // `job` is on the press that priced it, at the rates of that time.
-pub data Order { review: Review, customer: Text, email: Text, job: Costing }
+pub data Order { review: Review, customer: Text, job: Costing }
 
 export query one(estimator: Staff, db: State, id: Text) -> Order {
   order = access.order(db, estimator, id)
   Order {
     review: review_of(db, order),
     customer: account.name_of(db, order.customer_id),
-    email: order.acceptance.email,
     job: Costing(access.job_press(db, estimator, order), order.acceptance.offer.booklet),
   }
 }

@@ -3,14 +3,14 @@ import server/scenarios { anonymous }
 import ./account { joined, signed_in }
 import ./main { play }
 import ./people { invited }
-import ./sample_shop { digital, offset }
+import ./sample_shop { digital, offset, open_shop }
 
 test "an estimator sees each press and its rates" with scenarios, test_tabs {
   play(() => {
     estimator = signed_in("admin")
     for press in [offset, digital] { _ = estimator.send(Server.presses.add(press)) }
     tab = estimator.open_tab("/presses")
-    expect tab.texts(css("tbody tr"))
+    expect tab.texts(css(".rate-list tbody tr"))
       == ["Digital $20.00 $0.100 4 25", "Offset $200.00 $0.120 16 250"]
   })
 }
@@ -53,12 +53,12 @@ test "an estimator adds a press, changes it and removes it" with scenarios, test
     expect tab.is_visible("No presses yet")
     fill_in_riso(tab)
     tab.click("Save")
-    expect tab.texts(css("tbody tr")) == ["Riso $12.50 $0.045 8 50"]
+    expect tab.texts(css(".rate-list tbody tr")) == ["Riso $12.50 $0.045 8 50"]
 
     tab.click("Edit Riso")
     tab.type("Batch size", "100")
     tab.click("Save")
-    expect tab.texts(css("tbody tr")) == ["Riso $12.50 $0.045 8 100"]
+    expect tab.texts(css(".rate-list tbody tr")) == ["Riso $12.50 $0.045 8 100"]
 
     tab.click("Remove Riso")
     tab.click("Remove")
@@ -93,5 +93,15 @@ test "an old screen can't overwrite or remove a press that has changed" with sce
     as_it_was = Seen.of(ListedPress { id, press: digital })
     expect admin.send(Server.presses.remove(as_it_was)) fails e and e.code == "changed_elsewhere"
     expect admin.send(Server.presses.list()) == [ListedPress { id, press: offset }]
+  })
+}
+
+test "an estimator tries a job on every press" with scenarios, test_tabs {
+  play(() => {
+    tab = open_shop().open_tab("/presses")
+    rows = css(".comparison tbody tr")
+    expect tab.texts(rows) == ["Offset Cheapest 2 2 1,000 $320.00", "Digital 8 20 4,000 $420.00"]
+    tab.type("Copies", "90")
+    expect tab.texts(rows) == ["Digital Cheapest 8 4 800 $100.00", "Offset 2 1 500 $260.00"]
   })
 }

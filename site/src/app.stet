@@ -4,6 +4,7 @@ import site
 import ./layout { Entrance }
 import ./account_screen
 import ./new_quote_screen
+import ./order_screen
 import ./people_screen
 import ./presses_screen
 import ./quote_screen

@@ -7,6 +7,12 @@ import ./words { dollars, fine_dollars }
 const most_pages_drawn = 64
 
 pub view OfferSummary(offer: Offer) {
+  <OfferPrice offer={offer}/>
+  <BlankPages pages={offer.booklet.pages} blank={offer.blank_pages}/>
+  <SpareCopies copies={offer.booklet.copies} spare={offer.spare_copies}/>
+}
+
+pub view OfferPrice(offer: Offer) {
   live per_copy = FineUsd.units(offer.price.units * 10).div(offer.booklet.copies, :half_up)
 
   <div class="offer">
@@ -14,8 +20,6 @@ pub view OfferSummary(offer: Offer) {
     <p class="total">{dollars(offer.price)}</p>
     <p class="muted">"{fine_dollars(@per_copy)} a copy"</p>
   </div>
-  <BlankPages pages={offer.booklet.pages} blank={offer.blank_pages}/>
-  <SpareCopies copies={offer.booklet.copies} spare={offer.spare_copies}/>
 }
 
 view BlankPages(pages: Int, blank: Int) {

@@ -3,8 +3,10 @@ import calls
 import icons { Icon }
 import extra/data_table { column }
 import widgets/dialog
+import ../../share/booklet { Booklet, Copies, Pages }
 import ../../src/presses { ListedPress }
-import ./layout { Shell }
+import ./layout { Field, Shell }
+import ./press_comparison { PressComparison }
 import ./press_forms { EditPressDialog, NewPressDialog }
 import ./words { dollars, fine_dollars }
 
@@ -31,6 +33,7 @@ view PressesScreen() at "/presses" in Shell {
     </div>
   } else {
     <PressTable listed={@listed} on.open={@editing_id = value}/>
+    <TryAJob/>
   }
   if @is_adding { <NewPressDialog on.close={@is_adding = false}/> }
   if @listed.first_where(row => row.id == @editing_id) is some(row) {
@@ -50,7 +53,7 @@ view PressTable(listed: List<ListedPress>, on.open: Text) {
   live table =
     data_table.table(listed, row => row.id, @columns, default_sort: "press.name", is_paged: false)
 
-  <data_table.Table table={@table} label="Rate list">
+  <data_table.Table table={@table} label="Rate list" class="rate-list">
     view cell(row, field) {
       match field {
         "press.rates.setup_cost" => "{dollars(row.press.rates.setup_cost)}"
@@ -82,4 +85,22 @@ view PressButtons(listed: ListedPress, on.open) {
   >
     <Icon name={icons.trash}/>
   </button>
+}
+
+view TryAJob() {
+  var pages: Pages? = 32
+  var copies: Copies? = 500
+
+  <section>
+    <h2>"Which press wins?"</h2>
+    <div class="field-row short-form">
+      <Field label="Pages" inputmode="numeric" value={edit @pages}/>
+      <Field label="Copies" inputmode="numeric" value={edit @copies}/>
+    </div>
+    if @pages is some(pages) and @copies is some(copies) {
+      <PressComparison booklet={Booklet { pages, copies }}/>
+    } else {
+      <p class="muted">"Enter up to 1,000 pages and 100,000 copies."</p>
+    }
+  </section>
 }
