@@ -22,6 +22,11 @@ pub type Stage =
 
 pub type Status = open | accepted | confirmed | declined
 
+// Orders that are waiting are listed oldest first, and any others newest first.
+pub fn Status.usual_sort(self) -> Str {
+  if self is :accepted { "accepted_at" } else { "-accepted_at" }
+}
+
 pub fn Stage.status(self) -> Status {
   match self {
     :open => :open

@@ -25,6 +25,7 @@ form > p, .stack > p { margin: 0 }
 .short-form { max-width: 30rem }
 .field-row { display: grid; grid-auto-flow: column; grid-auto-columns: minmax(0, 1fr); gap: 0.75rem }
 .badge.same { background: var(--same); color: var(--same-text) }
+nav .count { padding: 0.05em 0.45em; border-radius: 1em; background: var(--primary-text); color: var(--background); font-size: 0.8em; font-weight: 600 }
 .stale { opacity: 0.5; transition: opacity 0.2s 0.3s }
 
 .with-aside { display: grid; grid-template-columns: minmax(0, 1fr); gap: 2rem; align-items: start }

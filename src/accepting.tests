@@ -35,7 +35,9 @@ fn send_accept(customer: TestClient, choice: Choice) {
 // Asks for the program, accepts its lowest price, and returns the quote's id.
 pub fn accept_lowest(customer: TestClient, title: Str = "Program") -> Text {
   id = customer.send(Server.quotes.ask(Details { ..program, title }))
-  send_accept(customer, choices(customer, id)[0])
+  versions = choices(customer, id)
+  lowest = versions.min_by(it => (it.offer.price, -it.offer.booklet.pages)) else never
+  send_accept(customer, lowest)
   id
 }
 

@@ -3,7 +3,7 @@
 import calls
 import server/backend { Staff, User }
 import server/private_rows { Private }
-import ../share/quote { Acceptance }
+import ../share/quote { Acceptance, Status }
 import ./state { Press, Quote, State }
 
 // ## Customers
@@ -62,6 +62,11 @@ pub fn order(db: State, estimator: Staff, id: Str) -> Order {
   }
 
   fail calls.not_found("There's no such order. Its customer may have withdrawn it.")
+}
+
+pub fn orders(db: State, estimator: Staff, status: Status) -> List<Order> {
+  if status is :open { return [] }
+  db.quotes.all_with_key(it => it.status, status.name).keys().map(id => order(db, estimator, id))
 }
 
 pub fn job_press(db: State, estimator: Staff, accepted: Order) -> Press {

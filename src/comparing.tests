@@ -63,7 +63,7 @@ test "a customer changes their request, and then deletes it" {
 
     tab.click("Delete")
     tab.click("Delete it")
-    expect tab.address() == "/" and tab.is_visible("No quotes yet")
+    expect tab.address() == "/quotes" and tab.is_visible("No quotes yet")
   })
 }
 

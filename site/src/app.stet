@@ -1,10 +1,13 @@
 // The page. Each screen is a view with an address, in one of the files that's imported here.
 import calls { CallError }
+import router
 import site
-import ./layout { Entrance }
+import ../../src/account
+import ./layout { Entrance, Shell }
 import ./account_screen
 import ./new_quote_screen
 import ./order_screen
+import ./orders_screen
 import ./people_screen
 import ./presses_screen
 import ./quote_screen
@@ -13,6 +16,15 @@ import ./reset_screens
 import ./sign_in { SignInForm }
 
 const config = site.Config {}
+
+// Sends each person to the list that they work from.
+view Home() at "/" in Shell {
+  live is_estimator = await Server.account.is_estimator()
+
+  task move_on {
+    router.replace(if @is_estimator { "/orders" } else { "/quotes" })
+  }
+}
 
 // This takes a screen's place if there's no such address, or if a query that the screen awaits is
 // refused.

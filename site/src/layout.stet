@@ -5,6 +5,7 @@ import router
 import widgets/dialog
 import widgets/toasts
 import ../../src/account
+import ../../src/order_list
 import ./sign_in { SignInAgain }
 
 // Goes around every screen.
@@ -40,7 +41,7 @@ pub view Shell(children: view()) in Layout {
     <header>
       <a class="brand" href="/"><Inks/>"Nearby Cheaper Booklet"</a>
       <nav>
-        <SectionLink section="quotes" href="/">
+        <SectionLink section="quotes">
           <Icon name={icons.book_open}/>"My quotes"
         </SectionLink>
         if @is_estimator { <EstimatorLinks/> }
@@ -58,14 +59,23 @@ pub view Shell(children: view()) in Layout {
 }
 
 view EstimatorLinks() {
-  <SectionLink section="presses" href="/presses"><Icon name={icons.printer}/>"Presses"</SectionLink>
-  <SectionLink section="people" href="/people"><Icon name={icons.users}/>"People"</SectionLink>
+  live waiting = Server.order_list.waiting_count()
+
+  <SectionLink section="orders">
+    <Icon name={icons.inbox}/>
+    <span>
+      "Orders"
+      if @waiting is some(count) and count > 0 { " " <span class="count">{count}</span> }
+    </span>
+  </SectionLink>
+  <SectionLink section="presses"><Icon name={icons.printer}/>"Presses"</SectionLink>
+  <SectionLink section="people"><Icon name={icons.users}/>"People"</SectionLink>
 }
 
-view SectionLink(section: Str, children: view(), ...a) {
-  live is_current = (router.segments().first() else "quotes") == section
+view SectionLink(section: Str, children: view()) {
+  live is_current = router.segments().first() == section
 
-  <a aria-current={if @is_current { "page" }} ...>
+  <a href="/{section}" aria-current={if @is_current { "page" }}>
     children()
   </a>
 }

@@ -39,7 +39,7 @@ view NewQuoteScreen() at "/quotes/new" in Shell {
     >
       <QuoteFields details={edit @draft}/>
       <footer>
-        <button type="button" on.click={router.push("/")}>"Cancel"</button>
+        <button type="button" on.click={router.push("/quotes")}>"Cancel"</button>
         <button class="primary">"Save and compare"</button>
       </footer>
     </form>

@@ -87,7 +87,7 @@ view OpenQuoteButtons(shown: ShownQuote) {
       on.click={
         if await dialog.confirm("Delete this quote?", accept: "Delete it", is_destructive: true) {
           await Server.quotes.delete(@decision.seen)
-          router.replace("/")
+          router.replace("/quotes")
         }
       }
     >

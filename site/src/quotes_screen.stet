@@ -7,7 +7,7 @@ import ./badges { StatusBadge }
 import ./layout { Shell }
 import ./words { dollars }
 
-view QuotesScreen() at "/" in Shell {
+view QuotesScreen() at "/quotes" in Shell {
   live rows = await Server.quotes.mine()
 
   <title>"My quotes"</title>
