@@ -20,18 +20,22 @@ form > p, .stack > p { margin: 0 }
 
 .brand { font-family: var(--font-heading); font-size: 1.15rem }
 .brand .inks { width: 1.9rem; height: 1.9rem; flex: none; fill-opacity: 0.8 }
-.entrance > .brand { display: flex; gap: 0.6rem; align-items: center; justify-content: center; margin-top: 6vh; font-size: 1.4rem; font-weight: 600; color: inherit; text-decoration: none }
-.entrance .inks { width: 2.75rem; height: 2.75rem }
+.letterhead > .brand { display: flex; gap: 0.6rem; align-items: center; justify-content: center; margin-top: 6vh; font-size: 1.4rem; font-weight: 600; color: inherit; text-decoration: none }
+.letterhead .inks { width: 2.75rem; height: 2.75rem }
 .short-form { max-width: 30rem }
 .field-row { display: grid; grid-auto-flow: column; grid-auto-columns: minmax(0, 1fr); gap: 0.75rem }
 .badge.same { background: var(--same); color: var(--same-text) }
 nav .count { padding: 0.05em 0.45em; border-radius: 1em; background: var(--primary-text); color: var(--background); font-size: 0.8em; font-weight: 600 }
+.full-width { width: 100% }
+.comparison .badge { margin-inline: 0.25rem 0 }
+.rate-list td button { margin-inline: 0 }
 .stale { opacity: 0.5; transition: opacity 0.2s 0.3s }
 
-.with-aside { display: grid; grid-template-columns: minmax(0, 1fr); gap: 2rem; align-items: start }
+/* On a phone, the aside comes between the first part and the rest. */
+.with-aside { display: grid; grid-template-columns: minmax(0, 1fr); gap: 1.25rem 2rem; align-items: start }
 @media (min-width: 56rem) {
-  .with-aside { grid-template-columns: minmax(0, 1fr) 22rem }
-  .with-aside > aside { position: sticky; top: 5rem }
+  .with-aside { grid-template-columns: minmax(0, 1fr) 22rem; grid-template-rows: auto 1fr }
+  .with-aside > aside { position: sticky; top: 5rem; grid-area: 1 / 2 / span 2 }
 }
 
 .sign-in { width: 100%; max-width: 24rem; margin-inline: auto }

@@ -23,8 +23,9 @@ fn stops(prices: PriceList, request: Request, suggested: [Suggestion], axis: Axi
   var counts = Set.of(suggested.map(suggestion => axis.count(suggestion.offer.booklet)))
   counts.add(asked)
 
-  // These span the range, and each moves up to the last count before the price rises.
-  for count in [low, (low + asked) / 2, (asked + high) / 2, high] {
+  // The lowest price is already there. These span the rest of the range, and each moves up to the
+  // last count before the price rises.
+  for count in [(low + asked) / 2, (asked + high) / 2, high] {
     start = axis.resize(request.booklet, count)
     counts.add(axis.count(suggestions.grow(prices, request, start, axis, prices.price(start))))
   }

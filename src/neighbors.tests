@@ -17,7 +17,7 @@ test "any request gets a small grid, within its bends" (
 ) {
   found = Neighbors(prices_of([first, second]), request)
   offers = found.grid.flat_map(row => row)
-  expect offers.size <= 81
+  expect offers.size <= 64
   expect offers.all(offer => request.allows(offer.booklet))
   expect offers.has(found.asked)
   expect found.suggestions.all(suggestion => offers.has(suggestion.offer))

@@ -3,7 +3,7 @@ import calls { CallError }
 import router
 import site
 import ../../src/account
-import ./layout { Entrance, Shell }
+import ./layout { Layout, Letterhead, Shell }
 import ./account_screen
 import ./new_quote_screen
 import ./order_screen
@@ -28,12 +28,14 @@ view Home() at "/" in Shell {
 
 // This takes a screen's place if there's no such address, or if a query that the screen awaits is
 // refused.
-view ErrorPage(error: CallError) at else in Entrance {
+view ErrorPage(error: CallError) at else in Layout {
   // If a session has just ended, the layout is already offering a sign-in.
   if error.kind is :signed_out and not Server.session_ended {
-    <SignInForm/>
+    <Letterhead><SignInForm/></Letterhead>
   } else {
-    <h1>{error.message}</h1>
-    <a href="/">"Back to the start"</a>
+    <div class="empty">
+      <h1>{error.message}</h1>
+      <a class="button" href="/">"Back to the start"</a>
+    </div>
   }
 }

@@ -36,7 +36,6 @@ pub view Chooser(shown: ShownQuote, neighbors: Neighbors) {
           "Nothing in that range costs less. Letting it bend further may find a saving."
         </p>
       }
-      if @offers.size > 1 { <PriceGrid neighbors={neighbors} picked={edit @picked}/> }
     </div>
     <aside class="card stack" aria-label="Your choice">
       // New rates can move the grid. No other version is put in the place of the one that's gone.
@@ -52,6 +51,9 @@ pub view Chooser(shown: ShownQuote, neighbors: Neighbors) {
         </p>
       }
     </aside>
+    if @offers.size > 1 {
+      <div class="stack"><PriceGrid neighbors={neighbors} picked={edit @picked}/></div>
+    }
   </div>
 }
 

@@ -3,28 +3,28 @@ import avatar { Avatar }
 import icons { Icon }
 import router
 import widgets/dialog
-import widgets/toasts
 import ../../src/account
 import ../../src/order_list
 import ./sign_in { SignInAgain }
 
 // Goes around every screen.
-view Layout(children: view()) {
+pub view Layout(children: view()) {
   <title>"The Nearby Cheaper Booklet"</title>
   if Server.session_ended { <SignInAgain/> }
 
   // An invisible screen keeps its typing and its scroll position.
   <div class.signed-out={Server.session_ended}>children()</div>
   <dialog.ConfirmDialog/>
-  <toasts.ToastList/>
 
   // The last title wins, and the screen's may be private.
   if Server.session_ended { <title>"Sign in again"</title> }
 }
 
 // Goes around the screens that a visitor can reach.
-pub view Entrance(children: view()) in Layout {
-  <main class="flow narrow entrance">
+pub view Entrance(children: view()) in Layout { <Letterhead>children()</Letterhead> }
+
+pub view Letterhead(children: view()) {
+  <main class="flow narrow letterhead">
     <a class="brand" href="/"><Inks/>"The Nearby Cheaper Booklet"</a>
     children()
   </main>

@@ -29,9 +29,15 @@ view OrderScreen(id: Text) at "/orders/{id}" in Shell {
     </hgroup>
   </header>
   <div class="with-aside">
+    <div class="card"><Progress shown={@shown}/></div>
+    <aside class="card stack" aria-label="Accepted version">
+      <OfferPrice offer={acceptance.offer}/>
+      if @shown.stage is :accepted(_) {
+        <AnswerForm review={@order.review} offer={acceptance.offer}/>
+      }
+    </aside>
     <div class="stack">
       <JobTicket job={@order.job}/>
-      <div class="card"><Progress shown={@shown}/></div>
       if @shown.stage is :accepted(_) {
         <div class="card stack">
           <h2>"At today's rates"</h2>
@@ -39,19 +45,13 @@ view OrderScreen(id: Text) at "/orders/{id}" in Shell {
         </div>
       }
     </div>
-    <aside class="card stack" aria-label="Accepted version">
-      <OfferPrice offer={acceptance.offer}/>
-      if @shown.stage is :accepted(_) {
-        <AnswerForm review={@order.review} offer={acceptance.offer}/>
-      }
-    </aside>
   </div>
 }
 
 view JobTicket(job: Costing) {
   (rates, run) = (job.press.rates, job.run)
 
-  <div class="card stack ticket">
+  <div class="card stack">
     <h2>"Priced on {job.press.name}"</h2>
     <dl class="stats">
       <div>

@@ -10,13 +10,13 @@ pub view PressComparison(booklet: Booklet) {
   live costings = calls.keep_previous(@latest)
   live winner = @costings.value?.first()?.press.name
   live columns = [
-    column("press.name", "Press"),
+    column("press.name", "Press", cell_class: "wrap"),
     column("run.sheets_per_copy", "Sheets a copy"),
     column("run.batches", "Batches"),
     column("run.sheets", "Sheets"),
     column("run.price", "Price"),
   ]
-  live table = data_table.table(@costings.value, row => row.press.name, @columns, is_paged: false)
+  live table = data_table.table(@costings.value, row => row.press.name, @columns)
 
   if @latest.failure is some(error) {
     <p class="muted">{error.message}</p>
@@ -42,4 +42,5 @@ pub view PressComparison(booklet: Booklet) {
       }
     }
   </data_table.Table>
+  if @table.page_count > 1 { <data_table.Footer table={@table}/> }
 }

@@ -11,4 +11,4 @@ li:not(:last-child)::after { content: ""; position: absolute; inset-inline-start
 .to-come::before { border: 2px dotted }
 
 p { margin: 0 }
-blockquote { margin: 0.5rem 0 0; white-space: pre-wrap; overflow-wrap: anywhere }
+blockquote { width: fit-content; margin: 0.5rem 0 0; padding: 0.5rem 0.75rem; border-radius: var(--radius); background: var(--muted); color: inherit; white-space: pre-wrap; overflow-wrap: anywhere }

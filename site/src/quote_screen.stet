@@ -66,9 +66,9 @@ view AcceptedQuote(shown: ShownQuote, offer: Offer) {
     <aside class="card stack" aria-label="Your choice">
       <OfferSummary offer={offer}/>
       if shown.stage is :accepted(_) {
-        <button on.click={await withdraw()}>"Withdraw"</button>
+        <button class="full-width" on.click={await withdraw()}>"Withdraw"</button>
       } else if shown.stage is :declined(_, _) {
-        <button class="primary" on.click={await Server.accepting.reopen(@decision.seen)}>
+        <button class="primary full-width" on.click={await Server.accepting.reopen(@decision.seen)}>
           "Choose again"
         </button>
       }

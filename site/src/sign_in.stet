@@ -24,13 +24,13 @@ pub view SignInForm() {
           required
           autocomplete="current-password"
         />
-        <button class="primary">"Sign in"</button>
+        <button class="primary full-width">"Sign in"</button>
         // This loads a new page, so that SignInAgain doesn't stay over it.
         <a href="/forgot-password" rel="external">"Forgot your password?"</a>
       </form>
     }
     if anyone_may_join {
-      <button on.click={@is_joining = not @is_joining}>
+      <button class="full-width" on.click={@is_joining = not @is_joining}>
         if @is_joining { "Back" } else { "Create an account" }
       </button>
     }
@@ -73,7 +73,7 @@ view JoinForm() {
         <Field label="Code" name="code" required autocomplete="one-time-code" autofocus/>
       }
     </fieldset>
-    <button class="primary">"Join"</button>
+    <button class="primary full-width">"Join"</button>
   </form>
 }
 
