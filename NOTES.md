@@ -34,4 +34,5 @@ Prices:
 - A customer can withdraw an accepted quote until it's confirmed, and can reopen a declined one. Either makes it open again, at today's prices, and takes it off the estimators' lists.
 - Only an open quote can be changed or deleted.
 - An estimator has to give a reason to decline, and the customer sees it.
+- A customer is mailed a link when their quote is confirmed or declined. Estimators get no mail, and see a count of what is waiting.
 - An estimator can have quotes of their own, as for a customer at the counter, and may confirm those too.

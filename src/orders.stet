@@ -6,6 +6,7 @@ import ../share/money { Usd }
 import ../share/quote { Answer, Note, ShownQuote, Stage }
 import ./access
 import ./account
+import ./order_mail
 import ./presses { Costing }
 import ./state { Quote, State }
 
@@ -56,4 +57,5 @@ export mutation answer(
   }
 
   db.save_quote(order.id, order.customer_id, Quote { ..order.quote, stage })
+  order_mail.queue(edit tx, order.acceptance.email, order.id, is_confirmed: verdict is :confirm)
 }

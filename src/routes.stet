@@ -5,6 +5,7 @@ import ./accepting
 import ./account
 import ./account_mail
 import ./order_list
+import ./order_mail
 import ./orders
 import ./people
 import ./presses
@@ -32,6 +33,7 @@ pub fn add(edit router: backend.Router) {
   backend.add_sign_out(edit router, database)
   router.background(() => account_mail.send_codes(database))
   router.background(() => account_mail.send_links(database))
+  router.background(() => order_mail.send_queued())
 }
 
 // Says who sent each request.
