@@ -1,4 +1,4 @@
-import test_tabs { open_tab }
+import test_tabs { css, open_tab }
 import server/scenarios { TestClient, anonymous, checkpoint }
 import ./account { mailed_code, signed_in }
 import ./main { play }
@@ -27,13 +27,18 @@ test "an admin invites an estimator, demotes them, and disables them" with scena
     office.type("Their email", "ann@example.com")
     office.type("Their role", "estimator")
     office.click("Invite")
+    expect office.texts(css("tbody tr"))
+      == ["Admin admin@example.com Admin Active", "ann ann@example.com Estimator Invited"]
     anonymous().send(Server.reset.set_password(mailed_code("ann", since), "a-password"))
 
     ann = signed_in("ann")
     expect ann.send(Server.people.list()).size == 2
-    office.click("Make ann@example.com customer")
+    office.click("Change ann@example.com")
+    office.click("Make customer")
     expect ann.send(Server.people.list()) fails e and e.kind is :forbidden
-    office.click("Disable ann@example.com")
+    office.click("Change ann@example.com")
+    office.click("Disable")
+    expect office.texts(css("tbody tr"))[1] == "ann ann@example.com Customer Disabled"
     expect ann.send(Server.people.list()) fails e and e.kind is :signed_out
   })
 }
