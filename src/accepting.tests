@@ -86,6 +86,7 @@ test "a price that changes on the screen takes a second press" with test_tabs {
     tab = open_program(joined("ann"))
     set_offset_setup(estimator, 210)
     wait(3s)
+    expect tab.is_visible("The shop's prices have changed. This was $470.00.")
     tab.click("Accept for $480.00")
     expect tab.has_text(css("aside"), "has changed since") and tab.is_visible("Open")
     tab.click("Accept for $480.00")

@@ -60,8 +60,14 @@ pub view Chooser(shown: ShownQuote, neighbors: Neighbors) {
 // If the price changes while this is on the screen, the next press is stopped, and says so.
 view AcceptForm(choice: accepting.Choice) {
   live decision = calls.deciding_on(choice)
+  var first_price = choice.offer.price
 
   <form on.submit={await Server.accepting.accept(@decision.seen)}>
+    if choice.offer.price != @first_price {
+      <p class="alert warning" role="status">
+        "The shop's prices have changed. This was {dollars(@first_price)}."
+      </p>
+    }
     <button class="primary full-width">"Accept for {dollars(choice.offer.price)}"</button>
     <small class="muted">
       "Accepting holds this price. You can withdraw until the shop confirms."
