@@ -17,6 +17,13 @@ export mutation accept(user: User, edit db: State, edit tx: Tx, seen: Seen<Choic
       and today.price(seen.value.offer.booklet) == seen.value.offer.price
   }
 
+  // Nobody is bound to a version or a price that they didn't choose.
+  claim if succeeds {
+    db.quotes.row(seen.value.quote_id) is some(stored)
+      and access.for_customer(user, stored)?.stage is some(:accepted(taken))
+      and taken.offer == seen.value.offer
+  }
+
   id = seen.value.quote_id
   saved = open_quote(db, user, id)
   prices = db.price_list() else fail calls.invalid("The shop has no prices at the moment.")

@@ -8,12 +8,28 @@ pub type Reason = more_for_the_money | fewer_pages | fewer_copies | lowest_price
 pub data Suggestion { reason: Reason, offer: Offer }
 
 pub fn for_request(prices: PriceList, request: Request) -> List<Suggestion> {
+  claim every found in result { is_honest(prices, request, found) }
+
   lowest = suggest(prices, request, :lowest_price)
   Reason.all.filter_map(reason => {
     version = try suggest(prices, request, reason)
     if reason is not :lowest_price and lowest == version { return none }
     Suggestion { reason, offer: prices.offer(version) }
   })
+}
+
+spec fn is_honest(prices: PriceList, request: Request, found: Suggestion) -> Bool {
+  (version, asked) = (found.offer.booklet, request.booklet)
+  is_as_described = if found.reason is :more_for_the_money {
+    found.offer.price == prices.price(asked)
+      and version.pages >= asked.pages
+      and version.copies >= asked.copies
+      and version != asked
+  } else {
+    found.offer.price < prices.price(asked)
+  }
+
+  is_as_described and request.allows(version) and found.offer.price == prices.price(version)
 }
 
 fn suggest(prices: PriceList, request: Request, reason: Reason) -> Booklet? {
