@@ -17,21 +17,21 @@ test "an order keeps the costing that it was accepted on, beside today's" {
   play(() => {
     (estimator, ann) = (open_shop(), joined("ann"))
     id = ann.send(Server.quotes.ask(program))
-    ann.send(Server.accepting.accept(Seen.of(choices(ann, id)[1])))
+    ann.send(Server.accepting.accept(Seen.of(choices(ann, id)[4])))
     set_offset_setup(estimator, 300)
 
     tab = estimator.open_tab("/orders/{id}")
     expect tab.is_visible("{reference(id)} for ann (ann@example.com)")
       and tab.is_visible("Matte paper.")
-    expect tab.texts(css(".offer > *")) == ["32 pages × 520 copies", "$380.00", "$0.731 a copy"]
+    expect tab.texts(css(".offer > *")) == ["34 pages × 520 copies", "$470.00", "$0.904 a copy"]
     expect tab.texts(css(".stats > div")) == [
-      "Sheets a copy 2 16 pages each, 0 left blank",
+      "Sheets a copy 3 16 pages each, 14 left blank",
       "Batches 3 250 copies each, 230 spare",
-      "Sheets in all 1,500 $0.120 each, $200.00 setup",
+      "Sheets in all 2,250 $0.120 each, $200.00 setup",
     ]
-    expect tab.has_text(css(".alert"), "At today's rates this would be $440.00.")
+    expect tab.has_text(css(".alert"), "At today's rates this would be $492.50.")
     expect tab.texts(css("tbody tr"))
-      == ["Digital Cheapest 8 21 4,200 $440.00", "Offset 2 3 1,500 $480.00"]
+      == ["Digital Cheapest 9 21 4,725 $492.50", "Offset 3 3 2,250 $570.00"]
 
     for press in estimator.send(Server.presses.list()) {
       estimator.send(Server.presses.remove(Seen.of(press)))

@@ -30,6 +30,7 @@ test "a quote shows its suggestions, and the grid of nearby prices" {
       "38 $380.00 Save $90.00 $470.00 Same price $470.00 Same price",
     ]
     expect (tab.count(css("td .cheaper")), tab.count(css("td .same"))) == (5, 4)
+    expect tab.texts(css(".choice .success")) == ["Save $90.00", "Save $90.00", "Save $150.00"]
   })
 }
 
@@ -48,6 +49,8 @@ test "picking a version shows what it pays for" {
       "No spare copies: every batch is full.",
     ]
     expect tab.attribute("38 pages × 500 copies for $380.00", "aria-pressed") == "true"
+    expect tab.texts(css("[aria-pressed=true] strong"))
+      == ["Trim the quantity", "$380.00", "$380.00"]
   })
 }
 

@@ -10,6 +10,20 @@ test "the grid stops at the request, and wherever the price is about to rise" {
     == ["320.00 380.00 380.00", "380.00 470.00 470.00", "380.00 470.00 470.00"]
 }
 
+test "a wide range is spanned evenly, with the nearest steps as well" {
+  request = Request {
+    ..program_request,
+    fewer_pages: 20,
+    more_pages: 20,
+    fewer_copies: 200,
+    more_copies: 200,
+  }
+
+  grid = Neighbors(prices_of([digital.rates]), request).grid
+  expect grid.map(row => row[0].booklet.pages) == [16, 24, 32, 34, 36, 44, 54]
+  expect grid[0].map(offer => offer.booklet.copies) == [325, 425, 500, 520, 525, 625, 720]
+}
+
 test "any request gets a small grid, within its bends" (
   first: Rates,
   second: Rates,

@@ -22,9 +22,12 @@ test "the cheapest press depends on the order, and not on its place in the list"
   expect quoted(presses, 34, 520) == (470, 14, 230)  // 200 + 3 × 750 × 0.12
 }
 
-test "of two presses that tie, the one that leaves fewer blank pages wins" {
+test "of two presses that tie, the one that wastes less wins" {
   wide = Rates { ..digital.rates, pages_per_sheet: 8 }
   expect quoted(each([wide, digital.rates], [digital.rates, wide]), 3, 25) == (22.5, 1, 0)
+
+  long = Rates { ..digital.rates, sheet_cost: 0.05, batch_size: 50 }
+  expect quoted(each([long, digital.rates], [digital.rates, long]), 4, 20) == (22.5, 0, 5)
 }
 
 test "a fraction of a cent is rounded up, once for the whole job" {
