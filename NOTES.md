@@ -29,8 +29,10 @@ Prices:
 - A booklet has 1 to 1,000 pages, and an order is for 1 to 100,000 copies. A bend stops at those limits.
 - A sheet can be priced to a tenth of a cent, and can't be free. A job's total is rounded up to a whole cent.
 - If presses tie on price, the one that leaves the fewest blank pages wins, and then the fewest spare copies.
+- A suggestion includes all the pages, and then all the copies, that cost nothing more and are within the bends.
 - No two presses have the same name, whatever its capitals.
 - An open quote follows the shop's rates. With no presses it's saved, but has no price and can't be accepted.
+- A change to the presses only stops an acceptance if it changes that version's price, blank pages or spare copies.
 - A customer can withdraw an accepted quote until it's confirmed, and can reopen a declined one. Either makes it open again, at today's prices, and takes it off the estimators' lists.
 - Only an open quote can be changed or deleted.
 - An estimator has to give a reason to decline, and the customer sees it.
