@@ -98,6 +98,15 @@ pub State is saved_state.Stored {
     )
     proved require kept_owners
 
+    only_open_quotes_change = quotes.all_changes(before.quotes, (_, was, now) => {
+      earlier = inside(was) else return true
+      earlier.stage is :open or inside(now)?.details == earlier.details
+    })
+
+    kept_details =
+      tx.keeps_rule("only an open quote can be changed or deleted", only_open_quotes_change)
+    proved require kept_details
+
     only_estimators_answer = quotes.all_changes(before.quotes, (_, was, now) => {
       not quote_rules.is_answered(inside(now))
         or (is_estimator and quote_rules.is_only_an_answer(inside(was), inside(now)))

@@ -59,6 +59,20 @@ test "only its customer can ask for, change, accept, withdraw or delete a quote"
   expect not is_allowed(user, db => db.quotes.put("1", quote_at(:open, owner: "bo")))
 }
 
+test "only an open quote can be changed or deleted" {
+  stage = each(
+    Stage.open,
+    Stage.accepted(taking()),
+    Stage.declined(taking(), answer),
+    Stage.confirmed(taking(), answer),
+  )
+
+  renamed = quote_at(:open, title: "Menu")
+  expect is_allowed("ann", stage, db => db.quotes.remove("1")) == (stage is :open)
+  expect is_allowed("ann", stage, db => db.quotes.put("1", renamed)) == (stage is :open)
+  expect may_move("ann", stage, :open) == (stage is not :confirmed(_, _))
+}
+
 test "only an estimator answers a quote, and just as it was accepted" {
   answered = each(Stage.confirmed(taking(), answer), Stage.declined(taking(), answer))
   expect may_move("eve", :accepted(taking()), answered)
