@@ -6,6 +6,9 @@ import ./rates { Rates }
 
 pub type PriceList { presses: List<Rates> } where presses.size > 0
 
+// Only claims can call this, so the rates stay private.
+pub spec fn PriceList.all_rates(self) -> [Rates] { @presses }
+
 pub fn PriceList.for_presses(presses: [Rates]) -> PriceList? {
   if presses.is_empty() { none } else { PriceList { presses } }
 }
@@ -17,6 +20,9 @@ pub fn PriceList.offer(self, booklet: Booklet) -> Offer {
   claim any press in @presses { press.run(booklet).gives(result) }
   claim every press in @presses { result.price <= press.run(booklet).price }
 
+  // Of those that tie, none leaves fewer blank pages, or as few and fewer spare copies.
+  claim every press in @presses { not beats(press, result) }
+
   runs = @presses.map(press => press.run(booklet))
   best = runs.min_by(run => run.rank()) else panic("a price list has a press")
   Offer {
@@ -25,6 +31,13 @@ pub fn PriceList.offer(self, booklet: Booklet) -> Offer {
     blank_pages: best.blank_pages,
     spare_copies: best.spare_copies,
   }
+}
+
+pub spec fn beats(press: Rates, offer: Offer) -> Bool {
+  run = press.run(offer.booklet)
+  if run.price != offer.price { return run.price < offer.price }
+  if run.blank_pages != offer.blank_pages { return run.blank_pages < offer.blank_pages }
+  run.spare_copies < offer.spare_copies
 }
 
 pub fn PriceList.price(self, booklet: Booklet) -> Usd { @offer(booklet).price }

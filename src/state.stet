@@ -4,7 +4,7 @@ import server/members
 import server/private_rows { Private }
 import server/saved_state
 import server/store
-import ../share/booklet { Offer }
+import ../share/booklet { Booklet, Offer }
 import ../share/quote { Details, ShownQuote, Stage }
 import ./price_list { PriceList }
 import ./quote_rules
@@ -147,11 +147,12 @@ pub State is saved_state.Stored {
   }
 }
 
-// The claim in main.stet lets only the rules call this.
-fn inside(row: Private<Quote>?) -> Quote? {
-  stored = try row
-  stored.read(private_rows.read_as(stored.owner))
+// The claim in main.stet lists the functions that may call this.
+fn opened<T: Copy + Owned>(stored: Private<T>) -> T {
+  stored.read(private_rows.read_as(stored.owner)) else panic("a row's owner can read it")
 }
+
+fn inside(row: Private<Quote>?) -> Quote? { opened(try row) }
 
 pub fn State.save_quote(edit self, id: Str, customer_id: Str, quote: Quote) {
   claim inside(@quotes.row(id)) is some(saved)
@@ -164,7 +165,29 @@ pub fn State.save_quote(edit self, id: Str, customer_id: Str, quote: Quote) {
 // Today's prices, or none if the shop has no presses. Anyone may have these, since a PriceList
 // doesn't give out its rates.
 pub fn State.price_list(self) -> PriceList? {
+  // It has the rates of every saved press, and no others.
+  claim (result is none) == @presses.entries().is_empty()
+  claim if result is some(today) {
+    today.all_rates() == @presses.entries().map(((_, stored)) => opened(stored).rates)
+  }
+
   PriceList.for_presses(@opened_presses().map(press => press.rates))
+}
+
+// Nobody is quoted a price that no saved press charges, or more than any of them would.
+pub proof fn every_price_uses_the_cheapest_press(db: State, booklet: Booklet) {
+  claim if db.price_list() is some(today) {
+    any (_, stored) in db.presses.entries() {
+      opened(stored).rates.run(booklet).gives(today.offer(booklet))
+    }
+  }
+
+  claim every id: Text {
+    if db.presses.row(id) is some(stored) {
+      db.price_list() is some(today)
+        and today.price(booklet) <= opened(stored).rates.run(booklet).price
+    }
+  }
 }
 
 // The press that makes one of today's offers. It stays private, so a caller can only save it.
@@ -177,6 +200,5 @@ pub fn State.press_behind(self, offer: Offer) -> Private<Press> {
 }
 
 fn State.opened_presses(self) -> List<Press> {
-  reader = private_rows.read_as(shop)
-  @presses.all().values().filter_map(stored => stored.read(reader))
+  @presses.all().values().map(stored => opened(stored))
 }

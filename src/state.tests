@@ -96,3 +96,15 @@ test "a confirmed quote never changes" {
   expect not is_allowed("ann", confirmed, db => db.quotes.remove("1"))
   expect not is_allowed("eve", confirmed, db => db.job_presses.put("1", saved_press(digital.rates)))
 }
+
+test "the price list has every saved press, whoever owns its row" {
+  var db = State {}
+  db.presses.insert("digital", saved_press(digital.rates))
+  db.presses.insert("offset", Private(each(shop, "eve"), Press {
+    name: "Offset",
+    rates: offset.rates,
+  }))
+
+  expect db.price_list()?.price(Booklet { pages: 34, copies: 90 }) == 110
+  expect db.price_list()?.price(Booklet { pages: 34, copies: 520 }) == 470
+}
