@@ -9,6 +9,40 @@ pub data Suggestion { reason: Reason, offer: Offer }
 
 pub fn for_request(prices: PriceList, request: Request) -> List<Suggestion> {
   claim every found in result { is_honest(prices, request, found) }
+  claim every found in result { is_full(prices, request, found.offer.booklet) }
+
+  // No heading and no version comes twice.
+  claim every i, found in result {
+    every earlier in result[..i] {
+      earlier.reason != found.reason and earlier.offer.booklet != found.offer.booklet
+    }
+  }
+
+  // No saving is missed: if any version in range is cheaper, one that's at least as cheap is shown.
+  claim every other: Booklet {
+    if request.allows(other) and prices.price(other) < prices.price(request.booklet) {
+      any found in result {
+        found.reason is :lowest_price and found.offer.price <= prices.price(other)
+      }
+    }
+  }
+
+  // If cutting just the pages, or just the copies, would save money, so does a version that's shown
+  // and cuts no deeper.
+  claim every axis: Axis {
+    every other: Booklet {
+      if request.allows(other) and saves_by_cutting(prices, request.booklet, other, axis) {
+        any found in result {
+          saves_by_cutting(prices, request.booklet, found.offer.booklet, axis)
+            and axis.count(found.offer.booklet) >= axis.count(other)
+        }
+      }
+    }
+  }
+
+  // If any version in range gives more for the same money, such a version is shown.
+  claim is_full(prices, request, request.booklet)
+    or any found in result { found.reason is :more_for_the_money }
 
   lowest = suggest(prices, request, :lowest_price)
   Reason.all.filter_map(reason => {
@@ -20,16 +54,38 @@ pub fn for_request(prices: PriceList, request: Request) -> List<Suggestion> {
 
 spec fn is_honest(prices: PriceList, request: Request, found: Suggestion) -> Bool {
   (version, asked) = (found.offer.booklet, request.booklet)
-  is_as_described = if found.reason is :more_for_the_money {
-    found.offer.price == prices.price(asked)
-      and version.pages >= asked.pages
-      and version.copies >= asked.copies
-      and version != asked
-  } else {
-    found.offer.price < prices.price(asked)
+  is_as_described = match found.reason {
+    :more_for_the_money => is_more_for_the_money(prices, asked, version)
+    :fewer_pages => saves_by_cutting(prices, asked, version, :pages)
+    :fewer_copies => saves_by_cutting(prices, asked, version, :copies)
+    :lowest_price => prices.price(version) < prices.price(asked)
   }
 
-  is_as_described and request.allows(version) and found.offer.price == prices.price(version)
+  // An offer has the blank pages and the spare copies, as well as the price.
+  is_as_described and request.allows(version) and found.offer == prices.offer(version)
+}
+
+spec fn saves_by_cutting(prices: PriceList, asked: Booklet, version: Booklet, axis: Axis) -> Bool {
+  cuts_only_that = match axis {
+    :pages => version.pages < asked.pages and version.copies >= asked.copies
+    :copies => version.copies < asked.copies and version.pages >= asked.pages
+  }
+
+  cuts_only_that and prices.price(version) < prices.price(asked)
+}
+
+// Whether a version already has all that's in range and would cost nothing more.
+spec fn is_full(prices: PriceList, request: Request, version: Booklet) -> Bool {
+  every other: Booklet {
+    not (request.allows(other) and is_more_for_the_money(prices, version, other))
+  }
+}
+
+spec fn is_more_for_the_money(prices: PriceList, asked: Booklet, version: Booklet) -> Bool {
+  prices.price(version) == prices.price(asked)
+    and version.pages >= asked.pages
+    and version.copies >= asked.copies
+    and version != asked
 }
 
 fn suggest(prices: PriceList, request: Request, reason: Reason) -> Booklet? {
@@ -49,6 +105,8 @@ fn more_for_the_money(prices: PriceList, request: Request) -> Booklet? {
       and prices.price(version) == prices.price(request.booklet)
   }
 
+  claim is_full(prices, request, result else request.booklet)
+
   filled = fill(prices, request, request.booklet)
   if filled == request.booklet { none } else { filled }
 }
@@ -56,9 +114,18 @@ fn more_for_the_money(prices: PriceList, request: Request) -> Booklet? {
 // The smallest cut along one axis that lowers the price.
 fn nearest_cheaper(prices: PriceList, request: Request, axis: Axis) -> Booklet? {
   claim if result is some(version) {
-    request.allows(version) and prices.price(version) < prices.price(request.booklet)
+    request.allows(version)
+      and saves_by_cutting(prices, request.booklet, version, axis)
+      and is_full(prices, request, version)
   }
 
+  claim every other: Booklet {
+    if request.allows(other) and saves_by_cutting(prices, request.booklet, other, axis) {
+      result is some(version) and axis.count(version) >= axis.count(other)
+    }
+  }
+
+  proof prices_never_fall(prices)
   budget = prices.price(request.booklet) - 0.01
   deepest_cut = axis.resize(request.booklet, axis.count(request.smallest()))
   if prices.price(deepest_cut) > budget { return none }
@@ -67,24 +134,18 @@ fn nearest_cheaper(prices: PriceList, request: Request, axis: Axis) -> Booklet? 
 
 fn lowest_price(prices: PriceList, request: Request) -> Booklet? {
   claim if result is some(version) {
-    request.allows(version) and prices.price(version) < prices.price(request.booklet)
+    request.allows(version)
+      and prices.price(version) < prices.price(request.booklet)
+      and is_full(prices, request, version)
   }
 
-  // No saving is missed.
   claim every other: Booklet {
     if request.allows(other) {
       prices.price(result else request.booklet) <= prices.price(other)
     }
   }
 
-  prove every other: Booklet {
-    if request.allows(other) { prices.price(request.smallest()) <= prices.price(other) }
-  } by {
-    if request.allows(other) {
-      price_list.less_never_costs_more(prices, request.smallest(), other)
-    }
-  }
-
+  proof prices_never_fall(prices)
   if prices.price(request.smallest()) >= prices.price(request.booklet) { return none }
   fill(prices, request, request.smallest())
 }
@@ -94,10 +155,11 @@ fn fill(prices: PriceList, request: Request, start: Booklet) -> Booklet {
   require request.allows(start)
   claim request.allows(result) and result.is_at_least(start)
   claim prices.price(result) == prices.price(start)
+  claim is_full(prices, request, result)
 
   budget = prices.price(start)
   filled = grow(prices, request, grow(prices, request, start, :pages, budget), :copies, budget)
-  proof price_list.less_never_costs_more(prices, start, filled)
+  proof prices_never_fall(prices)
   filled
 }
 
@@ -127,15 +189,31 @@ pub fn grow(
 ) -> Booklet {
   require request.allows(start) and prices.price(start) <= budget
   claim request.allows(result) and result.is_at_least(start) and prices.price(result) <= budget
+  claim result == axis.resize(start, axis.count(result))
+  claim axis.count(result) == axis.count(request.largest())
+    or prices.price(axis.resize(start, axis.count(result) + 1)) > budget
 
   var best = start, too_many = axis.count(request.largest()) + 1
   while too_many - axis.count(best) > 1 {
     invariant request.allows(best) and best.is_at_least(start) and prices.price(best) <= budget
-    invariant too_many <= axis.count(request.largest()) + 1
+    invariant best == axis.resize(start, axis.count(best))
+    invariant axis.count(best) < too_many <= axis.count(request.largest()) + 1
+    invariant too_many > axis.count(request.largest())
+      or prices.price(axis.resize(start, too_many)) > budget
 
     middle = axis.resize(best, (axis.count(best) + too_many) / 2)
     if prices.price(middle) <= budget { best = middle } else { too_many = axis.count(middle) }
   }
 
   best
+}
+
+proof fn prices_never_fall(prices: PriceList) {
+  claim every less: Booklet {
+    every more: Booklet {
+      if more.is_at_least(less) { prices.price(less) <= prices.price(more) }
+    }
+  } by {
+    if more.is_at_least(less) { price_list.less_never_costs_more(prices, less, more) }
+  }
 }
