@@ -7,17 +7,78 @@ import ./suggestions { Axis, Suggestion }
 pub data Neighbors { asked: Offer, suggestions: List<Suggestion>, grid: List<List<Offer>> }
 
 pub fn Neighbors.new(prices: PriceList, request: Request) -> Neighbors {
+  // Every request gets an answer, whatever the rates.
+  claim never panics
+  claim terminates
+
+  claim result.asked == prices.offer(request.booklet)
+  claim result.suggestions == suggestions.for_request(prices, request)
+
+  // Each cell is within the bends, and has the right price, blank pages and spare copies.
+  claim every row in result.grid {
+    every cell in row {
+      request.allows(cell.booklet) and cell == prices.offer(cell.booklet)
+    }
+  }
+
+  // The page only has an Accept button for a version that it finds in the grid.
+  claim has_cell(result.grid, result.asked)
+  claim every found in result.suggestions { has_cell(result.grid, found.offer) }
+
+  // The page heads each row by its first cell, and each column by the first row.
+  claim every row in result.grid {
+    row.size == result.grid[0].size and every column, cell in row {
+      cell.booklet.pages == row[0].booklet.pages
+        and cell.booklet.copies == result.grid[0][column].booklet.copies
+    }
+  }
+
+  // The rows and the columns both go up, so none comes twice.
+  claim every i in 1..result.grid.size {
+    result.grid[i - 1][0].booklet.pages < result.grid[i][0].booklet.pages
+  }
+
+  claim every j in 1..result.grid[0].size {
+    result.grid[0][j - 1].booklet.copies < result.grid[0][j].booklet.copies
+  }
+
   suggested = suggestions.for_request(prices, request)
   quantities = stops(prices, request, suggested, :copies)
-  grid = stops(prices, request, suggested, :pages).map(pages => {
-    quantities.map(copies => prices.offer(Booklet { pages, copies }))
-  })
-
+  grid = priced_grid(prices, stops(prices, request, suggested, :pages), quantities)
   Neighbors { asked: prices.offer(request.booklet), suggestions: suggested, grid }
+}
+
+spec fn has_cell(grid: [List<Offer>], offer: Offer) -> Bool {
+  any row in grid { row.has(offer) }
+}
+
+fn priced_grid(prices: PriceList, page_counts: [Int], quantities: [Int]) -> List<List<Offer>> {
+  claim result.size == page_counts.size
+  claim every i, pages in page_counts {
+    result[i].size == quantities.size
+      and every j, copies in quantities { result[i][j] == prices.offer(Booklet { pages, copies }) }
+  }
+
+  claim every version: Booklet {
+    if page_counts.has(version.pages) and quantities.has(version.copies) {
+      has_cell(result, prices.offer(version))
+    }
+  }
+
+  page_counts.map(pages => quantities.map(copies => prices.offer(Booklet { pages, copies })))
 }
 
 // The few counts that the grid shows along one axis.
 fn stops(prices: PriceList, request: Request, suggested: [Suggestion], axis: Axis) -> List<Int> {
+  proved require every found in suggested { request.allows(found.offer.booklet) }
+  claim every count in result {
+    axis.count(request.smallest()) <= count <= axis.count(request.largest())
+  }
+
+  claim every i in 1..result.size { result[i - 1] < result[i] }
+  claim result.has(axis.count(request.booklet))
+  claim every found in suggested { result.has(axis.count(found.offer.booklet)) }
+
   asked = axis.count(request.booklet)
   (low, high) = (axis.count(request.smallest()), axis.count(request.largest()))
   var counts = Set.of(suggested.map(suggestion => axis.count(suggestion.offer.booklet)))
@@ -26,6 +87,10 @@ fn stops(prices: PriceList, request: Request, suggested: [Suggestion], axis: Axi
   // The lowest price is already there. These span the rest of the range, and each moves up to the
   // last count before the price rises.
   for count in [(low + asked) / 2, (asked + high) / 2, high] {
+    invariant every stop in counts { low <= stop <= high }
+    invariant counts.has(asked)
+    invariant every found in suggested { counts.has(axis.count(found.offer.booklet)) }
+
     start = axis.resize(request.booklet, count)
     counts.add(axis.count(suggestions.grow(prices, request, start, axis, prices.price(start))))
   }
