@@ -15,6 +15,11 @@ pub fn for_customer(user: User, stored: Private<Quote>) -> Quote? {
   stored.read(private_rows.read_as(user.id))
 }
 
+// The quote that's saved under this id, if it's the user's.
+pub spec fn saved_for(db: State, user: User, id: Str) -> Quote? {
+  for_customer(user, try db.quotes.row(id))
+}
+
 // Someone else's quote gets the same refusal as one that doesn't exist.
 pub fn own_quote(db: State, user: User, id: Str) -> Quote {
   if db.quotes.get(id) is some(stored) and for_customer(user, stored) is some(quote) {

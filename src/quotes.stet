@@ -24,6 +24,17 @@ pub QuoteRow is fields.Fields
 
 // Gives the newest first. Each has the version that was accepted, or else the one that's asked for.
 export query mine(user: User, db: State) -> List<QuoteRow> {
+  // It lists all of the user's quotes, and no others.
+  claim succeeds and every id: Text {
+    if db.quotes.row(id)?.owner == user.id {
+      any row in result { row.id == id }
+    }
+  }
+
+  claim succeeds and every row in result {
+    access.saved_for(db, user, row.id) is some(saved) and is_rightly_priced(db, saved, row)
+  }
+
   prices = db.price_list()
   access.own_quotes(db, user).reversed().map(((id, saved)) => {
     asked = saved.details.request.booklet
@@ -40,8 +51,20 @@ export query mine(user: User, db: State) -> List<QuoteRow> {
   })
 }
 
+// An accepted price stands, and an open quote follows the shop's rates.
+spec fn is_rightly_priced(db: State, saved: Quote, row: QuoteRow) -> Bool {
+  if saved.stage.acceptance() is some(taken) {
+    row.booklet == taken.offer.booklet and row.price == taken.offer.price
+  } else {
+    row.booklet == saved.details.request.booklet
+      and row.price == db.price_list()?.price(row.booklet)
+  }
+}
+
 // Prices a request without saving it. This gives none if the shop has no presses.
 export query preview(_user: User, db: State, request: Request) -> Neighbors? {
+  claim succeeds and result == db.price_list().map(today => Neighbors(today, request))
+
   Neighbors(try db.price_list(), request)
 }
 
@@ -49,6 +72,13 @@ export query preview(_user: User, db: State, request: Request) -> Neighbors? {
 pub data PricedQuote { quote: ShownQuote, neighbors: Neighbors? }
 
 export query one(user: User, db: State, id: Text) -> PricedQuote {
+  claim succeeds == (db.quotes.row(id)?.owner == user.id)
+
+  // An open quote is priced as it was saved, at today's rates.
+  claim if succeeds and access.saved_for(db, user, id) is some(saved) and saved.stage is :open {
+    result.neighbors == db.price_list().map(today => Neighbors(today, saved.details.request))
+  }
+
   saved = access.own_quote(db, user, id)
   priced = if saved.stage is :open { preview(user, db, saved.details.request) } else { none }
   PricedQuote { quote: saved.shown(id), neighbors: priced }
