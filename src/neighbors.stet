@@ -1,4 +1,6 @@
 // A request's price, and those of the versions around it.
+part proofs/neighbors
+
 import ../share/booklet { Booklet, Offer, Request }
 import ./price_list { PriceList }
 import ./suggestions { Axis, Suggestion }
@@ -53,6 +55,9 @@ spec fn has_cell(grid: [List<Offer>], offer: Offer) -> Bool {
 }
 
 fn priced_grid(prices: PriceList, page_counts: [Int], quantities: [Int]) -> List<List<Offer>> {
+  proved require every pages in page_counts { 1 <= pages <= booklet.max_pages }
+  proved require every copies in quantities { 1 <= copies <= booklet.max_copies }
+  claim never panics
   claim result.size == page_counts.size
   claim every i, pages in page_counts {
     result[i].size == quantities.size
@@ -84,16 +89,20 @@ fn stops(prices: PriceList, request: Request, suggested: [Suggestion], axis: Axi
   var counts = Set.of(suggested.map(suggestion => axis.count(suggestion.offer.booklet)))
   counts.add(asked)
 
-  // The lowest price is already there. These span the rest of the range, and each moves up to the
-  // last count before the price rises.
-  for count in [(low + asked) / 2, (asked + high) / 2, high] {
-    invariant every stop in counts { low <= stop <= high }
-    invariant counts.has(asked)
-    invariant every found in suggested { counts.has(axis.count(found.offer.booklet)) }
-
-    start = axis.resize(request.booklet, count)
-    counts.add(axis.count(suggestions.grow(prices, request, start, axis, prices.price(start))))
-  }
-
+  // The lowest price is already there. These span the rest of the range.
+  counts.add(last_before_rise(prices, request, axis, (low + asked) / 2))
+  counts.add(last_before_rise(prices, request, axis, (asked + high) / 2))
+  counts.add(high)
+  prove every found in suggested { counts.has(axis.count(found.offer.booklet)) }
+  prove every count in counts { low <= count <= high }
   counts.keys().sorted()
+}
+
+// Moves a count up to the last one before the price rises.
+fn last_before_rise(prices: PriceList, request: Request, axis: Axis, count: Int) -> Int {
+  require axis.count(request.smallest()) <= count <= axis.count(request.largest())
+  claim count <= result <= axis.count(request.largest())
+
+  start = axis.resize(request.booklet, count)
+  axis.count(suggestions.grow(prices, request, start, axis, prices.price(start)))
 }

@@ -51,3 +51,8 @@ pub proof fn less_never_costs_more(prices: PriceList, less: Booklet, more: Bookl
     rates.less_never_costs_more(press, less, more)
   }
 }
+
+// Whether two lists make the same offer for every booklet, whatever their presses are.
+pub spec fn PriceList.agrees_with(self, other: PriceList) -> Bool {
+  every booklet: Booklet { @offer(booklet) == other.offer(booklet) }
+}

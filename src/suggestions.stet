@@ -1,5 +1,7 @@
 // Finds the versions of a request that are worth pointing out. A price never falls as a booklet
 // grows, so each is found by bisection, however far the request may bend.
+part proofs/suggestions
+
 import ../share/booklet { Booklet, Offer, Request }
 import ../share/money { Usd }
 import ./price_list { PriceList }
