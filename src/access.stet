@@ -30,8 +30,14 @@ pub fn own_quote(db: State, user: User, id: Str) -> Quote {
 }
 
 pub fn own_quotes(db: State, user: User) -> List<(Text, Quote)> {
-  ids = db.quotes.all_with_key(it => it.customer, user.id).keys()
-  ids.map(id => (id, own_quote(db, user, id)))
+  own_ids(db, user).map(id => (id, own_quote(db, user, id)))
+}
+
+pub fn own_ids(db: State, user: User) -> List<Text> {
+  claim every id: Text { result.has(id) == (db.quotes.row(id)?.owner == user.id) }
+  claim result.strictly_sorted((a, b) => a < b)
+
+  db.quotes.all_with_key(it => it.customer, user.id).keys()
 }
 
 // ## Estimators

@@ -1,0 +1,104 @@
+// Proves that a customer learns nothing of anyone else's quotes, and nothing of the presses beyond
+// the offers that they win. Nothing calls this code.
+import server/backend { Tx, User }
+import ../share/booklet { Request }
+import ./access
+import ./account
+import ./neighbors { Neighbors }
+import ./quotes
+import ./state { Quote, State }
+
+// Whether two shops are the same in all that this user may know. They may have different presses,
+// and any number of other people's quotes. This doesn't call access.stet, or a mistake there would
+// change the rule along with the code.
+spec fn look_alike(user: User, first: State, second: State) -> Bool {
+  first.names.row(user.id) == second.names.row(user.id)
+    and have_same_quotes(user, first, second)
+    and make_same_offers(first, second)
+}
+
+spec fn have_same_quotes(user: User, first: State, second: State) -> Bool {
+  every id: Text {
+    if first.quotes.row(id)?.owner == user.id or second.quotes.row(id)?.owner == user.id {
+      identical(first.quotes.row(id), second.quotes.row(id))
+    }
+  }
+}
+
+spec fn make_same_offers(first: State, second: State) -> Bool {
+  match (first.price_list(), second.price_list()) {
+    (some(prices), some(others)) => prices.agrees_with(others)
+    (none, none) => true
+    else => false
+  }
+}
+
+// A refusal can give a secret away too, so those are compared as well.
+type Outcome<T, E> = replied(T) | refused(E)
+
+fn outcome<T, E>(call: fn() -> T fails E) -> Outcome<T, E> {
+  :replied(call() catch refusal { return :refused(refusal) })
+}
+
+// ## Queries
+
+pub fn my_name_reveals_nothing(user: User, first: State, second: State) -> ProofOnly<Bool>
+    fails nothing {
+  proved require look_alike(user, first, second)
+  claim result
+
+  reply = outcome(() => account.my_name(user, first))
+  other_reply = outcome(() => account.my_name(user, second))
+  proof_only(identical(reply, other_reply))
+}
+
+pub fn preview_reveals_nothing(
+  user: User,
+  first: State,
+  second: State,
+  request: Request,
+) -> ProofOnly<Bool> fails nothing {
+  proved require look_alike(user, first, second)
+  claim result
+
+  proof same_neighbors(first, second)
+  reply = outcome(() => quotes.preview(user, first, request))
+  other_reply = outcome(() => quotes.preview(user, second, request))
+  proof_only(identical(reply, other_reply))
+}
+
+pub fn one_reveals_nothing(user: User, first: State, second: State, id: Text) -> ProofOnly<Bool>
+    fails nothing {
+  proved require look_alike(user, first, second)
+  claim result
+
+  proof same_neighbors(first, second)
+  reply = outcome(() => quotes.one(user, first, id))
+  other_reply = outcome(() => quotes.one(user, second, id))
+  proof_only(identical(reply, other_reply))
+}
+
+pub fn mine_reveals_nothing(user: User, first: State, second: State) -> ProofOnly<Bool>
+    fails nothing {
+  proved require look_alike(user, first, second)
+  claim result
+
+  (ids, other_ids) = (access.own_ids(first, user), access.own_ids(second, user))
+  proof same_members_sorted(ids, other_ids, (a, b) => a < b)
+  reply = outcome(() => quotes.mine(user, first))
+  other_reply = outcome(() => quotes.mine(user, second))
+  proof_only(identical(reply, other_reply))
+}
+
+proof fn same_neighbors(first: State, second: State) {
+  require make_same_offers(first, second)
+  claim every request: Request {
+    if first.price_list() is some(prices) and second.price_list() is some(others) {
+      Neighbors(prices, request) == Neighbors(others, request)
+    }
+  } by {
+    if first.price_list() is some(prices) and second.price_list() is some(others) {
+      neighbors.same_neighbors(prices, others, request)
+    }
+  }
+}
