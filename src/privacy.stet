@@ -1,10 +1,14 @@
 // Proves that a customer learns nothing of anyone else's quotes, and nothing of the presses beyond
 // the offers that they win. Nothing calls this code.
-import server/backend { Tx, User }
+import calls { Edit, Seen }
+import server/backend { Staff, Tx, User }
 import ../share/booklet { Request }
+import ../share/quote { Details, Note, ShownQuote }
+import ./accepting { Choice }
 import ./access
 import ./account
 import ./neighbors { Neighbors }
+import ./orders { Review, Verdict }
 import ./quotes
 import ./state { Quote, State }
 
@@ -101,4 +105,63 @@ proof fn same_neighbors(first: State, second: State) {
       neighbors.same_neighbors(prices, others, request)
     }
   }
+}
+
+// ## Mutations
+
+// Each mutation that a customer can make to a quote, with its arguments.
+pub type Mutation =
+  | ask(Details)
+  | update(id: Text, change: Edit<Details>)
+  | delete(Seen<ShownQuote>)
+  | accept(Seen<Choice>)
+  | reopen(Seen<ShownQuote>)
+
+type Reply = asked(id: Text) | updated(Details) | done
+
+fn send(user: User, edit db: State, edit tx: Tx, call: Mutation) -> Reply {
+  match call {
+    :ask(details) => return :asked(quotes.ask(user, edit db, edit tx, details))
+    :update(id, change) => return :updated(quotes.update(user, edit db, id, change))
+    :delete(seen) => quotes.delete(user, edit db, seen)
+    :accept(seen) => accepting.accept(user, edit db, edit tx, seen)
+    :reopen(seen) => accepting.reopen(user, edit db, seen)
+  }
+
+  :done
+}
+
+// The two shops still look alike afterward, so no series of calls can tell them apart either.
+pub fn mutations_reveal_nothing(
+  user: User,
+  edit first: State,
+  edit second: State,
+  edit tx: Tx,
+  edit other_tx: Tx,
+  call: Mutation,
+) -> ProofOnly<Bool> fails nothing {
+  proved require look_alike(user, first, second) and identical(tx, other_tx)
+  claim result
+  claim look_alike(user, first, second) by { cases call }
+
+  reply = outcome(() => send(user, edit first, edit tx, call))
+  other_reply = outcome(() => send(user, edit second, edit other_tx, call))
+  proof_only(identical(reply, other_reply))
+}
+
+// Nothing that someone does to their own quotes changes what another customer may know.
+pub fn others_leave_no_trace(user: User, other: User, edit db: State, edit tx: Tx, call: Mutation)
+    fails nothing {
+  proved require user.id != other.id
+  claim look_alike(user, old db, db)
+
+  _ = outcome(() => send(other, edit db, edit tx, call))
+}
+
+// Nor does the shop's answer to one of those.
+pub fn answers_leave_no_trace(user: User, estimator: Staff, edit db: State, edit tx: Tx, seen: Seen<Review>, verdict: Verdict, message: Note) fails nothing {
+  proved require db.quotes.row(seen.value.quote.id)?.owner != user.id
+  claim look_alike(user, old db, db)
+
+  _ = outcome(() => orders.answer(estimator, edit db, edit tx, seen, verdict, message))
 }
