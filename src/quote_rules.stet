@@ -30,3 +30,9 @@ pub fn was_open_to(was: Quote?, now: Quote?, offer: Offer) -> Bool {
     and later.details == earlier.details
     and later.details.request.allows(offer.booklet)
 }
+
+// An order is a quote that has been accepted. It may have been answered since.
+pub fn stays_an_order(was: Quote?, now: Quote?) -> Bool {
+  (some(earlier), some(later)) = (was, now) else return false
+  earlier.stage is not :open and later.stage is not :open
+}

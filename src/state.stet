@@ -134,6 +134,23 @@ pub State is saved_state.Stored {
     kept_prices = tx.keeps_rule("a quote is accepted at today's price", at_todays_price)
     proved require kept_prices
 
+    has_its_press = quotes.all_changes(before.quotes, (id, _, now) => {
+      offer = quote_rules.waiting_offer(inside(now)) else return true
+      job_presses.get(id) is some(stored) and opened(stored).rates.run(offer.booklet).gives(offer)
+    })
+
+    kept_costings =
+      tx.keeps_rule("an order is saved with a press that makes its offer", has_its_press)
+    proved require kept_costings
+
+    keeps_its_press = job_presses.all_changes(before.job_presses, (id, _, _) => {
+      not quote_rules.stays_an_order(inside(before.quotes.get(id)), inside(quotes.get(id)))
+    })
+
+    kept_job_presses =
+      tx.keeps_rule("an order keeps its press until it's reopened", keeps_its_press)
+    proved require kept_job_presses
+
     confirmed_is_final = quotes.all_old_rows(
       before.quotes,
       was => not quote_rules.is_confirmed(inside(was)),
@@ -192,13 +209,25 @@ pub proof fn every_price_uses_the_cheapest_press(db: State, booklet: Booklet) {
 
 // The press that makes one of today's offers. It stays private, so a caller can only save it.
 pub fn State.press_behind(self, offer: Offer) -> Private<Press> {
-  for press in @opened_presses() {
-    if press.rates.run(offer.booklet).gives(offer) { return Private(shop, press) }
-  }
+  proved require @price_list() is some(today) and offer == today.offer(offer.booklet)
+  claim opened(result).rates.run(offer.booklet).gives(offer)
+  claim @opened_presses().has(opened(result))
 
-  panic("every offer comes from a press")
+  proof every_price_uses_the_cheapest_press(self, offer.booklet)
+  Private(shop, first_to_give(@opened_presses(), offer))
+}
+
+fn first_to_give(presses: [Press], offer: Offer) -> Press {
+  proved require any press in presses { press.rates.run(offer.booklet).gives(offer) }
+  claim never panics
+  claim presses.has(result) and result.rates.run(offer.booklet).gives(offer)
+
+  presses.first_where(press => press.rates.run(offer.booklet).gives(offer))
+    else panic("every offer comes from a press")
 }
 
 fn State.opened_presses(self) -> List<Press> {
+  claim result == @presses.entries().map(((_, stored)) => opened(stored))
+
   @presses.all().values().map(stored => opened(stored))
 }

@@ -26,6 +26,7 @@ fn is_allowed(user_id: Str, stage: Stage = :open, make_edit: fn(edit State)) -> 
   var before = State {}
   before.presses.insert("offset", saved_press(offset.rates))
   before.quotes.insert("1", quote_at(stage))
+  if stage is not :open { before.job_presses.insert("1", saved_press(offset.rates)) }
   role = if user_id == "eve" { Role.estimator } else { Role.customer }
   var after = copy before, tx = saved_state.fake_tx(user_id, Moment.epoch(), role.rank())
   make_edit(edit after)
@@ -33,8 +34,12 @@ fn is_allowed(user_id: Str, stage: Stage = :open, make_edit: fn(edit State)) -> 
   tx.broken_rule is none
 }
 
-fn may_move(user_id: Str, was: Stage, now: Stage) -> Bool {
-  is_allowed(user_id, was, db => db.quotes.put("1", quote_at(now)))
+// `press` is what's saved with the quote, if this accepts it.
+fn may_move(user_id: Str, was: Stage, now: Stage, press: Rates = offset.rates) -> Bool {
+  is_allowed(user_id, was, db => {
+    db.quotes.put("1", quote_at(now))
+    if now is :accepted(_) { db.job_presses.put("1", saved_press(press)) }
+  })
 }
 
 test "only an estimator can set someone else's name" {
@@ -87,6 +92,30 @@ test "a quote is accepted at today's price, within its bends" {
   expect not may_move("ann", :open, :accepted(taking(price: each(319.99, 320.01))))
   expect not may_move("ann", :open, :accepted(taking(copies: 250, price: 260)))
   expect not may_move("ann", :accepted(taking(price: 400)), :accepted(taking()))
+}
+
+test "a quote isn't accepted at the price of a press that the shop doesn't have" {
+  setup_cost: Usd = each(199.99, 200.01)
+  imagined = Rates { ..offset.rates, setup_cost }
+  expect not may_move("ann", :open, :accepted(taking(price: setup_cost + 120)), press: imagined)
+}
+
+test "an order is saved with a press that makes its offer" {
+  expect not is_allowed("ann", db => db.quotes.put("1", quote_at(:accepted(taking()))))
+  expect not may_move("ann", :open, :accepted(taking()), press: digital.rates)
+}
+
+test "an order keeps its press until it's reopened" {
+  (user, stage) =
+    (each("ann", "bo", "eve"), each(Stage.accepted(taking()), Stage.declined(taking(), answer)))
+  expect not is_allowed(user, stage, db => db.job_presses.remove("1"))
+  expect not is_allowed(user, stage, db => db.job_presses.put("1", saved_press(digital.rates)))
+  may_reopen = is_allowed(user, stage, db => {
+    db.quotes.put("1", quote_at(:open))
+    db.job_presses.remove("1")
+  })
+
+  expect may_reopen == (user == "ann")
 }
 
 test "a confirmed quote never changes" {
