@@ -24,6 +24,9 @@ export mutation accept(user: User, edit db: State, edit tx: Tx, seen: Seen<Choic
       and taken.offer == seen.value.offer
   }
 
+  // It's refused just when the quote or the offer isn't as the screen showed it.
+  claim succeeds == is_on_offer(old db, user, seen.value)
+
   id = seen.value.quote_id
   saved = open_quote(db, user, id)
   prices = db.price_list() else fail calls.invalid("The shop has no prices at the moment.")
@@ -34,6 +37,15 @@ export mutation accept(user: User, edit db: State, edit tx: Tx, seen: Seen<Choic
   acceptance = Acceptance { offer, email, at: tx.now }
   db.save_quote(id, user.id, Quote { ..saved, stage: :accepted(acceptance) })
   db.job_presses.put(id, db.press_behind(offer))
+}
+
+spec fn is_on_offer(db: State, user: User, choice: Choice) -> Bool {
+  access.saved_for(db, user, choice.quote_id) is some(saved)
+    and saved.stage is :open
+    and saved.revision == choice.revision
+    and saved.details.request.allows(choice.offer.booklet)
+    and db.price_list() is some(today)
+    and today.offer(choice.offer.booklet) == choice.offer
 }
 
 fn todays_offer(prices: PriceList, request: Request, shown: Offer) -> Offer {
@@ -59,6 +71,15 @@ fn todays_offer(prices: PriceList, request: Request, shown: Offer) -> Offer {
 
 // Withdraws an acceptance, or starts again after one was declined.
 export mutation reopen(user: User, edit db: State, seen: Seen<ShownQuote>) {
+  // From a screen that's up to date, a customer can always withdraw until the shop has confirmed.
+  claim succeeds
+    == (access.saved_for(old db, user, seen.value.id) is some(was)
+      and was.stage is not :confirmed(_, _)
+      and was.shown(seen.value.id) == seen.value)
+  claim if succeeds {
+    access.saved_for(db, user, seen.value.id)?.stage is some(:open)
+  }
+
   id = seen.value.id
   saved = access.own_quote(db, user, id)
   if saved.stage is :confirmed(_, _) {

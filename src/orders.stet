@@ -17,6 +17,11 @@ pub data Review { quote: ShownQuote, price_today: Usd? }
 pub data Order { review: Review, customer: Text, job: Costing }
 
 export query one(estimator: Staff, db: State, id: Text) -> Order {
+  // An estimator sees a quote once it's accepted, and not before.
+  claim succeeds
+    == (db.quotes.row(id) is some(stored)
+      and access.for_estimator(estimator, stored).stage is not :open)
+
   order = access.order(db, estimator, id)
   Order {
     review: review_of(db, order),
@@ -40,6 +45,23 @@ export mutation answer(
   verdict: Verdict,
   message: Note,
 ) {
+  // An order that's waiting can be answered, but only as the estimator saw it, and only with a
+  // reason if it's declined.
+  claim succeeds
+    == (is_waiting_as_shown(old db, estimator, seen.value)
+      and (verdict is :confirm or not unicode.trim(message).is_empty()))
+
+  // What's saved is the estimator's own verdict and message, on the version and price that they
+  // saw.
+  claim if succeeds {
+    db.quotes.row(seen.value.quote.id) is some(stored)
+      and match (verdict, access.for_estimator(estimator, stored).stage) {
+        (:confirm, :confirmed(taken, answered)) | (:decline, :declined(taken, answered)) =>
+          taken == seen.value.quote.stage.acceptance() and answered.message == message
+        else => false
+      }
+  }
+
   order = access.order(db, estimator, seen.value.quote.id)
   if order.quote.stage is not :accepted(_) {
     fail calls.invalid("This order has already been {order.quote.stage.status().name}.")
@@ -58,4 +80,11 @@ export mutation answer(
 
   db.save_quote(order.id, order.customer_id, Quote { ..order.quote, stage })
   order_mail.queue(edit tx, order.acceptance.email, order.id, is_confirmed: verdict is :confirm)
+}
+
+spec fn is_waiting_as_shown(db: State, estimator: Staff, shown: Review) -> Bool {
+  db.quotes.row(shown.quote.id) is some(stored)
+    and access.for_estimator(estimator, stored).shown(shown.quote.id) == shown.quote
+    and shown.quote.stage is :accepted(taken)
+    and shown.price_today == db.price_list()?.price(taken.offer.booklet)
 }

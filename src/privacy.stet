@@ -159,7 +159,15 @@ pub fn others_leave_no_trace(user: User, other: User, edit db: State, edit tx: T
 }
 
 // Nor does the shop's answer to one of those.
-pub fn answers_leave_no_trace(user: User, estimator: Staff, edit db: State, edit tx: Tx, seen: Seen<Review>, verdict: Verdict, message: Note) fails nothing {
+pub fn answers_leave_no_trace(
+  user: User,
+  estimator: Staff,
+  edit db: State,
+  edit tx: Tx,
+  seen: Seen<Review>,
+  verdict: Verdict,
+  message: Note,
+) fails nothing {
   proved require db.quotes.row(seen.value.quote.id)?.owner != user.id
   claim look_alike(user, old db, db)
 

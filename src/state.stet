@@ -76,7 +76,9 @@ pub State is saved_state.Stored {
     is_estimator = tx.role >= Role.estimator.rank()
 
     only_own_name = names.all_changes(before.names, (member_id, _, _) => member_id == tx.user_id)
-    tx.guard_rule("only an estimator can set someone else's name", only_own_name or is_estimator)
+    kept_names =
+      tx.keeps_rule("only an estimator can set someone else's name", only_own_name or is_estimator)
+    proved require kept_names
 
     presses_are_unchanged = presses.all_changes(before.presses, (_, _, _) => false)
     kept_presses = tx.keeps_rule(
@@ -175,6 +177,7 @@ pub fn State.save_quote(edit self, id: Str, customer_id: Str, quote: Quote) {
   claim inside(@quotes.row(id)) is some(saved)
     and identical(saved.stage, quote.stage)
     and identical(saved.details, quote.details)
+    and saved.revision > quote.revision
 
   @quotes.put(id, Private(customer_id, Quote { ..quote, revision: quote.revision + 1 }))
 }
