@@ -1,14 +1,16 @@
+import calls { Seen }
 import server/access_test { Customer }
-import server/scenarios { Reply, TestClient, anonymous }
+import server/scenarios { Reply, TestClient, anonymous, checkpoint }
 import server/two_worlds
 import ./accepting { accept_lowest }
-import ./account { joined, signed_in }
+import ./account { joined, mailed_code, signed_in }
 import ./main { play }
 import ./people { invited }
 import ./presses
 import ./rates { Rates, SetupCost }
 import ./sample_shop { digital, open_shop, program }
 import ./quotes
+import ./reset
 
 // This fails if a user can see or change what's another's, or use what's only for staff. It finds
 // each export by itself.
@@ -45,6 +47,21 @@ test "a customer can't tell that another has a quote" with scenarios {
       () => ann.post_call(Server.quotes.ask(program)),
     )
     _ = accept_lowest(bo)
+    follow_invitations([bo, anonymous()])
+  })
+}
+
+test "an estimator can't tell that a customer has an open quote, even one that was withdrawn"
+    with scenarios {
+  set_time_limit(5m)
+  two_worlds.run(play, worlds => {
+    (_, ann, (eve, _)) = (open_shop(), joined("ann"), invited("eve", :estimator))
+    _ = accept_lowest(ann, title: "Menu")
+    _ = worlds.secretly(owner: ann, outsiders: [eve], () => {
+      withdrawn = accept_lowest(ann)
+      ann.send(Server.accepting.reopen(Seen.of(quotes.quote_of(ann, withdrawn))))
+      ann.post_call(Server.quotes.ask(program))
+    })
   })
 }
 
@@ -59,8 +76,19 @@ test "a customer learns nothing of a press beyond the prices that it wins" with 
       () => add_winner_and_loser(admin, "Xeikon", 40),
     )
     _ = accept_lowest(bo)
+    follow_invitations([bo, anonymous()])
     _ = bo.send(Server.quotes.preview(program.request))
   })
+}
+
+// two_worlds can't make up a mailed link, so this has each outsider use a real one.
+fn follow_invitations(outsiders: [TestClient]) {
+  admin = signed_in("admin")
+  for i, outsider in outsiders {
+    (name, since) = ("guest{i}", checkpoint())
+    admin.send(Server.people.invite(name, "{name}@example.com", :customer))
+    outsider.send(Server.reset.set_password(mailed_code(name, since), "a-password"))
+  }
 }
 
 fn add_winner_and_loser(admin: TestClient, winners_name: Str, losers_setup: SetupCost) -> Reply {
