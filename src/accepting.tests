@@ -10,6 +10,7 @@ import ./main { play }
 import ./presses
 import ./quotes { quote_of }
 import ./sample_shop { open_shop, program, set_offset_setup }
+import ./orders
 
 with scenarios
 
@@ -192,6 +193,36 @@ test "of several versions that are accepted at once, just one is saved" {
       expect replies.count(reply => reply.status() == 200) == 1
       winner = replies.find_where(reply => reply.status() == 200) else never
       expect quote_of(ann, id).stage.acceptance()?.offer == versions[winner].offer
+    })
+  })
+}
+
+test "if the rates change as a quote is accepted, it's refused or saved wholly at the old ones" {
+  play(() => {
+    (estimator, ann) = (open_shop(), joined("ann"))
+    choice = ask_for_program(ann)
+    offset = copy estimator.send(Server.presses.list())[1]
+    var dearer = copy offset.press
+    dearer.rates.setup_cost = 210
+    raising = Server.presses.update(offset.id, Edit.of(offset.press, dearer))
+    simulate(only: [], () => {
+      replies = tasks.map_index(2, i => {
+        if i == 0 {
+          estimator.post_call(raising)
+        } else {
+          ann.post_call(Server.accepting.accept(Seen.of(choice)))
+        }
+      })
+
+      expect replies[0].status() == 200
+      if replies[1].status() == 200 {
+        order = estimator.send(Server.orders.one(choice.quote_id))
+        expect order.review.quote.stage.acceptance()?.offer == choice.offer
+        expect order.job.run.price == 320 and order.review.price_today == 330
+      } else {
+        expect replies[1].contains("The price has changed from $320.00 to $330.00")
+        expect quote_of(ann, choice.quote_id).stage is :open
+      }
     })
   })
 }

@@ -21,6 +21,10 @@ test "two presses can't have the same name" with scenarios {
     _ = estimator.send(Server.presses.add(digital))
     expect estimator.send(Server.presses.add(Press { ..offset, name: " DIGITAL" })) fails e
       and e.message == "Another press has that name."
+
+    id = estimator.send(Server.presses.add(offset))
+    renaming = Server.presses.update(id, Edit.of(offset, Press { ..offset, name: "digital" }))
+    expect estimator.send(renaming) fails e and e.message == "Another press has that name."
   })
 }
 
