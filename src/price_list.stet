@@ -33,7 +33,7 @@ pub fn PriceList.offer(self, booklet: Booklet) -> Offer {
   }
 }
 
-pub spec fn beats(press: Rates, offer: Offer) -> Bool {
+spec fn beats(press: Rates, offer: Offer) -> Bool {
   run = press.run(offer.booklet)
   if run.price != offer.price { return run.price < offer.price }
   if run.blank_pages != offer.blank_pages { return run.blank_pages < offer.blank_pages }

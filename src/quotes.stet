@@ -74,6 +74,12 @@ pub data PricedQuote { quote: ShownQuote, neighbors: Neighbors? }
 export query one(user: User, db: State, id: Text) -> PricedQuote {
   claim succeeds == (db.quotes.row(id)?.owner == user.id)
 
+  claim if succeeds and access.saved_for(db, user, id) is some(saved) {
+    result.quote.details == saved.details
+      and result.quote.stage == saved.stage
+      and result.quote.revision == saved.revision
+  }
+
   // An open quote is priced as it was saved, at today's rates.
   claim if succeeds and access.saved_for(db, user, id) is some(saved) and saved.stage is :open {
     result.neighbors == db.price_list().map(today => Neighbors(today, saved.details.request))
