@@ -23,6 +23,8 @@ Prices:
 - A version that's called cheaper costs less. One that's called more for the same money costs the same, and has no fewer pages or copies.
 - A quote is only accepted at today's price, and only if that's the price that the customer saw.
 - A quote has at most one accepted version, and that version and its price are what the estimator confirms.
+- Only an open quote can be changed or deleted.
+- An order keeps the press that priced it, with the rates of that time, until it's reopened.
 - A confirmed quote never changes, and is never deleted.
 
 ## Other rules that a user would notice
@@ -34,7 +36,6 @@ Prices:
 - An open quote follows the shop's rates. With no presses it's saved, but has no price and can't be accepted.
 - A change to the presses only stops an acceptance if it changes that version's price, blank pages or spare copies.
 - A customer can withdraw an accepted quote until it's confirmed, and can reopen a declined one. Either makes it open again, at today's prices, and takes it off the estimators' lists.
-- Only an open quote can be changed or deleted.
 - An estimator has to give a reason to decline, and the customer sees it.
 - A customer is mailed a link when their quote is confirmed or declined. Estimators get no mail, and see a count of what is waiting.
 - An estimator can have quotes of their own, as for a customer at the counter, and may confirm those too.

@@ -9,20 +9,40 @@ Open http://127.0.0.1:8081, sign in as that admin, and add a press. Anyone else 
 To check a change, run `stet prove --thorough` and then `stet test --thorough --scripts`, which needs Node 22.15 or later, Chromium and curl. If a saved type has changed, run `stet accept` too.
 
 ## What's proved
-- A price pays for the setup and for whole sheets and batches, with no more of them than the booklet needs. No press in the price list would charge less, and asking for less never costs more.
-- Each suggestion is within the customer's bends. It really is cheaper, or really is more booklet at the same price. The search for the lowest price misses no cheaper version in range.
-- Accepting only succeeds if the price that the page sent is today's, and it saves just that version and price.
-- No mutation can break these: only an estimator changes the presses or answers a quote; an answer leaves what was accepted as it is; only its customer does anything else to a quote; only an open quote is accepted, within its bends and at today's price; a confirmed quote never changes.
+Prices:
+- A price pays for the setup and for whole sheets and batches, with no more of them than the booklet needs. Asking for less never costs more.
+- One of the saved presses charges that price, and none would charge less. A tie goes to the fewest blank pages, and then the fewest spare copies.
+- A customer's list has all of their quotes and no others, each at its accepted price, or else at today's.
+
+Suggestions and the grid, as the server sends them for a preview or an open quote:
+- Each version is within the customer's bends, and has the right price, blank pages and spare copies.
+- A suggestion really is cheaper, or really is more booklet at the same price. Nothing in range could be added to it for free, and none comes twice.
+- No saving is missed. If anything in range is cheaper, the lowest price is suggested, and so is the smallest cut that saves money in just the pages, or in just the copies. If more can be had for the same money, that's suggested too.
+- The grid holds the request and each suggestion, and its rows and columns line up and are in order. Working all this out ends, and doesn't panic, whatever the rates and the request.
+
+Accepting and answering:
+- Accepting succeeds just when the quote is the customer's, is open and is unchanged, and the page sent today's offer for a version in range. It saves just that offer.
+- From a screen that's up to date, a customer can withdraw until the shop confirms, and an estimator can answer an order that's waiting, with a reason if they decline. Their verdict is saved on the version and price that they saw. An estimator can look a quote up as an order once it's accepted, and not before.
+- No mutation can break these, which are also checked at each change: only an estimator changes the presses, answers a quote or sets someone else's name; an answer leaves what was accepted as it is; only its customer does anything else to a quote; only an open quote is edited or deleted; only an open quote is accepted, within its bends and at today's price; an order is saved with a press that makes its offer, and keeps it until it's reopened; a confirmed quote never changes.
+
+Privacy:
+- No reply or refusal to a customer depends on anyone else's quotes, or on the presses beyond the prices, blank pages and spare copies that win. src/privacy.stet proves that of the four queries and five mutations by which a customer reaches their quotes and their name.
+
+### Where the proofs stop
+- They're about the server's functions, and only about calls that don't panic. They take Stet's word for its store, for who is signed in, and for keeping customers out of an export that takes `Staff`.
+- The privacy proof covers only the exports that it lists. It says nothing of timing, so it doesn't hide when the shop is busy, and it takes the clock and each new id as given. Enough exact prices still reveal the rates that won them (NOTES.md).
+- The rules are about changes, and say nothing of rows that another release saved.
 
 ## What's only tested
-- That the price list has every saved press, and that an order names the press that priced it.
-- That the other suggestions are the nearest and fullest ones, and that none is left out. They're compared with a slow model that tries every version.
-- That customers see neither each other's quotes nor the rates. Those rows are private, and the compiler checks that only the five functions listed in src/main.stet can open one. Tests then compare a customer's replies with and without each secret.
-- The grid of nearby prices, the lists, the mail, and all that the page shows and sends, including with old screens, races, lost replies and a crash.
+- That a suggestion takes its free pages before its free copies, by comparison with a slow model that tries every version.
+- Which other rows and columns the grid has, and that it stays small.
+- That no other route leaks a quote or a press to a customer, and that no reply to an estimator depends on someone else's open quote. Tests compare replies with and without each secret. Those rows are also private, and the compiler checks that only the five functions listed in src/main.stet can open one.
+- That a press or a request is saved as it was typed, that an old screen can't overwrite or delete one, and that no two presses have the same name.
+- Accounts and roles, the estimators' lists and costings, the mail, and all that the page shows and sends, including with old screens, races, lost replies and a crash.
 
 ## Where things are
 - share/ has the types that the server and the page both use.
-- In src/, pricing goes from rates.stet to price_list, suggestions and neighbors. state.stet has the saved data and its rules, and access.stet says who may see what. routes.stet lists the files that the page calls.
+- In src/, pricing goes from rates.stet to price_list, suggestions and neighbors. state.stet has the saved data and its rules, and access.stet says who may see what. routes.stet lists the files that the page calls. privacy.stet and src/proofs/ hold only proofs.
 - site/src/ is the page, which starts in app.stet.
 
 The page uses Stet's look, data tables, dialogs, tabs, menus and icons. It leaves out the range slider, because a bend is an exact number that may be in the thousands. It has no toasts or tooltips, because each result and explanation stays on the screen.
