@@ -56,7 +56,13 @@ pub fn Rates.run(self, booklet: Booklet) -> Run {
 
 pub fn Run.gives(self, offer: Offer) -> Bool {
   // Claims and rules rely on this to compare every part of an offer.
-  claim result == (offer == Offer { booklet: offer.booklet, price: @price, blank_pages: @blank_pages, spare_copies: @spare_copies })
+  claim result
+    == (offer == Offer {
+      booklet: offer.booklet,
+      price: @price,
+      blank_pages: @blank_pages,
+      spare_copies: @spare_copies,
+    })
 
   @price == offer.price
     and @blank_pages == offer.blank_pages
