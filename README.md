@@ -44,6 +44,7 @@ Privacy:
 - share/ has the types that the server and the page both use.
 - In src/, pricing goes from rates.stet to price_list, suggestions and neighbors. state.stet has the saved data and its rules, and access.stet says who may see what. routes.stet lists the files that the page calls. privacy.stet and src/proofs/ hold only proofs.
 - site/src/ is the page, which starts in app.stet.
+- test/ has the scripts that run the built server. play.sh starts its browser through scripts/chromium.sh, which says why.
 
 The page uses Stet's look, data tables, dialogs, tabs, menus and icons. It leaves out the range slider, because a bend is an exact number that may be in the thousands. It has no toasts or tooltips, because each result and explanation stays on the screen.
 
