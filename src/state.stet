@@ -28,12 +28,22 @@ pub fn Quote.shown(self, id: Str) -> ShownQuote {
   ShownQuote { id, details: @details, stage: @stage, asked_at: @asked_at, revision: @revision }
 }
 
-pub data QuoteIndexes { customer: store.Index<Text>, status: store.Index<Text> }
+// Anyone can join, so there's a limit to what a customer can save without the shop's say.
+pub const max_unconfirmed = 500
+
+pub data QuoteIndexes {
+  customer: store.Index<Text>,
+  status: store.Index<Text>,
+  unconfirmed: store.Index<Text>,  // by customer
+}
 
 pub QuoteIndexes is store.Indexes<Text, Private<Quote>> {
   fn add_keys(edit self, _id: Text, stored: Private<Quote>) {
     @customer.add(stored.owner)
     @status.add(stored.read_for_index(@status).stage.status().name)
+    if stored.read_for_index(@unconfirmed).stage is not :confirmed(_, _) {
+      @unconfirmed.add(stored.owner)
+    }
   }
 }
 
@@ -99,6 +109,15 @@ pub State is saved_state.Stored {
       only_own_quotes,
     )
     proved require kept_owners
+
+    within_allowance = quotes.all_changes(before.quotes, (_, was, now) => {
+      (none, some(added)) = (was, now) else return true
+      is_estimator or after.unconfirmed_count(added.owner) <= max_unconfirmed
+    })
+
+    kept_allowance =
+      tx.keeps_rule("a new quote is within its customer's allowance", within_allowance)
+    proved require kept_allowance
 
     only_open_quotes_change = quotes.all_changes(before.quotes, (_, was, now) => {
       earlier = inside(was) else return true
@@ -172,6 +191,10 @@ fn opened<T: Copy + Owned>(stored: Private<T>) -> T {
 }
 
 fn inside(row: Private<Quote>?) -> Quote? { opened(try row) }
+
+pub fn State.unconfirmed_count(self, customer_id: Str) -> Int {
+  @quotes.count_by(it => it.unconfirmed, customer_id)
+}
 
 pub fn State.save_quote(edit self, id: Str, customer_id: Str, quote: Quote) {
   claim inside(@quotes.row(id)) is some(saved)

@@ -64,6 +64,15 @@ test "only its customer can ask for, change, accept, withdraw or delete a quote"
   expect not is_allowed(user, db => db.quotes.put("1", quote_at(:open, owner: "bo")))
 }
 
+test "a new quote is within its customer's allowance" {
+  (user, count) = each(("bo", 500), ("bo", 501), ("eve", 501))
+  may_add = is_allowed(user, db => {
+    for i in 0..count { db.quotes.put("new {i}", quote_at(:open, owner: user)) }
+  })
+
+  expect may_add == (count == 500 or user == "eve")
+}
+
 test "only an open quote can be changed or deleted" {
   stage = each(
     Stage.open,
