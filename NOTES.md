@@ -15,6 +15,7 @@ Who may see and do what:
 - Only an estimator can see, add, change or remove a press.
 - An estimator sees a quote once it's accepted. Only an estimator can confirm or decline it.
 - An admin is an estimator who also gives out roles.
+- A customer who has 500 quotes that aren't confirmed can't ask for another. Estimators have no such limit.
 
 Prices:
 - Every price pays for whole sheets and whole batches, and for no more of them than the booklet needs.
@@ -29,6 +30,7 @@ Prices:
 
 ## Other rules that a user would notice
 - A booklet has 1 to 1,000 pages, and an order is for 1 to 100,000 copies. A bend stops at those limits.
+- An account can save 2,000 changes in a day, and is then refused until the earlier ones are a day old.
 - A sheet can be priced to a tenth of a cent, and can't be free. A job's total is rounded up to a whole cent.
 - If presses tie on price, the one that leaves the fewest blank pages wins, and then the fewest spare copies.
 - A suggestion includes all the pages, and then all the copies, that cost nothing more and are within the bends.

@@ -24,6 +24,7 @@ Accepting and answering:
 - Accepting succeeds just when the quote is the customer's, is open and is unchanged, and the page sent today's offer for a version in range. It saves just that offer.
 - From a screen that's up to date, a customer can withdraw until the shop confirms, and an estimator can answer an order that's waiting, with a reason if they decline. Their verdict is saved on the version and price that they saw. An estimator can look a quote up as an order once it's accepted, and not before.
 - No mutation can break these, which are also checked at each change: only an estimator changes the presses, answers a quote or sets someone else's name; an answer leaves what was accepted as it is; only its customer does anything else to a quote; only an open quote is edited or deleted; only an open quote is accepted, within its bends and at today's price; an order is saved with a press that makes its offer, and keeps it until it's reopened; a confirmed quote never changes.
+- A customer can ask for a quote just when they have fewer than 500 that aren't confirmed.
 
 Privacy:
 - No reply or refusal to a customer depends on anyone else's quotes, or on the presses beyond the prices, blank pages and spare copies that win. src/privacy.stet proves that of the four queries and five mutations by which a customer reaches their quotes and their name.
@@ -38,6 +39,7 @@ Privacy:
 - Which other rows and columns the grid has, and that it stays small.
 - That no other route leaks a quote or a press to a customer, and that no reply to an estimator depends on someone else's open quote. Tests compare replies with and without each secret. Those rows are also private, and the compiler checks that only the five functions listed in src/main.stet can open one.
 - That a press or a request is saved as it was typed, that an old screen can't overwrite or delete one, and that no two presses have the same name.
+- Which quotes count toward the 500, and the limit on an account's saves in a day.
 - Accounts and roles, the estimators' lists and costings, the mail, and all that the page shows and sends, including with old screens, races, lost replies and a crash.
 
 ## Where things are

@@ -4,7 +4,8 @@ import calls
 import server/backend { Staff, User }
 import server/private_rows { Private }
 import ../share/quote { Acceptance, Status }
-import ./state { Press, Quote, State }
+import ./roles { Role }
+import ./state { Press, Quote, State, max_unconfirmed }
 
 // ## Customers
 
@@ -38,6 +39,10 @@ pub fn own_ids(db: State, user: User) -> List<Text> {
   claim result.strictly_sorted((a, b) => a < b)
 
   db.quotes.all_with_key(it => it.customer, user.id).keys()
+}
+
+pub fn may_add_quote(db: State, user: User) -> Bool {
+  user.role >= Role.estimator.rank() or db.unconfirmed_count(user.id) < max_unconfirmed
 }
 
 // ## Estimators

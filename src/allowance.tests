@@ -1,15 +1,23 @@
 // Anyone can join, so one account mustn't be able to fill the server.
-import calls { Edit }
+import calls { Edit, Seen }
+import tasks
 import server/scenarios { TestClient }
+import ./accepting { accept_lowest }
 import ./account { joined }
 import ./main { play }
-import ./quotes
-import ./sample_shop { program }
+import ./orders { answering }
+import ./people { invited }
+import ./quotes { quote_of }
+import ./sample_shop { open_shop, program }
 
 with scenarios
 
 fn ask_often(user: TestClient, times: Int) {
   for _ in 0..times { _ = user.send(Server.quotes.ask(program)) }
+}
+
+fn is_full(customer: TestClient) -> Bool {
+  customer.post_call(Server.quotes.ask(program)).contains("Delete one to make room.")
 }
 
 test "a customer can't save quotes without end, and doesn't use up anyone else's room" {
@@ -21,6 +29,31 @@ test "a customer can't save quotes without end, and doesn't use up anyone else's
     expect ann.send(Server.quotes.mine()).size == 500
     ask_often(bo, 1)
   })
+}
+
+test "accepting or declining a quote makes no room, but confirming or deleting one does" {
+  set_time_limit(2m)
+  play(() => {
+    (estimator, ann) = (open_shop(), joined("ann"))
+    (first, second) = (accept_lowest(ann), accept_lowest(ann))
+    estimator.send(answering(estimator, first, :decline))
+    ask_often(ann, 498)
+    expect is_full(ann)
+
+    estimator.send(answering(estimator, second, :confirm))
+    ask_often(ann, 1)
+    expect is_full(ann)
+
+    ann.send(Server.accepting.reopen(Seen.of(quote_of(ann, first))))
+    ann.send(Server.quotes.delete(Seen.of(quote_of(ann, first))))
+    replies = tasks.map_index(4, _ => ann.post_call(Server.quotes.ask(program)))
+    expect replies.map(reply => reply.status()).sorted() == [200, 400, 400, 400]
+  })
+}
+
+test "an estimator can keep any number of quotes, as for customers at the counter" {
+  set_time_limit(2m)
+  play(() => ask_often(invited("eve", :estimator).0, 501))
 }
 
 // The server keeps each save's reply for a day, in case the page has to ask for it again.

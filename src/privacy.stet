@@ -144,9 +144,30 @@ pub fn mutations_reveal_nothing(
   claim result
   claim look_alike(user, first, second) by { cases call }
 
+  same_unconfirmed_count(user, first, second)
   reply = outcome(() => send(user, edit first, edit tx, call))
   other_reply = outcome(() => send(user, edit second, edit other_tx, call))
   proof_only(identical(reply, other_reply))
+}
+
+// A customer's allowance counts only their own quotes.
+fn same_unconfirmed_count(user: User, first: State, second: State) {
+  proved require have_same_quotes(user, first, second)
+  claim first.unconfirmed_count(user.id) == second.unconfirmed_count(user.id)
+
+  (ids, other_ids) = (unconfirmed_ids(first, user), unconfirmed_ids(second, user))
+  proof same_members_sorted(ids, other_ids, (a, b) => a < b)
+}
+
+fn unconfirmed_ids(db: State, user: User) -> List<Text> {
+  claim every id: Text {
+    result.has(id) == db.quotes.rows_with(it => it.unconfirmed, user.id).has(id)
+  }
+
+  claim result.strictly_sorted((a, b) => a < b)
+  claim db.unconfirmed_count(user.id) == min(result.size, 1 << 50)
+
+  db.quotes.all_with_key(it => it.unconfirmed, user.id).keys()
 }
 
 // Nothing that someone does to their own quotes changes what another customer may know.

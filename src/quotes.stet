@@ -8,7 +8,7 @@ import ../share/money { Usd }
 import ../share/quote { Details, ShownQuote, Status, reference }
 import ./access
 import ./neighbors { Neighbors }
-import ./state { Quote, State }
+import ./state { Quote, State, max_unconfirmed }
 
 pub data QuoteRow {
   id: Text,
@@ -91,6 +91,15 @@ export query one(user: User, db: State, id: Text) -> PricedQuote {
 }
 
 export mutation ask(user: User, edit db: State, edit tx: Tx, details: Details) -> Text {
+  // The rules would all hold if every quote were refused.
+  claim if (old db).unconfirmed_count(user.id) < max_unconfirmed { succeeds }
+
+  if not access.may_add_quote(db, user) {
+    fail calls.invalid(
+      "You already have {max_unconfirmed} quotes that aren't confirmed. Delete one to make room."
+    )
+  }
+
   id = tx.new_id()
   db.quotes.insert(id, Private(user.id, Quote {
     details,
