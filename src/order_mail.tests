@@ -1,8 +1,10 @@
-import server/scenarios { checkpoint, last_as_reply, wait }
-import ./accepting { accept_lowest }
+import calls { Seen }
+import server/scenarios { Checkpoint, TestClient, checkpoint, last_as_reply, set_peer, wait }
+import ./accepting { accept_lowest, choices }
 import ./account { joined }
 import ./main { play }
 import ./orders { Verdict, answering }
+import ./quotes { quote_of }
 import ./sample_shop { open_shop }
 
 test "a customer gets one mail with the shop's answer" with scenarios {
@@ -16,5 +18,36 @@ test "a customer gets one mail with the shop's answer" with scenarios {
     expect sent.size == 1
     expect last_as_reply(sent).contains("The shop has {verb} your booklet.")
     expect last_as_reply(sent).contains("https://app.example/quotes/{id}")
+  })
+}
+
+// What each mail to Ann says that the shop did, in the order that the relay got them.
+fn verbs_mailed(since: Checkpoint) -> List<Text> {
+  since.outgoing_calls("MAIL ann@example.com").map(sent => Text(sent.body.words().list()[3]))
+}
+
+fn reopen(customer: TestClient, id: Str) {
+  customer.send(Server.accepting.reopen(Seen.of(quote_of(customer, id))))
+}
+
+fn accept_again(customer: TestClient, id: Str) {
+  customer.send(Server.accepting.accept(Seen.of(choices(customer, id)[1])))
+}
+
+test "a decline whose mail was held up isn't mailed after the order is confirmed" with scenarios {
+  play(() => {
+    (estimator, ann) = (open_shop(), joined("ann"))
+    id = accept_lowest(ann)
+    set_peer("smtp", :status(451))
+    estimator.send(answering(estimator, id, :decline))
+    wait(20s)
+    set_peer("smtp", :ok)
+
+    since = checkpoint()
+    reopen(ann, id)
+    accept_again(ann, id)
+    estimator.send(answering(estimator, id, :confirm))
+    wait(1h)
+    expect verbs_mailed(since) == ["confirmed"]
   })
 }
