@@ -51,3 +51,40 @@ test "a decline whose mail was held up isn't mailed after the order is confirmed
     expect verbs_mailed(since) == ["confirmed"]
   })
 }
+
+type Move = decline | reopen | accept | confirm | delete
+
+test "whatever happens to a quote while the relay is out, its mail says how it stands now"
+    with scenarios {
+  play(() => {
+    life: List<Move> = each(
+      [:decline, :reopen, :accept, :confirm],
+      [:decline, :reopen, :accept, :decline, :reopen, :delete],
+    )
+    moves = life[..min(life.size, each(1..=6))]
+    (estimator, ann) = (open_shop(), joined("ann"))
+    id = accept_lowest(ann)
+    set_peer("smtp", each(:down, :status(451), :stall))
+    for move in moves {
+      match move {
+        :decline => estimator.send(answering(estimator, id, :decline))
+        :reopen => reopen(ann, id)
+        :accept => accept_again(ann, id)
+        :confirm => estimator.send(answering(estimator, id, :confirm))
+        :delete => ann.send(Server.quotes.delete(Seen.of(quote_of(ann, id))))
+      }
+
+      wait(20s)
+    }
+
+    set_peer("smtp", :ok)
+    since = checkpoint()
+    wait(1h)
+    said = Set.of(verbs_mailed(since)).keys()
+    match moves.last() {
+      some(:decline) => expect said == ["declined"]
+      some(:confirm) => expect said == ["confirmed"]
+      else => expect said.is_empty()
+    }
+  })
+}
