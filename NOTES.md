@@ -39,5 +39,5 @@ Prices:
 - A change to the presses only stops an acceptance if it changes that version's price, blank pages or spare copies.
 - A customer can withdraw an accepted quote until it's confirmed, and can reopen a declined one. Either makes it open again, at today's prices, and takes it off the estimators' lists.
 - An estimator has to give a reason to decline, and the customer sees it.
-- A customer is mailed a link when their quote is confirmed or declined. Estimators get no mail, and see a count of what is waiting.
+- A customer is mailed a link when their quote is confirmed or declined. A mail that's held up is dropped if its answer no longer stands. Estimators get no mail, and see a count of what is waiting.
 - An estimator can have quotes of their own, as for a customer at the counter, and may confirm those too.

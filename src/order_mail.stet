@@ -4,7 +4,7 @@ import json { Json }
 import smtp
 import server/backend { Tx }
 import server/jobs
-import ../share/quote { reference }
+import ../share/quote { Status, reference }
 import ./mail_settings
 import ./state { database }
 
@@ -29,14 +29,18 @@ pub fn send_queued() {
   (mailer, site_url) = mail_settings.read() catch _ { return }
   Notices {}.run_calls(database, :one_peer, job => {
     notice = job.value
+    status: Status = if notice.is_confirmed { :confirmed } else { :declined }
+
+    // A mail can be held up for days, and a declined quote may have been reopened since.
+    if not database.state().has_status(notice.quote_id, status) { return }
+
     address = smtp.Address.parse_international(notice.email)
       else fail jobs.give_up(error.other("bad address"))
-    verb = if notice.is_confirmed { "confirmed" } else { "declined" }
     link: Href = "{site_url}/quotes/{notice.quote_id}"
     mailer.send(
       address,
-      "Quote {reference(notice.quote_id)} was {verb}",
-      "The shop has {verb} your booklet. You can read its answer here:\n\n{link}\n",
+      "Quote {reference(notice.quote_id)} was {status.name}",
+      "The shop has {status.name} your booklet. You can read its answer here:\n\n{link}\n",
     )
   })
 }

@@ -62,8 +62,9 @@ test "whatever happens to a quote while the relay is out, its mail says how it s
       [:decline, :reopen, :accept, :decline, :reopen, :delete],
     )
     moves = life[..min(life.size, each(1..=6))]
-    (estimator, ann) = (open_shop(), joined("ann"))
-    id = accept_lowest(ann)
+    (estimator, ann, bo) = (open_shop(), joined("ann"), joined("bo"))
+    (earlier, id, later) = (accept_lowest(bo), accept_lowest(ann), accept_lowest(bo))
+    for other in [earlier, later] { estimator.send(answering(estimator, other, :decline)) }
     set_peer("smtp", each(:down, :status(451), :stall))
     for move in moves {
       match move {

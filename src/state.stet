@@ -5,7 +5,7 @@ import server/private_rows { Private }
 import server/saved_state
 import server/store
 import ../share/booklet { Booklet, Offer }
-import ../share/quote { Details, ShownQuote, Stage }
+import ../share/quote { Details, ShownQuote, Stage, Status }
 import ./price_list { PriceList }
 import ./quote_rules
 import ./rates { Rates }
@@ -196,6 +196,11 @@ fn inside(row: Private<Quote>?) -> Quote? { opened(try row) }
 
 pub fn State.unconfirmed_count(self, customer_id: Str) -> Int {
   @quotes.count_by(it => it.unconfirmed, customer_id)
+}
+
+// This goes by the index, so it needn't open the row.
+pub fn State.has_status(self, id: Str, status: Status) -> Bool {
+  @quotes.all_with_key(it => it.status, status.name).from(id).through(id).count() > 0
 }
 
 pub fn State.save_quote(edit self, id: Str, customer_id: Str, quote: Quote) {
