@@ -108,6 +108,22 @@ test "if new rates take the picked version off the grid, none is picked in its p
   })
 }
 
+test "a request that's changed in another tab doesn't swap the version under Accept"
+    with test_tabs {
+  play(() => {
+    (_, ann) = (open_shop(), joined("ann"))
+    tab = open_program(ann)
+    tab.click("32 pages × 500 copies for $320.00")
+
+    other_tab = ann.open_tab(tab.address())
+    other_tab.click("Change request")
+    other_tab.type("Could add (pages)", "5")
+    other_tab.click("Save")
+    wait(3s)
+    expect tab.texts(css("aside button")) == ["Accept for $320.00"]
+  })
+}
+
 // ## Without the page
 
 test "a price that has risen or fallen by a cent can't be accepted" {
