@@ -124,6 +124,36 @@ test "a request that's changed in another tab doesn't swap the version under Acc
   })
 }
 
+test "whatever changes elsewhere, a press of Accept saves what was picked, or nothing"
+    with test_tabs {
+  set_time_limit(2m)
+  play(() => {
+    (estimator, ann) = (open_shop(), joined("ann"))
+    id = ann.send(Server.quotes.ask(program))
+    picked = copy choices(ann, id)[each(0, 4)].offer  // the cheapest, or what was asked for
+    tab = ann.open_tab("/quotes/{id}")
+    Booklet { pages, copies } = picked.booklet
+    tab.click("{pages} pages × {copies} copies for ${picked.price}")
+
+    var changed = copy program
+    match each("rates", "note", "bend", "pages", "copies") {
+      "rates" => set_offset_setup(estimator, 210)
+      "note" => changed.note = "Gloss."
+      "bend" => changed.request.fewer_pages = 2
+      "pages" => changed.request.booklet.pages = 36
+      else => changed.request.booklet.copies = 5_000
+    }
+
+    if changed != program {
+      _ = ann.send(Server.quotes.update(id, Edit.of(program, changed)))
+    }
+
+    wait(3s)
+    if tab.count(css("aside button")) > 0 { tab.click(css("aside button")) }
+    expect (quote_of(ann, id).stage.acceptance()?.offer else picked) == picked
+  })
+}
+
 // ## Without the page
 
 test "a price that has risen or fallen by a cent can't be accepted" {
