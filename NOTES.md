@@ -37,6 +37,7 @@ Prices:
 - No two presses have the same name, whatever its capitals.
 - An open quote follows the shop's rates. With no presses it's saved, but has no price and can't be accepted.
 - A change to the presses only stops an acceptance if it changes that version's price, blank pages or spare copies.
+- A request that's changed in another tab stops the next press of Accept, and no other version takes the place of the one that's picked.
 - A customer can withdraw an accepted quote until it's confirmed, and can reopen a declined one. Either makes it open again, at today's prices, and takes it off the estimators' lists.
 - An estimator has to give a reason to decline, and the customer sees it.
 - A customer is mailed a link when their quote is confirmed or declined. A mail that's held up is dropped if its answer no longer stands. Estimators get no mail, and see a count of what is waiting.

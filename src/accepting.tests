@@ -121,6 +121,10 @@ test "a request that's changed in another tab doesn't swap the version under Acc
     other_tab.click("Save")
     wait(3s)
     expect tab.texts(css("aside button")) == ["Accept for $320.00"]
+    tab.click("Accept for $320.00")
+    expect tab.has_text(css("aside"), "has changed since") and tab.is_visible("Open")
+    tab.click("Accept for $320.00")
+    expect tab.is_visible("Awaiting confirmation")
   })
 }
 

@@ -38,7 +38,7 @@ pub view Chooser(shown: ShownQuote, neighbors: Neighbors) {
       }
     </div>
     <aside class="card stack" aria-label="Your choice">
-      // New rates can move the grid. No other version is put in the place of the one that's gone.
+      // The grid can move. No other version is put in the place of the one that's gone.
       if @offers.first_where(offer => offer.booklet == @picked) is some(offer) {
         <OfferSummary offer={offer}/>
         <AcceptForm
@@ -47,7 +47,7 @@ pub view Chooser(shown: ShownQuote, neighbors: Neighbors) {
         />
       } else {
         <p class="alert warning">
-          "The shop's prices have just changed. Please pick a version again."
+          "The shop's prices or your request have just changed. Please pick a version again."
         </p>
       }
     </aside>

@@ -21,18 +21,23 @@ view QuoteScreen(id: Text) at "/quotes/{id}" in Shell {
   live priced = await Server.quotes.one(id)
   live shown = @priced.quote
 
+  // A new request only clears the version that's picked if it was saved from this screen.
+  var request_saved_here = @shown.details.request
+
   <title>{@shown.details.title}</title>
   <header>
     <hgroup>
       <h1>{@shown.details.title}</h1>
       <p class="row"><StatusBadge status={@shown.stage.status()}/>{reference(id)}</p>
     </hgroup>
-    if @shown.stage is :open { <OpenQuoteButtons shown={@shown}/> }
+    if @shown.stage is :open {
+      <OpenQuoteButtons shown={@shown} on.save={@request_saved_here = @shown.details.request}/>
+    }
   </header>
   if @shown.stage.acceptance() is some(acceptance) {
     <AcceptedQuote shown={@shown} offer={acceptance.offer}/>
   } else {
-    <OpenQuote shown={@shown} neighbors={@priced.neighbors}/>
+    <OpenQuote key={@request_saved_here} shown={@shown} neighbors={@priced.neighbors}/>
   }
 }
 
@@ -45,7 +50,7 @@ view OpenQuote(shown: ShownQuote, neighbors: Neighbors?) {
     ", and would take {words.range(@request)}."
   </p>
   if neighbors is some(priced) {
-    <Chooser key={@request} shown={shown} neighbors={priced}/>
+    <Chooser shown={shown} neighbors={priced}/>
   } else {
     <p class="empty">"The shop has no prices yet. Yours will appear here as soon as it does."</p>
   }
@@ -76,7 +81,7 @@ view AcceptedQuote(shown: ShownQuote, offer: Offer) {
   </div>
 }
 
-view OpenQuoteButtons(shown: ShownQuote) {
+view OpenQuoteButtons(shown: ShownQuote, on.save) {
   live decision = calls.deciding_on(shown)
   var is_editing = false
 
@@ -94,12 +99,12 @@ view OpenQuoteButtons(shown: ShownQuote) {
       <Icon name={icons.trash}/>"Delete"
     </button>
     if @is_editing {
-      <RequestEditor shown={shown} on.close={@is_editing = false}/>
+      <RequestEditor shown={shown} on.save={on.save()} on.close={@is_editing = false}/>
     }
   </div>
 }
 
-view RequestEditor(shown: ShownQuote, on.close) {
+view RequestEditor(shown: ShownQuote, on.save, on.close) {
   var draft = Draft.of(shown.details)
 
   <Dialog aria-label="Your request" on.close={on.close()}>
@@ -108,6 +113,7 @@ view RequestEditor(shown: ShownQuote, on.close) {
       key={shown.id}
       on.submit={
         await Server.quotes.update(shown.id, form)
+        on.save()
         on.close()
       }
     >
