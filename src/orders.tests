@@ -32,6 +32,17 @@ test "a customer can't see how their order is costed, or confirm it" {
   })
 }
 
+test "an order can't be declined for a reason that shows as nothing" {
+  play(() => {
+    (estimator, ann) = (open_shop(), joined("ann"))
+    review = estimator.send(Server.orders.one(accept_lowest(ann))).review
+    for reason in ["", " \n", "\u{85}", "\u{A0}", "\u{FEFF}", "\u{200B}", " \u{2060} "] {
+      expect estimator.send(Server.orders.answer(Seen.of(review), :decline, reason)) fails e
+        and e.message == "Tell the customer why you're declining."
+    }
+  })
+}
+
 test "a confirmed order can't be withdrawn, deleted or declined" {
   play(() => {
     (estimator, ann) = (open_shop(), joined("ann"))
