@@ -1,6 +1,5 @@
 // The quotes that customers have accepted, which estimators confirm or decline.
 import calls { Seen }
-import unicode
 import server/backend { Staff, Tx }
 import ../share/money { Usd }
 import ../share/quote { Answer, Note, ShownQuote, Stage }
@@ -49,7 +48,7 @@ export mutation answer(
   // reason if it's declined.
   claim succeeds
     == (is_waiting_as_shown(old db, estimator, seen.value)
-      and (verdict is :confirm or not unicode.trim(message).is_empty()))
+      and (verdict is :confirm or not message.is_blank()))
 
   // What's saved is the estimator's own verdict and message, on the version and price that they
   // saw.
@@ -67,7 +66,7 @@ export mutation answer(
     fail calls.invalid("This order has already been {order.quote.stage.status().name}.")
   }
 
-  if verdict is :decline and unicode.trim(message).is_empty() {
+  if verdict is :decline and message.is_blank() {
     fail calls.invalid("Tell the customer why you're declining.", field: "message")
   }
 
