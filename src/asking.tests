@@ -3,6 +3,7 @@ import test_tabs { BrowserTab, css }
 import server/scenarios
 import ../share/booklet { Booklet, Request }
 import ../share/quote { Details, reference }
+import ./accepting { accept_lowest }
 import ./account { joined }
 import ./main { play }
 import ./quotes
@@ -92,5 +93,17 @@ test "a customer's list has just their own quotes, newest first" {
       "Zine {reference(second)} 8 1,200 $260.00 Open now",  // 20 + 2 × 1,200 × 0.10
       "Program {reference(first)} 34 520 $470.00 Open now",
     ]
+  })
+}
+
+test "a customer's search finds the quotes that are awaiting confirmation" {
+  play(() => {
+    (_, ann) = (open_shop(), joined("ann"))
+    _ = ann.send(Server.quotes.ask(program))
+    _ = accept_lowest(ann, "Menu")
+    tab = ann.open_tab("/quotes")
+    tab.type("Search", "Awaiting")
+    scenarios.wait(2s)
+    expect tab.texts(css("tbody a")) == ["Menu"]
   })
 }
