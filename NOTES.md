@@ -41,4 +41,5 @@ Prices:
 - A customer can withdraw an accepted quote until it's confirmed, and can reopen a declined one. Either makes it open again, at today's prices, and takes it off the estimators' lists.
 - An estimator has to give a reason to decline, and the customer sees it.
 - A customer is mailed a link when their quote is confirmed or declined. A mail that's held up is dropped if its answer no longer stands. Estimators get no mail, and see a count of what is waiting.
+- The search of the estimators' orders looks at the title, the customer's name and the reference, in one list at a time.
 - An estimator can have quotes of their own, as for a customer at the counter, and may confirm those too.

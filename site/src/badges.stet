@@ -9,6 +9,8 @@ table look(status: Status) -> (Str, Literal) {
   :declined  => ("Declined", "danger")
 }
 
+pub fn status_label(status: Status) -> Text { look(status).0 }
+
 pub view StatusBadge(status: Status) {
   (label, tone) = look(status)
 

@@ -1,5 +1,6 @@
 // The estimators' list of accounts. For anyone else the query is refused, and they get the error
 // page.
+import fields
 import icons { Icon }
 import extra/data_table { DataTable, column }
 import widgets/menus { Menu, MenuItem }
@@ -45,24 +46,35 @@ view InviteForm(is_admin: Bool) {
   </form>
 }
 
+// The search reads a row's fields, so the state of the account is one of them.
+data PersonRow { person: Person, account: Text }
+PersonRow is fields.Fields
+
+fn PersonRow.new(person: Person) -> PersonRow {
+  if person.is_disabled { return PersonRow { person, account: "Disabled" } }
+  PersonRow { person, account: if person.is_invited { "Invited" } else { "Active" } }
+}
+
 view PeopleTable(everyone: List<Person>, is_admin: Bool) {
   live columns = [
-    column("name", "Name", cell_class: "wrap"),
-    column("email", "Email"),
-    column("role", "Role", filter: true),
-    column("account", "Account", has_data: false),
+    column("person.name", "Name", cell_class: "wrap"),
+    column("person.email", "Email"),
+    column("person.role", "Role", filter: true),
+    column("account", "Account"),
     data_table.actions_column("Actions"),
   ]
-  live table = data_table.table(everyone, person => person.id, @columns, default_sort: "name")
+  live rows = everyone.map(person => PersonRow(person))
+  live table = data_table.table(@rows, row => row.person.id, @columns, default_sort: "person.name")
 
   <DataTable table={@table} label="Accounts">
-    view cell(person, field) {
+    view cell(row, field) {
+      person = row.person
+
       match field {
-        "account" if person.is_disabled => <span class="badge danger">"Disabled"</span>
-        "account" if person.is_invited => <span class="badge warning">"Invited"</span>
-        "account" => "Active"
+        "account" if person.is_disabled => <span class="badge danger">{row.account}</span>
+        "account" if person.is_invited => <span class="badge warning">{row.account}</span>
         "actions" => if person.may_change { <PersonMenu person={person} is_admin={is_admin}/> }
-        else => "{@table.cell_text(person, field)}"
+        else => "{@table.cell_text(row, field)}"
       }
     }
   </DataTable>

@@ -1,9 +1,10 @@
 // A customer's own quotes.
+import fields
 import icons { Icon }
 import extra/data_table { DataTable, column }
 import widgets/relative_time { RelativeTime }
 import ../../src/quotes { QuoteRow }
-import ./badges { StatusBadge }
+import ./badges { StatusBadge, status_label }
 import ./layout { Shell }
 import ./words { dollars }
 
@@ -28,26 +29,38 @@ view QuotesScreen() at "/quotes" in Shell {
   }
 }
 
+// The search reads a row's fields, so the price and the status are here as they're drawn.
+data ShownRow { quote: QuoteRow, price: Text, status: Text }
+ShownRow is fields.Fields
+
+fn ShownRow.new(quote: QuoteRow) -> ShownRow {
+  ShownRow {
+    quote,
+    price: quote.price.map(price => dollars(price)) else "No price yet",
+    status: status_label(quote.status),
+  }
+}
+
 view QuoteTable(rows: List<QuoteRow>) {
   live columns = [
-    column("title", "Booklet", cell_class: "wrap"),
-    column("reference", "Reference", cell_class: "wide-only"),
-    column("booklet.pages", "Pages"),
-    column("booklet.copies", "Copies"),
-    column("price", "Price"),
-    column("status", "Status"),
-    column("asked_at", "Asked"),
+    column("quote.title", "Booklet", cell_class: "wrap"),
+    column("quote.reference", "Reference", cell_class: "wide-only"),
+    column("quote.booklet.pages", "Pages"),
+    column("quote.booklet.copies", "Copies"),
+    column("quote.price", "Price", also_shows: ["price"]),
+    column("quote.status", "Status", also_shows: ["status"]),
+    column("quote.asked_at", "Asked"),
   ]
-  live table = data_table.table(rows, row => row.id, @columns)
+  live table = data_table.table(rows.map(row => ShownRow(row)), row => row.quote.id, @columns)
 
   <DataTable table={@table} label="Quotes">
     view cell(row, field) {
       match field {
-        "title" => <a class="row-link" href="/quotes/{row.id}">{row.title}</a>
-        "booklet.copies" => "{row.booklet.copies.with_commas()}"
-        "price" => "{row.price.map(price => dollars(price)) else "No price yet"}"
-        "status" => <StatusBadge status={row.status}/>
-        "asked_at" => <RelativeTime at={row.asked_at} is_past={true}/>
+        "quote.title" => <a class="row-link" href="/quotes/{row.quote.id}">{row.quote.title}</a>
+        "quote.booklet.copies" => "{row.quote.booklet.copies.with_commas()}"
+        "quote.price" => "{row.price}"
+        "quote.status" => <StatusBadge status={row.quote.status}/>
+        "quote.asked_at" => <RelativeTime at={row.quote.asked_at} is_past={true}/>
         else => "{@table.cell_text(row, field)}"
       }
     }
