@@ -4,8 +4,11 @@
 - **Is a batch a number of copies?** The brief speaks of spare copies, so a batch counts finished booklets, and not sheets. Each copy takes whole sheets of its own, and a press's pages per sheet count both sides.
 - **Is setup paid once?** It's charged once for a job, however many batches that takes.
 - **Is there a markup?** None is added, and no tax or delivery. The rates are what customers pay, in US dollars.
-- **How secret are the rates?** No customer is sent a press's name or its rates. But the brief asks for exact prices, blank pages and spare copies, and someone who compares enough of those can work out the rates of the presses that won them.
-- **What if the rates change between accepting and confirming?** The accepted price stands. The estimator is shown today's price beside it, and may decline.
+- **How secret are the rates?** No customer is sent a press's name or its rates. But the brief asks for exact prices, blank pages and spare copies, and one preview is enough to work out all four rates of the press that wins it. Anyone can join, including a rival. Joining by invitation only would keep strangers out (share/joining.stet).
+- **What if the rates change between accepting and confirming?** The accepted price stands. The estimator is shown today's price beside it, and may decline. Should it expire? Today an order that has waited a year can still be confirmed.
+- **May an estimator confirm their own quote?** They may, as for a customer at the counter. So one estimator can add a cheap press, accept its price, remove it and confirm, with nobody else's say. The order does keep that press's rates. The alternative is to need a second estimator, which a one-person shop hasn't got.
+- **Should the shop keep a record of a decline?** Reopening erases it, with its reason. If the customer accepts again, the estimators see no sign that it was declined before.
+- **Are 500 unconfirmed quotes for each customer, and 2,000 saves a day for each account, enough?** The brief gives no limits, but without them one stranger can fill the server. Someone with many addresses still could, and the shop can't delete a customer's quotes, even after disabling them.
 
 ## Rules that must always hold
 Who may see and do what:
@@ -36,10 +39,9 @@ Prices:
 - A suggestion includes all the pages, and then all the copies, that cost nothing more and are within the bends.
 - No two presses have the same name, whatever its capitals.
 - An open quote follows the shop's rates. With no presses it's saved, but has no price and can't be accepted.
-- A change to the presses only stops an acceptance if it changes that version's price, blank pages or spare copies.
+- A change to the presses only stops an acceptance if it changes that version's price, blank pages or spare copies, or takes it off the grid. Then the customer is asked to pick again.
 - A request that's changed in another tab stops the next press of Accept, and no other version takes the place of the one that's picked.
 - A customer can withdraw an accepted quote until it's confirmed, and can reopen a declined one. Either makes it open again, at today's prices, and takes it off the estimators' lists.
 - An estimator has to give a reason to decline, and the customer sees it.
 - A customer is mailed a link when their quote is confirmed or declined. A mail that's held up is dropped if its answer no longer stands. Estimators get no mail, and see a count of what is waiting.
 - The search of the estimators' orders looks at the title, the customer's name and the reference, in one list at a time.
-- An estimator can have quotes of their own, as for a customer at the counter, and may confirm those too.

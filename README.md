@@ -31,7 +31,7 @@ Privacy:
 
 ### Where the proofs stop
 - They're about the server's functions, and only about calls that don't panic. They take Stet's word for its store, for who is signed in, and for keeping customers out of an export that takes `Staff`.
-- The privacy proof covers only the exports that it lists. It says nothing of timing, so it doesn't hide when the shop is busy, and it takes the clock and each new id as given. Enough exact prices still reveal the rates that won them (NOTES.md).
+- The privacy proof covers only the exports that it lists. It says nothing of timing, so it doesn't hide when the shop is busy, and it takes the clock and each new id as given. One preview's exact prices still reveal the rates that won them (NOTES.md).
 - The rules are about changes, and say nothing of rows that another release saved.
 
 ## What's only tested
@@ -39,6 +39,7 @@ Privacy:
 - Which other rows and columns the grid has, and that it stays small.
 - That no other route leaks a quote or a press to a customer, and that no reply to an estimator depends on someone else's open quote. Tests compare replies with and without each secret. Those rows are also private, and the compiler checks that only the five functions listed in src/main.stet can open one.
 - That a press or a request is saved as it was typed, that an old screen can't overwrite or delete one, and that no two presses have the same name.
+- That the page sends the version that the customer picked. The server can only tell that it's on offer.
 - Which quotes count toward the 500, and the limit on an account's saves in a day.
 - Accounts and roles, the estimators' lists and costings, the mail, and all that the page shows and sends, including with old screens, races, lost replies and a crash.
 
