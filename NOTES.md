@@ -1,46 +1,66 @@
 # Notes
 
 ## Open questions for the owner
-- **Is a batch a number of copies?** The brief speaks of spare copies, so a batch counts finished booklets, and not sheets. Each copy takes whole sheets of its own, and a press's pages per sheet count both sides.
-- **Is setup paid once?** It's charged once for a job, however many batches that takes.
-- **Is there a markup?** None is added, and no tax or delivery. The rates are what customers pay, in US dollars.
-- **How secret are the rates?** No customer is sent a press's name or its rates. But the brief asks for exact prices, blank pages and spare copies, and one preview is enough to work out all four rates of the press that wins it. Anyone can join, including a rival. Joining by invitation only would keep strangers out (share/joining.stet).
-- **What if the rates change between accepting and confirming?** The accepted price stands. The estimator is shown today's price beside it, and may decline. Should it expire? Today an order that has waited a year can still be confirmed.
-- **May an estimator confirm their own quote?** They may, as for a customer at the counter. So one estimator can add a cheap press, accept its price, remove it and confirm, with nobody else's say. The order does keep that press's rates. The alternative is to need a second estimator, which a one-person shop hasn't got.
-- **Should the shop keep a record of a decline?** Reopening erases it, with its reason. If the customer accepts again, the estimators see no sign that it was declined before.
-- **Are 500 unconfirmed quotes for each customer, and 2,000 saves a day for each account, enough?** The brief gives no limits, but without them one stranger can fill the server. Someone with many addresses still could, and the shop can't delete a customer's quotes, even after disabling them.
+There are none.
 
 ## Rules that must always hold
 Who may see and do what:
 - A visitor can only join, sign in or reset a password. Whoever joins is a customer.
-- A customer sees only their own quotes, and never the shop's presses or their rates.
+- A customer sees only their own quotes, and never the shop's presses or their rates. Of a binding they see the name, the step and the page limits, and never the costs.
 - Only its customer can ask for, change, accept, withdraw or delete a quote.
-- Only an estimator can see, add, change or remove a press.
+- Only an estimator can see, add, change or remove a press, or add, change or remove a binding.
 - An estimator sees a quote once it's accepted. Only an estimator can confirm or decline it.
 - An admin is an estimator who also gives out roles.
 - A customer who has 500 quotes that aren't confirmed can't ask for another. Estimators have no such limit.
 
 Prices:
 - Every price pays for whole sheets and whole batches, and for no more of them than the booklet needs.
-- Every price uses the cheapest press.
+- Every price uses the press that's cheapest with the binding included.
+- No version is priced, offered or accepted that its binding can't make.
+- Apart from the page count that was asked for, only multiples of the binding's step are offered or accepted.
 - No version is offered or accepted that bends further than the customer allowed.
 - A version that's called cheaper costs less. One that's called more for the same money costs the same, and has no fewer pages or copies.
 - A quote is only accepted at today's price, and only if that's the price that the customer saw.
+- An order's binding and price are those that the customer saw on accepting.
 - A quote has at most one accepted version, and that version and its price are what the estimator confirms.
 - Only an open quote can be changed or deleted.
-- An order keeps the press that priced it, with the rates of that time, until it's reopened.
+- An order keeps the press that priced it and its binding, with the names, rates and terms of that time, until it's reopened.
 - A confirmed quote never changes, and is never deleted.
 
 ## Other rules that a user would notice
+The owner has decided:
+- A batch counts finished copies. Each copy takes whole sheets of its own, and a press's pages per sheet count both sides.
+- Setup is paid once for a job, however many batches that takes.
+- There's no markup or tax. The rates are what customers pay, in US dollars.
+- Costs that can be worked out from prices are no leak, whether they're a press's or a binding's.
+- An accepted price doesn't expire.
+- An estimator may confirm their own quote.
+- Reopening erases a decline, with its reason.
+- The limits of 500 unconfirmed quotes and 2,000 saves a day stay.
+
+Bindings:
+- A binding has a name, a page step (1 to 32), its fewest and most pages (multiples of the step, in order, from 1 to 1,000), a setup cost ($0 to $100,000) and a cost per copy ($0 to $1,000, in whole cents).
+- No two bindings have the same name, whatever its capitals, and none is called "Unbound". An old screen can't overwrite or remove one that has changed.
+- A request has one binding, or is Unbound, which is the default. Quotes and orders from before there were bindings are Unbound.
+- The pages round up to the step, and the press prints that many. The binding adds its setup once, and its cost for every copy that's printed, including the spares.
+- Blank pages go up to the largest size that the binding makes from the sheets that are paid for.
+- A request whose rounded pages are outside its binding's limits is saved, and its screen gives the limits. It has no price, suggestions or grid, even if its bends reach a size that the binding makes.
+- While asking, and on an open quote, the request as asked is also priced Unbound and in each other binding that can make it. That shows even if its own binding can't, or has been removed. Switching is an ordinary change of the request.
+- An open quote follows its binding's terms. A change to the binding only stops an acceptance if it changes the name, or that version's price, blank pages or spare copies, or if the version is no longer offered.
+- If a binding is removed, its open quotes say so, and have no price until their customers choose again. Nothing takes its place, not even a new binding of the same name. Such a quote can still be edited, but no other request can choose that binding.
+- An order can be confirmed after its binding is changed or removed. Its estimator sees the bound pages, the price split into printing and binding, and today's price in that binding, or that it has none. Today's price rounds the accepted pages up to today's step.
+
+Everything else:
 - A booklet has 1 to 1,000 pages, and an order is for 1 to 100,000 copies. A bend stops at those limits.
 - An account can save 2,000 changes in a day, and is then refused until the earlier ones are a day old.
 - A sheet can be priced to a tenth of a cent, and can't be free. A job's total is rounded up to a whole cent.
 - If presses tie on price, the one that leaves the fewest blank pages wins, and then the fewest spare copies.
-- A suggestion includes all the pages, and then all the copies, that cost nothing more and are within the bends.
+- A suggestion includes all the pages, and then all the copies, that cost nothing more and are within the bends and the binding's sizes.
 - No two presses have the same name, whatever its capitals.
 - An open quote follows the shop's rates. With no presses it's saved, but has no price and can't be accepted.
 - A change to the presses only stops an acceptance if it changes that version's price, blank pages or spare copies, or takes it off the grid. Then the customer is asked to pick again.
 - A request that's changed in another tab stops the next press of Accept, and no other version takes the place of the one that's picked.
+- On a phone, the picked version and Accept stay on the screen while the grid is scrolled.
 - A customer can withdraw an accepted quote until it's confirmed, and can reopen a declined one. Either makes it open again, at today's prices, and takes it off the estimators' lists.
 - An estimator has to give a reason to decline, and the customer sees it.
 - A customer is mailed a link when their quote is confirmed or declined. A mail that's held up is dropped if its answer no longer stands. Estimators get no mail, and see a count of what is waiting.
