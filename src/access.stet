@@ -5,7 +5,7 @@ import server/backend { Staff, User }
 import server/private_rows { Private }
 import ../share/quote { Acceptance, Status }
 import ./roles { Role }
-import ./state { Press, Quote, State, max_unconfirmed }
+import ./state { Binding, Press, Quote, State, max_unconfirmed }
 
 // ## Customers
 
@@ -60,6 +60,15 @@ pub fn all_presses(db: State, estimator: Staff) -> List<(Text, Press)> {
 
 pub fn press(db: State, estimator: Staff, id: Str) -> Press {
   stored = db.presses.get(id) else fail calls.not_found("That press has been removed.")
+  for_estimator(estimator, stored)
+}
+
+pub fn all_bindings(db: State, estimator: Staff) -> List<(Text, Binding)> {
+  db.bindings.all().keys().map(id => (id, binding(db, estimator, id)))
+}
+
+pub fn binding(db: State, estimator: Staff, id: Str) -> Binding {
+  stored = db.bindings.get(id) else fail calls.not_found("That binding has been removed.")
   for_estimator(estimator, stored)
 }
 

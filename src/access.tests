@@ -1,14 +1,15 @@
-import calls { Seen }
+import calls { Edit, Seen }
 import server/access_test { Customer }
 import server/scenarios { Reply, TestClient, anonymous, checkpoint }
 import server/two_worlds
 import ./accepting { accept_lowest }
 import ./account { joined, mailed_code, signed_in }
+import ./bindings
 import ./main { play }
 import ./people { invited }
 import ./presses
 import ./rates { Rates, SetupCost }
-import ./sample_shop { digital, open_shop, program }
+import ./sample_shop { digital, open_shop, program, saddle }
 import ./quotes
 import ./reset
 
@@ -18,6 +19,7 @@ test "each route keeps users apart" with scenarios {
   set_time_limit(5m)
   access_test.run(play, set_up_users, [
     :shared("/_calls/account/join"),
+    :shared("/_calls/bindings/offered"),
     :shared("/_calls/reset/*"),
   ])
 }
@@ -30,10 +32,11 @@ test "only estimators can tell what a customer's email address is" with scenario
     (admin, (bo, _)) = (signed_in("admin"), invited("bo"))
     _ = worlds.secretly_either(
       owner: admin,
-      outsiders: [bo, anonymous()],
+      outsiders: [copy bo, anonymous()],
       () => admin.post_call(Server.people.invite("Ann", "ann@example.com", :customer)),
       () => admin.post_call(Server.people.invite("Ann", "amy@example.com", :customer)),
     )
+    try_to_edit_a_binding([bo, anonymous()])
   })
 }
 
@@ -48,6 +51,7 @@ test "a customer can't tell that another has a quote" with scenarios {
     )
     _ = accept_lowest(bo)
     follow_invitations([bo, anonymous()])
+    try_to_edit_a_binding([bo, anonymous()])
   })
 }
 
@@ -57,11 +61,13 @@ test "an estimator can't tell that a customer has an open quote, even one that w
   two_worlds.run(play, worlds => {
     (_, ann, (eve, _)) = (open_shop(), joined("ann"), invited("eve", :estimator))
     _ = accept_lowest(ann, title: "Menu")
-    _ = worlds.secretly(owner: ann, outsiders: [eve], () => {
+    _ = worlds.secretly(owner: ann, outsiders: [copy eve], () => {
       withdrawn = accept_lowest(ann)
       ann.send(Server.accepting.reopen(Seen.of(quotes.quote_of(ann, withdrawn))))
       ann.post_call(Server.quotes.ask(program))
     })
+
+    try_to_edit_a_binding([eve])
   })
 }
 
@@ -77,8 +83,17 @@ test "a customer learns nothing of a press beyond the prices that it wins" with 
     )
     _ = accept_lowest(bo)
     follow_invitations([bo, anonymous()])
+    try_to_edit_a_binding([bo, anonymous()])
     _ = bo.send(Server.quotes.preview(program.request))
   })
+}
+
+// two_worlds can't make up a binding's sizes, so this has each outsider send real ones.
+fn try_to_edit_a_binding(outsiders: [TestClient]) {
+  id = signed_in("admin").send(Server.bindings.add(saddle))
+  for outsider in outsiders {
+    _ = outsider.post_call(Server.bindings.update(id, Edit.of(saddle, saddle)))
+  }
 }
 
 // two_worlds can't make up a mailed link, so this has each outsider use a real one.
@@ -115,12 +130,17 @@ fn set_up_users(name: Str) -> Customer {
   ((clerk, _), (leaver, leaver_id)) =
     (invited("clerk-{name}", :estimator), invited("left-{name}", :estimator))
   _ = admin.send(Server.presses.add(presses.Press { ..digital, name: "Press {name}" }))
+  _ = admin.send(Server.bindings.add(bindings.Binding { ..saddle, name: "Binding {name}" }))
   _ = accept_lowest(user, title: "{name}'s program")
   Customer {
     people: [user],
     staff: [copy admin, copy clerk],  // They may see every user's data.
     staff_only: [
-      "/_calls/order_list/*", "/_calls/orders/*", "/_calls/people/*", "/_calls/presses/*",
+      "/_calls/order_list/*",
+      "/_calls/orders/*",
+      "/_calls/people/*",
+      "/_calls/presses/*",
+      "/_calls/bindings/* except /_calls/bindings/offered",
     ],
     refused: [(signed_out, "/_calls/account/my_name"), (clerk, only_for_admins)],
     leavers: [(leaver, admin.new_call(Server.people.set_disabled(leaver_id, true)))],

@@ -18,13 +18,14 @@ import ./privacy
 import ./routes
 import ./state { database }
 
-// Only these functions can look inside a saved press or quote.
+// Only these functions can look inside a saved press, binding or quote.
 claim never uses private_rows.read_as except [
   access.for_customer,
   access.for_estimator,
   state.State.press_behind,
   state.State.price_list,
   state.State.rules,
+  state.State.shown_binding,
 ]
 
 fn main() {

@@ -1,4 +1,5 @@
-// What a press charges. A form shows the message that follows each `where`.
+// What a press and a binding charge. A form shows the message that follows each `where`.
+import ../share/binding { Sizes }
 import ../share/booklet { Booklet, Offer }
 import ../share/money { FineUsd, Usd }
 
@@ -13,6 +14,11 @@ pub data Rates {
   pages_per_sheet: PagesPerSheet,
   batch_size: BatchSize,
 }
+
+pub type CopyCost = Usd where 0 <= it <= 1_000, "Enter a cost from 0 to 1,000."
+
+// What a binding makes, and what it charges.
+pub data Terms { sizes: Sizes, setup_cost: SetupCost, copy_cost: CopyCost }
 
 // What it takes for one press to print one order.
 pub data Run {

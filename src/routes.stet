@@ -4,6 +4,7 @@ import server/http
 import ./accepting
 import ./account
 import ./account_mail
+import ./bindings
 import ./order_list
 import ./order_mail
 import ./orders
@@ -23,6 +24,7 @@ pub fn config() -> http.Config {
 pub fn add(edit router: backend.Router) {
   accepting.add_routes(edit router)
   account.add_routes(edit router)
+  bindings.add_routes(edit router)
   order_list.add_routes(edit router)
   orders.add_routes(edit router)
   people.add_routes(edit router)

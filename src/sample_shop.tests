@@ -1,11 +1,13 @@
 // The shop that the tests share. Its rates are round, so that prices can be worked out by hand.
 import calls { Edit }
 import server/scenarios { TestClient }
+import ../share/binding { Sizes }
 import ../share/booklet { Booklet, Request }
 import ../share/quote { Details }
 import ./account { signed_in }
+import ./bindings { Binding }
 import ./presses { ListedPress, Press }
-import ./rates { Rates, SetupCost }
+import ./rates { Rates, SetupCost, Terms }
 
 // This is the cheaper press for a short run.
 pub const digital = Press {
@@ -17,6 +19,16 @@ pub const digital = Press {
 pub const offset = Press {
   name: "Offset",
   rates: Rates { setup_cost: 200, sheet_cost: 0.12, pages_per_sheet: 16, batch_size: 250 },
+}
+
+pub const saddle = Binding {
+  name: "Saddle stitch",
+  terms: Terms { sizes: Sizes { step: 4, fewest: 8, most: 60 }, setup_cost: 15, copy_cost: 0.2 },
+}
+
+pub const perfect = Binding {
+  name: "Perfect bound",
+  terms: Terms { sizes: Sizes { step: 2, fewest: 40, most: 400 }, setup_cost: 60, copy_cost: 1.5 },
 }
 
 // This allows 28 to 38 pages and 470 to 600 copies. As asked, it costs $470 on the offset press.

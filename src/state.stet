@@ -4,11 +4,12 @@ import server/members
 import server/private_rows { Private }
 import server/saved_state
 import server/store
+import ../share/binding { BindingName, ShownBinding }
 import ../share/booklet { Booklet, Offer }
 import ../share/quote { Details, ShownQuote, Stage, Status }
 import ./price_list { PriceList }
 import ./quote_rules
-import ./rates { Rates }
+import ./rates { Rates, Terms }
 import ./roles { Role }
 
 // A form shows the message that follows each `where`.
@@ -19,6 +20,7 @@ pub type PressName = Text
   where not it.is_blank() and it.char_count() <= 60, "Enter a name of up to 60 characters."
 
 pub data Press { name: PressName, rates: Rates }
+pub data Binding { name: BindingName, terms: Terms }
 
 // `revision` goes up with each change, so that a late request can't act on a quote that has been
 // changed and then changed back.
@@ -53,6 +55,7 @@ pub const shop = "shop"
 pub type State {
   pub names: store.Table<Text, UserName> = store.Table(),  // by user id
   pub presses: store.Table<Text, Private<Press>> = store.Table(),
+  pub bindings: store.Table<Text, Private<Binding>> = store.Table(),
   pub quotes: store.Table<Text, Private<Quote>, store.InMemory, QuoteIndexes> = store.Table(),
 
   // The press that priced each accepted quote, with its rates as they were then. By quote id.
@@ -84,7 +87,7 @@ pub State is saved_state.Stored {
   // This runs after every change, whichever mutation, job or sign-up made it. If a rule is broken,
   // nothing is saved.
   fn rules(before: State, after: State, edit tx: saved_state.Tx) {
-    State { names, presses, quotes, job_presses } = after
+    State { names, presses, bindings, quotes, job_presses } = after
     is_estimator = tx.role >= Role.estimator.rank()
 
     only_own_name = names.all_changes(before.names, (member_id, _, _) => member_id == tx.user_id)
@@ -98,6 +101,13 @@ pub State is saved_state.Stored {
       is_estimator or presses_are_unchanged,
     )
     proved require kept_presses
+
+    bindings_are_unchanged = bindings.all_changes(before.bindings, (_, _, _) => false)
+    kept_bindings = tx.keeps_rule(
+      "only an estimator can change the bindings",
+      is_estimator or bindings_are_unchanged,
+    )
+    proved require kept_bindings
 
     only_own_quotes = quotes.all_changes(before.quotes, (_, was, now) => {
       is_own =
@@ -210,6 +220,17 @@ pub fn State.save_quote(edit self, id: Str, customer_id: Str, quote: Quote) {
     and saved.revision > quote.revision
 
   @quotes.put(id, Private(customer_id, Quote { ..quote, revision: quote.revision + 1 }))
+}
+
+// The bindings without their costs, in the order that they were added.
+pub fn State.shown_bindings(self) -> List<ShownBinding> {
+  @bindings.all().keys().filter_map(id => @shown_binding(id))
+}
+
+// This gives none if the binding has been removed.
+pub fn State.shown_binding(self, id: Str) -> ShownBinding? {
+  saved = opened(try @bindings.get(id))
+  ShownBinding { id, name: saved.name, sizes: saved.terms.sizes }
 }
 
 // Today's prices, or none if the shop has no presses. Anyone may have these, since a PriceList

@@ -3,11 +3,15 @@
 import ../share/booklet { Booklet, Offer }
 import ../share/money { Usd }
 import ../share/quote { Acceptance, Answer }
-import ./sample_shop { digital, offset, program }
+import ./sample_shop { digital, offset, program, saddle }
 
 const answer = Answer { estimator_name: "Eve", message: "Thanks.", at: Moment.epoch() }
 
 fn saved_press(rates: Rates) -> Private<Press> { Private(shop, Press { name: "A press", rates }) }
+
+fn saved_binding(terms: Terms = saddle.terms, name: BindingName = saddle.name) -> Private<Binding> {
+  Private(shop, Binding { name, terms })
+}
 
 fn quote_at(stage: Stage, owner: Str = "ann", title: Str = "Program") -> Private<Quote> {
   details = Details { ..program, title }
@@ -25,6 +29,7 @@ fn taking(copies: Int = 500, price: Usd = 320) -> Acceptance {
 fn is_allowed(user_id: Str, stage: Stage = :open, make_edit: fn(edit State)) -> Bool {
   var before = State {}
   before.presses.insert("offset", saved_press(offset.rates))
+  before.bindings.insert("saddle", saved_binding())
   before.quotes.insert("1", quote_at(stage))
   if stage is not :open { before.job_presses.insert("1", saved_press(offset.rates)) }
   role = if user_id == "eve" { Role.estimator } else { Role.customer }
@@ -51,6 +56,13 @@ test "only an estimator can change the presses" {
   (user, id) = (each("ann", "eve"), each("offset", "new"))
   expect is_allowed(user, db => db.presses.put(id, saved_press(digital.rates))) == (user == "eve")
   expect is_allowed(user, db => db.presses.remove("offset")) == (user == "eve")
+}
+
+test "only an estimator can change the bindings" {
+  (user, id) = (each("ann", "eve"), each("saddle", "new"))
+  stapled = saved_binding(name: "Stapled")
+  expect is_allowed(user, db => db.bindings.put(id, stapled)) == (user == "eve")
+  expect is_allowed(user, db => db.bindings.remove("saddle")) == (user == "eve")
 }
 
 test "only its customer can ask for, change, accept, withdraw or delete a quote" {
