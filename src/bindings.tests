@@ -1,4 +1,5 @@
 import tasks
+import test_tabs { BrowserTab, css }
 import server/scenarios { TestClient, anonymous }
 import ./account { joined, signed_in }
 import ./main { play }
@@ -105,5 +106,57 @@ test "an old screen can't overwrite or remove a binding that has changed, or bri
 
     eve.send(Server.bindings.remove(Seen.of(ListedBinding { id, binding: perfect })))
     expect admin.send(renaming) fails e and e.kind is :not_found
+  })
+}
+
+// ## Through the page
+
+fn fill_in_saddle(tab: BrowserTab) {
+  tab.click("Add a binding")
+  tab.type("Name", "Saddle stitch")
+  tab.type("Page step", "4")
+  tab.type("Fewest pages", "8")
+  tab.type("Most pages", "60")
+  tab.type("Setup cost ($)", "15")
+  tab.type("Cost per copy ($)", "0.20")
+}
+
+test "an estimator adds a binding, changes it and removes it" with test_tabs {
+  play(() => {
+    tab = invited("eve", :estimator).0.open_tab("/")
+    tab.click("Bindings")
+    expect tab.is_visible("No bindings yet")
+    fill_in_saddle(tab)
+    tab.click("Save")
+    expect tab.texts(css("tbody tr")) == ["Saddle stitch 4 8 60 $15.00 $0.20"]
+
+    tab.click("Edit Saddle stitch")
+    tab.type("Most pages", "1000")
+    tab.click("Save")
+    expect tab.texts(css("tbody tr")) == ["Saddle stitch 4 8 1,000 $15.00 $0.20"]
+
+    tab.click("Remove Saddle stitch")
+    tab.click("Remove")
+    expect tab.is_visible("No bindings yet")
+  })
+}
+
+test "a binding that makes no sense is explained" with test_tabs {
+  play(() => {
+    (label, typed, message) = each(
+      ("Name", "unbound", "That name is kept for booklets with no binding."),
+      ("Page step", "33", "Enter a step from 1 to 32 pages."),
+      ("Fewest pages", "10", "have to be multiples of the step"),
+      ("Fewest pages", "64", "with the fewest no higher"),
+      ("Cost per copy ($)", "1000.01", "Enter a cost from 0 to 1,000."),
+      ("Cost per copy ($)", "0.205", "decimal places"),
+    )
+    estimator = signed_in("admin")
+    tab = estimator.open_tab("/bindings")
+    fill_in_saddle(tab)
+    tab.type(label, typed)
+    tab.click("Save")
+    expect tab.has_text(css("dialog"), message) and tab.value("Most pages") == "60"
+    expect estimator.send(Server.bindings.list()).is_empty()
   })
 }

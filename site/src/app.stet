@@ -5,6 +5,7 @@ import site
 import ../../src/account
 import ./layout { Layout, Letterhead, Shell }
 import ./account_screen
+import ./bindings_screen
 import ./new_quote_screen
 import ./order_screen
 import ./orders_screen

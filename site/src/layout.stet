@@ -69,6 +69,7 @@ view EstimatorLinks() {
     </span>
   </SectionLink>
   <SectionLink section="presses"><Icon name={icons.printer}/>"Presses"</SectionLink>
+  <SectionLink section="bindings"><Icon name={icons.notebook}/>"Bindings"</SectionLink>
   <SectionLink section="people"><Icon name={icons.users}/>"People"</SectionLink>
 }
 
