@@ -1,5 +1,5 @@
 // What anyone may know of a binding. Its costs are in src/rates.stet.
-import ./booklet { Pages }
+import ./booklet { Pages, max_pages }
 
 // What a request with no binding is called. No binding may have this name.
 pub const unbound = "Unbound"
@@ -11,5 +11,29 @@ pub type PageStep = Int where 1 <= it <= 32, "Enter a step from 1 to 32 pages."
 pub data Sizes { step: PageStep, fewest: Pages, most: Pages }
   where fewest % step == 0 and most % step == 0 and fewest <= most,
     "The fewest and most pages have to be multiples of the step, with the fewest no higher."
+
+// A request with no binding can have any number of pages.
+pub const any_size = Sizes { step: 1, fewest: 1, most: max_pages }
+
+pub fn Sizes.round_up(self, pages: Pages) -> Int {
+  claim result % @step == 0 and pages <= result < pages + @step
+
+  pages.ceil_div(@step) * @step
+}
+
+pub fn Sizes.makes(self, pages: Pages) -> Bool {
+  claim result == (@fewest <= @round_up(pages) <= @most)
+
+  @fewest - @step < pages <= @most
+}
+
+// The largest multiple of the step that fits in this many pages, and isn't over the limit.
+pub fn Sizes.largest_within(self, room: Int) -> Int {
+  require room >= 0
+  claim result % @step == 0 and result <= room and result <= @most
+  claim result + @step > room or result == @most
+
+  min(@most, room / @step * @step)
+}
 
 pub data ShownBinding { key id: Text, name: Text, sizes: Sizes }

@@ -53,7 +53,7 @@ pub data Costing { press: Press, run: Run }
 pub Costing is fields.Fields
 
 pub fn Costing.new(saved: state.Press, booklet: Booklet) -> Costing {
-  Costing { press: Press(saved), run: saved.rates.run(booklet) }
+  Costing { press: Press(saved), run: saved.rates.run(booklet, none) }
 }
 
 // Gives the press that would get the job first.

@@ -1,29 +1,36 @@
-// Prices any booklet on the cheapest press. The rates are private to this file, so code that's
-// given a PriceList can quote a customer, and has no rates to leak.
+// Prices booklets in one binding, or unbound, on the cheapest press. The rates and costs are
+// private to this file, so code that's given a PriceList can quote a customer, and has none to
+// leak.
+import ../share/binding { Sizes }
 import ../share/booklet { Booklet, Offer }
 import ../share/money { Usd }
-import ./rates { Rates }
+import ./rates { Rates, Run, Terms }
 
-pub type PriceList { presses: List<Rates> } where presses.size > 0
+pub type PriceList { presses: List<Rates>, binding: Terms? } where presses.size > 0
 
-// Only claims can call this, so the rates stay private.
+// Only claims can call these, so the rates stay private.
 pub spec fn PriceList.all_rates(self) -> [Rates] { @presses }
+pub spec fn PriceList.terms(self) -> Terms? { @binding }
 
-pub fn PriceList.for_presses(presses: [Rates]) -> PriceList? {
-  if presses.is_empty() { none } else { PriceList { presses } }
+pub fn PriceList.for_presses(presses: [Rates], binding: Terms?) -> PriceList? {
+  if presses.is_empty() { none } else { PriceList { presses, binding } }
 }
 
+pub fn PriceList.sizes(self) -> Sizes { rates.sizes_of(@binding) }
+pub fn PriceList.makes(self, booklet: Booklet) -> Bool { @sizes().makes(booklet.pages) }
+
 pub fn PriceList.offer(self, booklet: Booklet) -> Offer {
+  proved require @makes(booklet)
   claim result.booklet == booklet
 
   // One of the presses makes just this offer, and no press would charge less.
-  claim any press in @presses { press.run(booklet).gives(result) }
-  claim every press in @presses { result.price <= press.run(booklet).price }
+  claim any press in @presses { press.run(booklet, @binding).gives(result) }
+  claim every press in @presses { result.price <= press.run(booklet, @binding).price }
 
   // Of those that tie, none leaves fewer blank pages, or as few and fewer spare copies.
-  claim every press in @presses { not beats(press, result) }
+  claim every press in @presses { not beats(press.run(booklet, @binding), result) }
 
-  runs = @presses.map(press => press.run(booklet))
+  runs = @presses.map(press => press.run(booklet, @binding))
   best = runs.min_by(run => run.rank()) else panic("a price list has a press")
   Offer {
     booklet,
@@ -33,26 +40,35 @@ pub fn PriceList.offer(self, booklet: Booklet) -> Offer {
   }
 }
 
-spec fn beats(press: Rates, offer: Offer) -> Bool {
-  run = press.run(offer.booklet)
+spec fn beats(run: Run, offer: Offer) -> Bool {
   if run.price != offer.price { return run.price < offer.price }
   if run.blank_pages != offer.blank_pages { return run.blank_pages < offer.blank_pages }
   run.spare_copies < offer.spare_copies
 }
 
-pub fn PriceList.price(self, booklet: Booklet) -> Usd { @offer(booklet).price }
+pub fn PriceList.price(self, booklet: Booklet) -> Usd {
+  proved require @makes(booklet)
+
+  @offer(booklet).price
+}
 
 // Nobody pays more by asking for less, even where a different press takes over.
 pub proof fn less_never_costs_more(prices: PriceList, less: Booklet, more: Booklet) {
   require less.pages <= more.pages and less.copies <= more.copies
+  require prices.makes(less) and prices.makes(more)
   claim prices.price(less) <= prices.price(more)
 
-  prove every press in prices.presses { press.run(less).price <= press.run(more).price } by {
-    rates.less_never_costs_more(press, less, more)
+  prove every press in prices.presses {
+    press.run(less, prices.binding).price <= press.run(more, prices.binding).price
+  } by {
+    rates.less_never_costs_more(press, prices.binding, less, more)
   }
 }
 
-// Whether two lists make the same offer for every booklet, whatever their presses are.
+// Whether two lists make the same booklets at the same offers, whatever their presses and costs
+// are.
 pub spec fn PriceList.agrees_with(self, other: PriceList) -> Bool {
-  every booklet: Booklet { @offer(booklet) == other.offer(booklet) }
+  @sizes() == other.sizes() and every booklet: Booklet {
+    if @makes(booklet) { @offer(booklet) == other.offer(booklet) }
+  }
 }

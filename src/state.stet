@@ -169,7 +169,8 @@ pub State is saved_state.Stored {
 
     has_its_press = quotes.all_changes(before.quotes, (id, _, now) => {
       offer = quote_rules.waiting_offer(inside(now)) else return true
-      job_presses.get(id) is some(stored) and opened(stored).rates.run(offer.booklet).gives(offer)
+      job_presses.get(id) is some(stored)
+        and opened(stored).rates.run(offer.booklet, none).gives(offer)
     })
 
     kept_costings =
@@ -242,21 +243,21 @@ pub fn State.price_list(self) -> PriceList? {
     today.all_rates() == @presses.entries().map(((_, stored)) => opened(stored).rates)
   }
 
-  PriceList.for_presses(@opened_presses().map(press => press.rates))
+  PriceList.for_presses(@opened_presses().map(press => press.rates), none)
 }
 
 // Nobody is quoted a price that no saved press charges, or more than any of them would.
 pub proof fn every_price_uses_the_cheapest_press(db: State, booklet: Booklet) {
   claim if db.price_list() is some(today) {
     any (_, stored) in db.presses.entries() {
-      opened(stored).rates.run(booklet).gives(today.offer(booklet))
+      opened(stored).rates.run(booklet, none).gives(today.offer(booklet))
     }
   }
 
   claim every id: Text {
     if db.presses.row(id) is some(stored) {
       db.price_list() is some(today)
-        and today.price(booklet) <= opened(stored).rates.run(booklet).price
+        and today.price(booklet) <= opened(stored).rates.run(booklet, none).price
     }
   }
 }
@@ -264,7 +265,7 @@ pub proof fn every_price_uses_the_cheapest_press(db: State, booklet: Booklet) {
 // The press that makes one of today's offers. It stays private, so a caller can only save it.
 pub fn State.press_behind(self, offer: Offer) -> Private<Press> {
   proved require @price_list() is some(today) and offer == today.offer(offer.booklet)
-  claim opened(result).rates.run(offer.booklet).gives(offer)
+  claim opened(result).rates.run(offer.booklet, none).gives(offer)
   claim @opened_presses().has(opened(result))
 
   proof every_price_uses_the_cheapest_press(self, offer.booklet)
@@ -272,11 +273,11 @@ pub fn State.press_behind(self, offer: Offer) -> Private<Press> {
 }
 
 fn first_to_give(presses: [Press], offer: Offer) -> Press {
-  proved require any press in presses { press.rates.run(offer.booklet).gives(offer) }
+  proved require any press in presses { press.rates.run(offer.booklet, none).gives(offer) }
   claim never panics
-  claim presses.has(result) and result.rates.run(offer.booklet).gives(offer)
+  claim presses.has(result) and result.rates.run(offer.booklet, none).gives(offer)
 
-  presses.first_where(press => press.rates.run(offer.booklet).gives(offer))
+  presses.first_where(press => press.rates.run(offer.booklet, none).gives(offer))
     else panic("every offer comes from a press")
 }
 
