@@ -1,5 +1,5 @@
 // What anyone may know of a binding. Its costs are in src/rates.stet.
-import ./booklet { Pages, max_pages }
+import ./booklet { Booklet, Pages, Request, max_pages }
 
 // What a request with no binding is called. No binding may have this name.
 pub const unbound = "Unbound"
@@ -34,6 +34,53 @@ pub fn Sizes.largest_within(self, room: Int) -> Int {
   claim result + @step > room or result == @most
 
   min(@most, room / @step * @step)
+}
+
+// Whether a version may be suggested, shown in the grid or accepted.
+pub fn Sizes.allows(self, request: Request, version: Booklet) -> Bool {
+  claim if result { @makes(version.pages) }
+  claim if self == any_size { result == request.allows(version) }
+
+  is_a_size = version.pages % @step == 0 and @fewest <= version.pages <= @most
+  @makes(request.booklet.pages)
+    and request.allows(version)
+    and (version.pages == request.booklet.pages or is_a_size)
+}
+
+pub fn Sizes.smallest(self, request: Request) -> Booklet {
+  require @makes(request.booklet.pages)
+  claim @allows(request, result)
+  claim every other: Booklet {
+    if @allows(request, other) { other.is_at_least(result) }
+  }
+
+  least = request.smallest()
+  Booklet { ..least, pages: min(request.booklet.pages, max(@fewest, @round_up(least.pages))) }
+}
+
+pub fn Sizes.largest(self, request: Request) -> Booklet {
+  require @makes(request.booklet.pages)
+  claim @allows(request, result)
+  claim every other: Booklet {
+    if @allows(request, other) { result.is_at_least(other) }
+  }
+
+  @trim(request, request.largest())
+}
+
+// Drops the fewest pages that it takes to reach a version that's allowed.
+pub fn Sizes.trim(self, request: Request, version: Booklet) -> Booklet {
+  require @makes(request.booklet.pages) and request.allows(version)
+  require version.is_at_least(@smallest(request))
+  claim @allows(request, result)
+    and result.pages <= version.pages
+    and result.copies == version.copies
+  claim every other: Booklet {
+    if @allows(request, other) and other.pages <= version.pages { other.pages <= result.pages }
+  }
+
+  (asked, size) = (request.booklet.pages, @largest_within(version.pages))
+  Booklet { ..version, pages: if size < asked <= version.pages { asked } else { size } }
 }
 
 pub data ShownBinding { key id: Text, name: Text, sizes: Sizes }

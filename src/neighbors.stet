@@ -9,17 +9,20 @@ import ./suggestions { Axis, Suggestion }
 pub data Neighbors { asked: Offer, suggestions: List<Suggestion>, grid: List<List<Offer>> }
 
 pub fn Neighbors.new(prices: PriceList, request: Request) -> Neighbors {
-  // Every request gets an answer, whatever the rates.
+  proved require prices.makes(request.booklet)
+
+  // Every request that its binding makes gets an answer, whatever the rates.
   claim never panics
   claim terminates
 
   claim result.asked == prices.offer(request.booklet)
   claim result.suggestions == suggestions.for_request(prices, request)
 
-  // Each cell is within the bends, and has the right price, blank pages and spare copies.
+  // Each cell is within the bends and the binding's sizes, and has the right price, blank pages and
+  // spare copies.
   claim every row in result.grid {
     every cell in row {
-      request.allows(cell.booklet) and cell == prices.offer(cell.booklet)
+      prices.allows(request, cell.booklet) and cell == prices.offer(cell.booklet)
     }
   }
 
@@ -55,7 +58,10 @@ spec fn has_cell(grid: [List<Offer>], offer: Offer) -> Bool {
 }
 
 fn priced_grid(prices: PriceList, page_counts: [Int], quantities: [Int]) -> List<List<Offer>> {
-  proved require every pages in page_counts { 1 <= pages <= booklet.max_pages }
+  proved require every pages in page_counts {
+    1 <= pages <= booklet.max_pages and prices.sizes().makes(pages)
+  }
+
   proved require every copies in quantities { 1 <= copies <= booklet.max_copies }
   claim never panics
   claim result.size == page_counts.size
@@ -75,17 +81,17 @@ fn priced_grid(prices: PriceList, page_counts: [Int], quantities: [Int]) -> List
 
 // The few counts that the grid shows along one axis.
 fn stops(prices: PriceList, request: Request, suggested: [Suggestion], axis: Axis) -> List<Int> {
-  proved require every found in suggested { request.allows(found.offer.booklet) }
-  claim every count in result {
-    axis.count(request.smallest()) <= count <= axis.count(request.largest())
-  }
+  proved require prices.makes(request.booklet)
+  proved require every found in suggested { prices.allows(request, found.offer.booklet) }
+  claim every count in result { is_in_range(prices, request, axis, count) }
 
   claim every i in 1..result.size { result[i - 1] < result[i] }
   claim result.has(axis.count(request.booklet))
   claim every found in suggested { result.has(axis.count(found.offer.booklet)) }
 
   asked = axis.count(request.booklet)
-  (low, high) = (axis.count(request.smallest()), axis.count(request.largest()))
+  (low, high) =
+    (axis.count(prices.sizes().smallest(request)), axis.count(prices.sizes().largest(request)))
   var counts = Set.of(suggested.map(suggestion => axis.count(suggestion.offer.booklet)))
   counts.add(asked)
 
@@ -94,15 +100,23 @@ fn stops(prices: PriceList, request: Request, suggested: [Suggestion], axis: Axi
   counts.add(last_before_rise(prices, request, axis, (asked + high) / 2))
   counts.add(high)
   prove every found in suggested { counts.has(axis.count(found.offer.booklet)) }
-  prove every count in counts { low <= count <= high }
+  prove every count in counts { is_in_range(prices, request, axis, count) }
   counts.keys().sorted()
 }
 
-// Moves a count up to the last one before the price rises.
-fn last_before_rise(prices: PriceList, request: Request, axis: Axis, count: Int) -> Int {
-  require axis.count(request.smallest()) <= count <= axis.count(request.largest())
-  claim count <= result <= axis.count(request.largest())
+spec fn is_in_range(prices: PriceList, request: Request, axis: Axis, count: Int) -> Bool {
+  axis.count(request.smallest()) <= count <= axis.count(request.largest())
+    and prices.allows(request, axis.resize(request.booklet, count))
+}
 
-  start = axis.resize(request.booklet, count)
+// Moves a count to one that's in range, and then up to the last one before the price rises.
+fn last_before_rise(prices: PriceList, request: Request, axis: Axis, count: Int) -> Int {
+  proved require prices.makes(request.booklet)
+  require axis.count(prices.sizes().smallest(request))
+    <= count
+    <= axis.count(prices.sizes().largest(request))
+  claim is_in_range(prices, request, axis, result)
+
+  start = prices.sizes().trim(request, axis.resize(request.booklet, count))
   axis.count(suggestions.grow(prices, request, start, axis, prices.price(start)))
 }

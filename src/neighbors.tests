@@ -1,6 +1,6 @@
 import ./price_list { prices_of }
 import ./rates { Rates }
-import ./sample_shop { digital, offset, program_request }
+import ./sample_shop { digital, offset, program_request, saddle }
 
 test "the grid stops at the request, and wherever the price is about to rise" {
   grid = Neighbors(prices_of([digital.rates, offset.rates]), program_request).grid
@@ -22,6 +22,12 @@ test "a wide range is spanned evenly, with the nearest steps as well" {
   grid = Neighbors(prices_of([digital.rates]), request).grid
   expect grid.map(row => row[0].booklet.pages) == [16, 24, 32, 34, 36, 44, 54]
   expect grid[0].map(offer => offer.booklet.copies) == [325, 425, 500, 520, 525, 625, 720]
+}
+
+test "with a binding, the grid's other rows are multiples of its step, within its limits" {
+  prices = prices_of([digital.rates], saddle.terms)
+  grid = Neighbors(prices, Request { ..program_request, fewer_pages: 900, more_pages: 900 }).grid
+  expect grid.map(row => row[0].booklet.pages) == [8, 20, 32, 34, 36, 44, 60]
 }
 
 test "any request gets a small grid, within its bends" (

@@ -2,7 +2,7 @@
 // private to this file, so code that's given a PriceList can quote a customer, and has none to
 // leak.
 import ../share/binding { Sizes }
-import ../share/booklet { Booklet, Offer }
+import ../share/booklet { Booklet, Offer, Request }
 import ../share/money { Usd }
 import ./rates { Rates, Run, Terms }
 
@@ -18,6 +18,10 @@ pub fn PriceList.for_presses(presses: [Rates], binding: Terms?) -> PriceList? {
 
 pub fn PriceList.sizes(self) -> Sizes { rates.sizes_of(@binding) }
 pub fn PriceList.makes(self, booklet: Booklet) -> Bool { @sizes().makes(booklet.pages) }
+
+pub fn PriceList.allows(self, request: Request, version: Booklet) -> Bool {
+  @sizes().allows(request, version)
+}
 
 pub fn PriceList.offer(self, booklet: Booklet) -> Offer {
   proved require @makes(booklet)

@@ -1,10 +1,12 @@
+import ../share/binding { Sizes }
 import ../share/money { FineUsd }
+import ./neighbors
 import ./price_list { prices_of }
-import ./rates { Rates }
-import ./sample_shop { digital, offset, program_request }
+import ./rates { Rates, Terms }
+import ./sample_shop { digital, offset, perfect, program_request, saddle }
 
-fn suggested(request: Request) -> List<Text> {
-  for_request(prices_of([digital.rates, offset.rates]), request).map(found => {
+fn suggested(request: Request, binding: Terms? = none) -> List<Text> {
+  for_request(prices_of([digital.rates, offset.rates], binding), request).map(found => {
     Booklet { pages, copies } = found.offer.booklet
     "{found.reason.name}: {pages} × {copies} for {found.offer.price}"
   })
@@ -47,6 +49,27 @@ test "a bend stops at the smallest and the largest booklet" {
   ]
 }
 
+test "with a binding, only multiples of its step are suggested" {
+  request = Request { ..bending(34, 500, 0), fewer_pages: 4, more_pages: 4 }
+  expect suggested(request, saddle.terms)
+    == ["more_for_the_money: 36 × 500 for 495.00", "lowest_price: 32 × 500 for 435.00"]
+}
+
+test "a suggestion stays within its binding's limits" {
+  longer = Request { ..bending(58, 500, 0), more_pages: 8 }
+  expect suggested(longer, saddle.terms) == ["more_for_the_money: 60 × 500 for 555.00"]
+  expect suggested(longer, perfect.terms) == ["more_for_the_money: 64 × 500 for 1250.00"]
+
+  shorter = Request { ..bending(12, 25, 0), fewer_pages: 11 }
+  expect suggested(shorter, saddle.terms) == ["lowest_price: 8 × 25 for 45.00"]  // 25 + 15 + 5
+}
+
+test "the pages that were asked for are kept if no multiple of the step is in range" {
+  request = Request { ..bending(34, 520, 1), fewer_copies: 20, more_copies: 20 }
+  expect suggested(request, saddle.terms)
+    == ["more_for_the_money: 34 × 525 for 612.50", "lowest_price: 34 × 500 for 495.00"]
+}
+
 // ## Against a slow model, which counts out the sheets and tries every version
 
 type Small = Int where 1 <= it <= 12
@@ -68,22 +91,56 @@ fn SmallPress.rates(self) -> Rates {
   }
 }
 
-fn SmallPress.slow_cents(self, version: Booklet) -> Int {
-  var sheets = 0, copies = 0
-  while sheets * @pages_per_sheet < version.pages { sheets += 1 }
-  while copies < version.copies { copies += @batch_size }
-  @setup_cents + (sheets * copies * @sheet_mills + 9) / 10
+// Its limits are counted in steps, and a cost of 1 stands for nothing.
+data SmallBinding {
+  step: Small,
+  fewest_steps: Small,
+  more_steps: Small,
+  setup: Medium,
+  per_copy: Medium,
 }
 
-data Version { pages: Int, copies: Int, cents: Int }
+fn SmallBinding.page_counts(self) -> List<Int> {
+  List.filled_by(@more_steps, i => (@fewest_steps + i) * @step)
+}
 
-fn every_version(presses: [SmallPress], request: Request) -> List<Version> {
+fn SmallBinding.terms(self) -> Terms {
+  counts = @page_counts()
+  Terms {
+    sizes: Sizes { step: @step, fewest: counts[0], most: counts[counts.size - 1] },
+    setup_cost: Usd.units(@setup - 1),
+    copy_cost: Usd.units(@per_copy - 1),
+  }
+}
+
+data Version { pages: Int, copies: Int, cents: Int, blank: Int, spare: Int }
+
+// This gives none if the binding can't make it.
+fn SmallPress.slow_version(self, binding: SmallBinding?, pages: Int, copies: Int) -> Version? {
+  var bound = pages, sheets = 0, printed = 0
+  while bound % (binding?.step else 1) != 0 { bound += 1 }
+  while sheets * @pages_per_sheet < bound { sheets += 1 }
+  while printed < copies { printed += @batch_size }
+
+  var cents = @setup_cents + (sheets * printed * @sheet_mills + 9) / 10
+  var fillable = sheets * @pages_per_sheet
+  if binding is some(chosen) {
+    if not chosen.page_counts().has(bound) { return none }
+    while not chosen.page_counts().has(fillable) { fillable -= 1 }
+    cents += chosen.setup - 1 + (chosen.per_copy - 1) * printed
+  }
+
+  Version { pages, copies, cents, blank: fillable - pages, spare: printed - copies }
+}
+
+fn every_version(presses: [SmallPress], binding: SmallBinding?, request: Request) -> List<Version> {
   asked = request.booklet
   var versions = List<Version>()
   for pages in max(1, asked.pages - request.fewer_pages)..=asked.pages + request.more_pages {
+    if pages != asked.pages and binding?.page_counts().has(pages) == false { continue }
     for copies in max(1, asked.copies - request.fewer_copies)..=asked.copies + request.more_copies {
-      cents = presses.map(press => press.slow_cents(Booklet { pages, copies })).min() else never
-      versions.push(Version { pages, copies, cents })
+      runs = presses.filter_map(press => press.slow_version(binding, pages, copies))
+      versions.push(runs.min_by(it => (it.cents, it.blank, it.spare)) else return [])
     }
   }
 
@@ -109,6 +166,45 @@ fn slow_suggest(versions: [Version], asked: Version, reason: Reason) -> Version?
   }
 }
 
+fn version_of(offer: Offer) -> Version {
+  Booklet { pages, copies } = offer.booklet
+  Version {
+    pages,
+    copies,
+    cents: offer.price.units,
+    blank: offer.blank_pages,
+    spare: offer.spare_copies,
+  }
+}
+
+fn compare_with_model(
+  presses: [SmallPress],
+  binding: SmallBinding?,
+  asked: Booklet,
+  bends: [Small; 4],
+) {
+  prices = prices_of(presses.map(press => press.rates()), binding?.terms())
+  request = Request {
+    booklet: asked,
+    fewer_pages: bends[0] - 1,
+    more_pages: bends[1] - 1,
+    fewer_copies: bends[2] - 1,
+    more_copies: bends[3] - 1,
+  }
+
+  versions = every_version(presses, binding, request)
+  expect prices.makes(asked) == not versions.is_empty()
+  as_asked =
+    versions.first_where(it => it.pages == asked.pages and it.copies == asked.copies) else return
+  for reason in Reason.all {
+    found = suggest(prices, request, reason).map(it => version_of(prices.offer(it)))
+    expect found == slow_suggest(versions, as_asked, reason)
+  }
+
+  grid = neighbors.Neighbors(prices, request).grid
+  expect grid.all(row => row.all(cell => versions.has(version_of(cell))))
+}
+
 test "each suggestion is the best of all the versions" (
   first: SmallPress,
   others: List<SmallPress>,
@@ -116,22 +212,22 @@ test "each suggestion is the best of all the versions" (
   copies: Medium,
   bends: [Small; 4],
 ) {
-  var presses: List<SmallPress> = [first]
-  presses.extend(others[..min(3, others.size)])
-  prices = prices_of(presses.map(press => press.rates()))
-  request = Request {
-    booklet: Booklet { pages, copies },
-    fewer_pages: bends[0] - 1,
-    more_pages: bends[1] - 1,
-    fewer_copies: bends[2] - 1,
-    more_copies: bends[3] - 1,
-  }
+  compare_with_model(
+    [first] + others[..min(3, others.size)],
+    none,
+    Booklet { pages, copies },
+    bends,
+  )
+}
 
-  versions = every_version(presses, request)
-  asked = versions.first_where(it => it.pages == pages and it.copies == copies) else never
-  for reason in Reason.all {
-    found = suggest(prices, request, reason)
-      .map(it => Version { pages: it.pages, copies: it.copies, cents: prices.price(it).units })
-    expect found == slow_suggest(versions, asked, reason)
+test "each suggestion is the best of all the versions that its binding makes" (
+  presses: [SmallPress; 3],
+  binding: SmallBinding,
+  copies: Medium,
+  bends: [Small; 4],
+) {
+  // These go past the binding's limits at both ends.
+  for pages in 1..=binding.terms().sizes.most + 1 {
+    compare_with_model(presses, binding, Booklet { pages, copies }, bends)
   }
 }

@@ -2,7 +2,7 @@
 part of suggestions
 
 pub proof fn same_suggestions(prices: PriceList, others: PriceList, request: Request) {
-  require prices.agrees_with(others)
+  require prices.agrees_with(others) and prices.makes(request.booklet)
   claim for_request(prices, request) == for_request(others, request)
 
   same_growth(prices, others, request)
@@ -12,11 +12,11 @@ pub proof fn same_suggestions(prices: PriceList, others: PriceList, request: Req
 }
 
 pub proof fn same_growth(prices: PriceList, others: PriceList, request: Request) {
-  require prices.agrees_with(others)
+  require prices.agrees_with(others) and prices.makes(request.booklet)
   claim every start: Booklet {
     every axis: Axis {
       every budget: Usd {
-        if request.allows(start) and prices.price(start) <= budget {
+        if prices.allows(request, start) and prices.price(start) <= budget {
           grow(prices, request, start, axis, budget) == grow(others, request, start, axis, budget)
         }
       }
