@@ -84,3 +84,14 @@ pub fn Sizes.trim(self, request: Request, version: Booklet) -> Booklet {
 }
 
 pub data ShownBinding { key id: Text, name: Text, sizes: Sizes }
+
+// A request's binding, as it is today.
+pub type ChosenBinding = unbound | bound(ShownBinding) | removed
+
+pub fn ChosenBinding.label(self) -> Text {
+  match self {
+    :unbound => unbound
+    :bound(shown) => shown.name
+    :removed => "Removed binding"
+  }
+}

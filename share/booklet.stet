@@ -25,6 +25,7 @@ pub data Request {
   more_pages: Bend,
   fewer_copies: Bend,
   more_copies: Bend,
+  binding_id: Text? = none,  // This is none if it's unbound.
 }
 
 pub fn Request.smallest(self) -> Booklet {

@@ -13,8 +13,9 @@ pub data Choice { quote_id: Text, revision: Int, offer: Offer }
 export mutation accept(user: User, edit db: State, edit tx: Tx, seen: Seen<Choice>) {
   // A screen whose price is out of date is refused, whether the price has risen or fallen.
   claim if succeeds {
-    (old db).price_list() is some(today)
-      and today.price(seen.value.offer.booklet) == seen.value.offer.price
+    access.saved_for(old db, user, seen.value.quote_id) is some(was)
+      and (old db).price_today(was.details.request.binding_id, seen.value.offer.booklet)
+        == seen.value.offer.price
   }
 
   // Nobody is bound to a version or a price that they didn't choose.
@@ -29,34 +30,42 @@ export mutation accept(user: User, edit db: State, edit tx: Tx, seen: Seen<Choic
 
   id = seen.value.quote_id
   saved = open_quote(db, user, id)
-  prices = db.price_list() else fail calls.invalid("The shop has no prices at the moment.")
-  offer = todays_offer(prices, saved.details.request, seen.value.offer)
+  request = saved.details.request
+  quotes.check_binding(db, request)
+  prices = db.price_list(request.binding_id)
+    else fail calls.invalid("The shop has no prices at the moment.")
+  offer = todays_offer(prices, request, seen.value.offer)
   seen.check_unchanged(Choice { quote_id: id, revision: saved.revision, offer })
 
   email = tx.members.get(user.id)?.name else panic("whoever is signed in has an account")
   acceptance = Acceptance { offer, email, at: tx.now }
   db.save_quote(id, user.id, Quote { ..saved, stage: :accepted(acceptance) })
-  db.job_presses.put(id, db.press_behind(offer))
+  db.job_presses.put(id, db.press_behind(request, offer))
 }
 
 spec fn is_on_offer(db: State, user: User, choice: Choice) -> Bool {
   access.saved_for(db, user, choice.quote_id) is some(saved)
     and saved.stage is :open
     and saved.revision == choice.revision
-    and saved.details.request.allows(choice.offer.booklet)
-    and db.price_list() is some(today)
+    and db.price_list(saved.details.request.binding_id) is some(today)
+    and today.allows(saved.details.request, choice.offer.booklet)
     and today.offer(choice.offer.booklet) == choice.offer
 }
 
 fn todays_offer(prices: PriceList, request: Request, shown: Offer) -> Offer {
   // The rules would all hold if every version were refused, so this claims just when one is.
-  claim succeeds == (request.allows(shown.booklet) and prices.price(shown.booklet) == shown.price)
+  claim succeeds
+    == (prices.allows(request, shown.booklet) and prices.price(shown.booklet) == shown.price)
   claim if succeeds {
     result.booklet == shown.booklet and result.price == shown.price
   }
 
   if not request.allows(shown.booklet) {
     fail calls.invalid("That version is outside the range that your request allows.")
+  }
+
+  if not prices.allows(request, shown.booklet) {
+    fail calls.invalid("That version isn't offered in this binding, so nothing was accepted.")
   }
 
   offer = prices.offer(shown.booklet)

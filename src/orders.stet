@@ -30,7 +30,8 @@ export query one(estimator: Staff, db: State, id: Text) -> Order {
 }
 
 fn review_of(db: State, order: access.Order) -> Review {
-  price_today = db.price_list()?.price(order.acceptance.offer.booklet)
+  price_today =
+    db.price_today(order.quote.details.request.binding_id, order.acceptance.offer.booklet)
   Review { quote: order.quote.shown(order.id), price_today }
 }
 
@@ -85,5 +86,6 @@ spec fn is_waiting_as_shown(db: State, estimator: Staff, shown: Review) -> Bool 
   db.quotes.row(shown.quote.id) is some(stored)
     and access.for_estimator(estimator, stored).shown(shown.quote.id) == shown.quote
     and shown.quote.stage is :accepted(taken)
-    and shown.price_today == db.price_list()?.price(taken.offer.booklet)
+    and shown.price_today
+      == db.price_today(shown.quote.details.request.binding_id, taken.offer.booklet)
 }

@@ -7,8 +7,9 @@ import ../share/quote { Details, Note, ShownQuote }
 import ./accepting { Choice }
 import ./access
 import ./account
-import ./neighbors { Neighbors }
+import ./neighbors
 import ./orders { Review, Verdict }
+import ./pricing { Pricing }
 import ./quotes
 import ./state { Quote, State }
 
@@ -30,10 +31,13 @@ spec fn have_same_quotes(user: User, first: State, second: State) -> Bool {
 }
 
 spec fn make_same_offers(first: State, second: State) -> Bool {
-  match (first.price_list(), second.price_list()) {
-    (some(prices), some(others)) => prices.agrees_with(others)
-    (none, none) => true
-    else => false
+  every binding_id: Text? {
+    first.chosen_binding(binding_id) == second.chosen_binding(binding_id)
+      and match (first.price_list(binding_id), second.price_list(binding_id)) {
+        (some(prices), some(others)) => prices.agrees_with(others)
+        (none, none) => true
+        else => false
+      }
   }
 }
 
@@ -65,7 +69,7 @@ pub fn preview_reveals_nothing(
   proved require look_alike(user, first, second)
   claim result
 
-  proof same_neighbors(first, second)
+  proof same_pricing(first, second)
   reply = outcome(() => quotes.preview(user, first, request))
   other_reply = outcome(() => quotes.preview(user, second, request))
   proof_only(identical(reply, other_reply))
@@ -76,7 +80,7 @@ pub fn one_reveals_nothing(user: User, first: State, second: State, id: Text) ->
   proved require look_alike(user, first, second)
   claim result
 
-  proof same_neighbors(first, second)
+  proof same_pricing(first, second)
   reply = outcome(() => quotes.one(user, first, id))
   other_reply = outcome(() => quotes.one(user, second, id))
   proof_only(identical(reply, other_reply))
@@ -94,14 +98,12 @@ pub fn mine_reveals_nothing(user: User, first: State, second: State) -> ProofOnl
   proof_only(identical(reply, other_reply))
 }
 
-proof fn same_neighbors(first: State, second: State) {
+proof fn same_pricing(first: State, second: State) {
   require make_same_offers(first, second)
-  claim every request: Request {
-    if first.price_list() is some(prices) and second.price_list() is some(others) {
-      Neighbors(prices, request) == Neighbors(others, request)
-    }
-  } by {
-    if first.price_list() is some(prices) and second.price_list() is some(others) {
+  claim every request: Request { Pricing(first, request) == Pricing(second, request) } by {
+    if first.price_list(request.binding_id) is some(prices)
+        and second.price_list(request.binding_id) is some(others)
+        and prices.makes(request.booklet) {
       neighbors.same_neighbors(prices, others, request)
     }
   }

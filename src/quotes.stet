@@ -7,7 +7,7 @@ import ../share/booklet { Booklet, Request }
 import ../share/money { Usd }
 import ../share/quote { Details, ShownQuote, Status, reference }
 import ./access
-import ./neighbors { Neighbors }
+import ./pricing { Pricing }
 import ./state { Quote, State, max_unconfirmed }
 
 pub data QuoteRow {
@@ -35,41 +35,40 @@ export query mine(user: User, db: State) -> List<QuoteRow> {
     access.saved_for(db, user, row.id) is some(saved) and is_rightly_priced(db, saved, row)
   }
 
-  prices = db.price_list()
   access.own_quotes(db, user).reversed().map(((id, saved)) => {
-    asked = saved.details.request.booklet
-    offer = saved.stage.acceptance()?.offer else prices?.offer(asked)
+    request = saved.details.request
+    taken = saved.stage.acceptance()?.offer
     QuoteRow {
       id,
       reference: reference(id),
       title: saved.details.title,
-      booklet: offer?.booklet else asked,
-      price: offer?.price,
+      booklet: taken?.booklet else request.booklet,
+      price: taken?.price else db.price_today(request.binding_id, request.booklet),
       status: saved.stage.status(),
       asked_at: saved.asked_at,
     }
   })
 }
 
-// An accepted price stands, and an open quote follows the shop's rates.
+// An accepted price stands, and an open quote follows the shop's rates and its binding's terms.
 spec fn is_rightly_priced(db: State, saved: Quote, row: QuoteRow) -> Bool {
   if saved.stage.acceptance() is some(taken) {
     row.booklet == taken.offer.booklet and row.price == taken.offer.price
   } else {
     row.booklet == saved.details.request.booklet
-      and row.price == db.price_list()?.price(row.booklet)
+      and row.price == db.price_today(saved.details.request.binding_id, row.booklet)
   }
 }
 
-// Prices a request without saving it. This gives none if the shop has no presses.
-export query preview(_user: User, db: State, request: Request) -> Neighbors? {
-  claim succeeds and result == db.price_list().map(today => Neighbors(today, request))
+// Prices a request without saving it.
+export query preview(_user: User, db: State, request: Request) -> Pricing {
+  claim succeeds and result == Pricing(db, request)
 
-  Neighbors(try db.price_list(), request)
+  Pricing(db, request)
 }
 
-// Only an open quote has `neighbors`.
-pub data PricedQuote { quote: ShownQuote, neighbors: Neighbors? }
+// Only an open quote has `pricing`.
+pub data PricedQuote { quote: ShownQuote, pricing: Pricing? }
 
 export query one(user: User, db: State, id: Text) -> PricedQuote {
   claim succeeds == (db.quotes.row(id)?.owner == user.id)
@@ -82,18 +81,21 @@ export query one(user: User, db: State, id: Text) -> PricedQuote {
 
   // An open quote is priced as it was saved, at today's rates.
   claim if succeeds and access.saved_for(db, user, id) is some(saved) and saved.stage is :open {
-    result.neighbors == db.price_list().map(today => Neighbors(today, saved.details.request))
+    result.pricing == Pricing(db, saved.details.request)
   }
 
   saved = access.own_quote(db, user, id)
   priced = if saved.stage is :open { preview(user, db, saved.details.request) } else { none }
-  PricedQuote { quote: saved.shown(id), neighbors: priced }
+  PricedQuote { quote: saved.shown(id), pricing: priced }
 }
 
 export mutation ask(user: User, edit db: State, edit tx: Tx, details: Details) -> Text {
   // The rules would all hold if every quote were refused.
-  claim if (old db).unconfirmed_count(user.id) < max_unconfirmed { succeeds }
+  claim if (old db).unconfirmed_count(user.id) < max_unconfirmed {
+    succeeds == ((old db).chosen_binding(details.request.binding_id) is not :removed)
+  }
 
+  check_binding(db, details.request)
   if not access.may_add_quote(db, user) {
     fail calls.invalid(
       "You already have {max_unconfirmed} quotes that aren't confirmed. Delete one to make room."
@@ -114,6 +116,10 @@ export mutation ask(user: User, edit db: State, edit tx: Tx, details: Details) -
 export mutation update(user: User, edit db: State, id: Text, change: Edit<Details>) -> Details {
   saved = open_quote(db, user, id)
   details = change.over(saved.details)
+  if details.request.binding_id != saved.details.request.binding_id {
+    check_binding(db, details.request)
+  }
+
   db.save_quote(id, user.id, Quote { ..saved, details })
   details
 }
@@ -131,4 +137,10 @@ pub fn open_quote(db: State, user: User, id: Str) -> Quote {
   }
 
   saved
+}
+
+pub fn check_binding(db: State, request: Request) {
+  if db.chosen_binding(request.binding_id) is :removed {
+    fail calls.invalid("That binding has been removed. Please choose another.")
+  }
 }

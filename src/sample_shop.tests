@@ -1,11 +1,11 @@
 // The shop that the tests share. Its rates are round, so that prices can be worked out by hand.
-import calls { Edit }
+import calls { Edit, Seen }
 import server/scenarios { TestClient }
 import ../share/binding { Sizes }
 import ../share/booklet { Booklet, Request }
 import ../share/quote { Details }
 import ./account { signed_in }
-import ./bindings { Binding }
+import ./bindings { Binding, ListedBinding }
 import ./presses { ListedPress, Press }
 import ./rates { Rates, SetupCost, Terms }
 
@@ -54,4 +54,37 @@ pub fn set_offset_setup(estimator: TestClient, setup_cost: SetupCost) {
   ListedPress { id, press } = copy estimator.send(Server.presses.list())[1]
   changed = Press { ..press, rates: Rates { ..press.rates, setup_cost } }
   _ = estimator.send(Server.presses.update(id, Edit.of(press, changed)))
+}
+
+// Adds both presses and both bindings, and returns the estimator who did, and Saddle stitch's id.
+pub fn open_bindery() -> (TestClient, Text) {
+  estimator = open_shop()
+  saddle_id = estimator.send(Server.bindings.add(saddle))
+  _ = estimator.send(Server.bindings.add(perfect))
+  (estimator, saddle_id)
+}
+
+// With the defaults and Saddle stitch, this costs $495 as asked, and $435 for 32 pages.
+pub fn catalog(binding_id: Text?, pages: Int = 34, copies: Int = 500, bend: Int = 4) -> Details {
+  request = Request {
+    booklet: Booklet { pages, copies },
+    fewer_pages: bend,
+    more_pages: bend,
+    fewer_copies: 0,
+    more_copies: 0,
+    binding_id,
+  }
+
+  Details { title: "Catalog", request, note: "" }
+}
+
+pub fn change_saddle(estimator: TestClient, change: fn(edit Binding)) {
+  ListedBinding { id, binding } = copy estimator.send(Server.bindings.list())[0]
+  var changed = copy binding
+  change(edit changed)
+  _ = estimator.send(Server.bindings.update(id, Edit.of(binding, changed)))
+}
+
+pub fn remove_saddle(estimator: TestClient) {
+  estimator.send(Server.bindings.remove(Seen.of(estimator.send(Server.bindings.list())[0])))
 }

@@ -4,8 +4,9 @@ import server/members
 import server/private_rows { Private }
 import server/saved_state
 import server/store
-import ../share/binding { BindingName, ShownBinding }
-import ../share/booklet { Booklet, Offer }
+import ../share/binding { BindingName, ChosenBinding, ShownBinding }
+import ../share/booklet { Booklet, Offer, Request }
+import ../share/money { Usd }
 import ../share/quote { Details, ShownQuote, Stage, Status }
 import ./price_list { PriceList }
 import ./quote_rules
@@ -152,7 +153,7 @@ pub State is saved_state.Stored {
     proved require kept_answers
 
     within_bends = quotes.all_changes(before.quotes, (_, was, now) => {
-      offer = quote_rules.waiting_offer(inside(now)) else return true
+      (_, offer) = quote_rules.waiting(inside(now)) else return true
       quote_rules.was_open_to(inside(was), inside(now), offer)
     })
 
@@ -160,17 +161,22 @@ pub State is saved_state.Stored {
     proved require kept_bends
 
     at_todays_price = quotes.all_changes(before.quotes, (_, _, now) => {
-      offer = quote_rules.waiting_offer(inside(now)) else return true
-      before.price_list() is some(today) and offer == today.offer(offer.booklet)
+      (request, offer) = quote_rules.waiting(inside(now)) else return true
+      before.offers(request, offer)
     })
 
-    kept_prices = tx.keeps_rule("a quote is accepted at today's price", at_todays_price)
+    kept_prices = tx.keeps_rule(
+      "a quote is accepted at today's price, in a size that its binding makes",
+      at_todays_price,
+    )
     proved require kept_prices
 
     has_its_press = quotes.all_changes(before.quotes, (id, _, now) => {
-      offer = quote_rules.waiting_offer(inside(now)) else return true
+      (request, offer) = quote_rules.waiting(inside(now)) else return true
+      terms = terms_inside(before.stored_binding(request.binding_id))
       job_presses.get(id) is some(stored)
-        and opened(stored).rates.run(offer.booklet, none).gives(offer)
+        and rates.sizes_of(terms).makes(offer.booklet.pages)
+        and opened(stored).rates.run(offer.booklet, terms).gives(offer)
     })
 
     kept_costings =
@@ -204,6 +210,7 @@ fn opened<T: Copy + Owned>(stored: Private<T>) -> T {
 }
 
 fn inside(row: Private<Quote>?) -> Quote? { opened(try row) }
+fn terms_inside(row: Private<Binding>?) -> Terms? { opened(try row).terms }
 
 pub fn State.unconfirmed_count(self, customer_id: Str) -> Int {
   @quotes.count_by(it => it.unconfirmed, customer_id)
@@ -234,50 +241,87 @@ pub fn State.shown_binding(self, id: Str) -> ShownBinding? {
   ShownBinding { id, name: saved.name, sizes: saved.terms.sizes }
 }
 
-// Today's prices, or none if the shop has no presses. Anyone may have these, since a PriceList
-// doesn't give out its rates.
-pub fn State.price_list(self) -> PriceList? {
-  // It has the rates of every saved press, and no others.
-  claim (result is none) == @presses.entries().is_empty()
-  claim if result is some(today) {
-    today.all_rates() == @presses.entries().map(((_, stored)) => opened(stored).rates)
-  }
-
-  PriceList.for_presses(@opened_presses().map(press => press.rates), none)
+pub fn State.chosen_binding(self, binding_id: Text?) -> ChosenBinding {
+  id = binding_id else return :unbound
+  :bound(@shown_binding(id) else return :removed)
 }
 
-// Nobody is quoted a price that no saved press charges, or more than any of them would.
-pub proof fn every_price_uses_the_cheapest_press(db: State, booklet: Booklet) {
-  claim if db.price_list() is some(today) {
+// Today's prices in a binding, or none if the shop has no presses or the binding has been removed.
+// Anyone may have these, since a PriceList doesn't give out its rates.
+pub fn State.price_list(self, binding_id: Text?) -> PriceList? {
+  // It has the rates of every saved press and no others, and the terms of just that binding.
+  claim (result is none)
+    == (@presses.entries().is_empty() or (binding_id is some(id) and @bindings.row(id) is none))
+  claim if result is some(today) {
+    today.all_rates() == @presses.entries().map(((_, stored)) => opened(stored).rates)
+      and today.terms() == @saved_terms(binding_id)
+  }
+
+  terms: Terms? = if binding_id is some(id) { opened(try @bindings.get(id)).terms } else { none }
+  PriceList.for_presses(@opened_presses().map(press => press.rates), terms)
+}
+
+spec fn State.saved_terms(self, binding_id: Text?) -> Terms? {
+  opened(try @bindings.row(try binding_id)).terms
+}
+
+// This gives none if there's no price list, or if the binding can't make the booklet.
+pub fn State.price_today(self, binding_id: Text?, booklet: Booklet) -> Usd? {
+  claim (result is not none) == (@price_list(binding_id) is some(today) and today.makes(booklet))
+  claim if result is some(price) and @price_list(binding_id) is some(today) {
+    price == today.price(booklet)
+  }
+
+  today = try @price_list(binding_id)
+  if today.makes(booklet) { today.price(booklet) } else { none }
+}
+
+// Whether this is today's offer for a version of a request.
+pub fn State.offers(self, request: Request, offer: Offer) -> Bool {
+  @price_list(request.binding_id) is some(today)
+    and today.allows(request, offer.booklet)
+    and offer == today.offer(offer.booklet)
+}
+
+// Nobody is quoted a price that no saved press charges, or more than any of them would. Each price
+// includes the binding, on the terms that are saved.
+pub proof fn every_price_uses_the_cheapest_press(db: State, binding_id: Text?, booklet: Booklet) {
+  claim if db.price_list(binding_id) is some(today) and today.makes(booklet) {
     any (_, stored) in db.presses.entries() {
-      opened(stored).rates.run(booklet, none).gives(today.offer(booklet))
+      opened(stored).rates.run(booklet, db.saved_terms(binding_id)).gives(today.offer(booklet))
     }
   }
 
   claim every id: Text {
-    if db.presses.row(id) is some(stored) {
-      db.price_list() is some(today)
-        and today.price(booklet) <= opened(stored).rates.run(booklet, none).price
+    if db.presses.row(id) is some(stored) and db.price_today(binding_id, booklet) is some(price) {
+      price <= opened(stored).rates.run(booklet, db.saved_terms(binding_id)).price
     }
   }
 }
 
 // The press that makes one of today's offers. It stays private, so a caller can only save it.
-pub fn State.press_behind(self, offer: Offer) -> Private<Press> {
-  proved require @price_list() is some(today) and offer == today.offer(offer.booklet)
-  claim opened(result).rates.run(offer.booklet, none).gives(offer)
+pub fn State.press_behind(self, request: Request, offer: Offer) -> Private<Press> {
+  proved require @offers(request, offer)
+  claim opened(result).rates.run(offer.booklet, @saved_terms(request.binding_id)).gives(offer)
   claim @opened_presses().has(opened(result))
 
-  proof every_price_uses_the_cheapest_press(self, offer.booklet)
-  Private(shop, first_to_give(@opened_presses(), offer))
+  proof every_price_uses_the_cheapest_press(self, request.binding_id, offer.booklet)
+  terms = terms_inside(@stored_binding(request.binding_id))
+  Private(shop, first_to_give(@opened_presses(), terms, offer))
 }
 
-fn first_to_give(presses: [Press], offer: Offer) -> Press {
-  proved require any press in presses { press.rates.run(offer.booklet, none).gives(offer) }
-  claim never panics
-  claim presses.has(result) and result.rates.run(offer.booklet, none).gives(offer)
+// This gives none for an unbound request, and for a binding that has been removed.
+pub fn State.stored_binding(self, binding_id: Text?) -> Private<Binding>? {
+  @bindings.get(try binding_id)
+}
 
-  presses.first_where(press => press.rates.run(offer.booklet, none).gives(offer))
+fn first_to_give(presses: [Press], binding: Terms?, offer: Offer) -> Press {
+  proved require rates.sizes_of(binding).makes(offer.booklet.pages)
+  proved require any press in presses { press.rates.run(offer.booklet, binding).gives(offer) }
+  claim never panics
+  claim presses.has(result) and result.rates.run(offer.booklet, binding).gives(offer)
+
+  presses.first_where(press => press.rates.run(offer.booklet, binding).gives(offer))
     else panic("every offer comes from a press")
 }
 

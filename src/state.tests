@@ -155,6 +155,6 @@ test "the price list has every saved press, whoever owns its row" {
     rates: offset.rates,
   }))
 
-  expect db.price_list()?.price(Booklet { pages: 34, copies: 90 }) == 110
-  expect db.price_list()?.price(Booklet { pages: 34, copies: 520 }) == 470
+  expect db.price_list(none)?.price(Booklet { pages: 34, copies: 90 }) == 110
+  expect db.price_list(none)?.price(Booklet { pages: 34, copies: 520 }) == 470
 }

@@ -66,7 +66,7 @@ view Preview(request: Request) {
 
   priced = @shown.value else return
 
-  if priced is some(neighbors) {
+  if priced.neighbors is some(neighbors) {
     <div class="stack" class.stale={@shown.is_stale}>
       <OfferSummary offer={neighbors.asked}/>
       <ul class="list">

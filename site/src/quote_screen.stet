@@ -37,7 +37,7 @@ view QuoteScreen(id: Text) at "/quotes/{id}" in Shell {
   if @shown.stage.acceptance() is some(acceptance) {
     <AcceptedQuote shown={@shown} offer={acceptance.offer}/>
   } else {
-    <OpenQuote key={@request_saved_here} shown={@shown} neighbors={@priced.neighbors}/>
+    <OpenQuote key={@request_saved_here} shown={@shown} neighbors={@priced.pricing?.neighbors}/>
   }
 }
 
