@@ -1,4 +1,5 @@
 // A quote, and the stages that it goes through.
+import ./binding { unbound }
 import ./booklet { Offer, Request }
 
 pub type Title = Text
@@ -9,8 +10,8 @@ pub type Note = Text where it.char_count() <= 1_000, "Keep this to 1,000 charact
 // What its customer fills in.
 pub data Details { title: Title, request: Request, note: Note }
 
-// `email` is where the shop can reach the customer.
-pub data Acceptance { offer: Offer, email: Text, at: Moment }
+// `email` is where the shop can reach the customer, and `binding_name` is as they saw it.
+pub data Acceptance { offer: Offer, email: Text, at: Moment, binding_name: Text = unbound }
 pub data Answer { estimator_name: Text, message: Note, at: Moment }
 
 // An open quote has no saved price, since it follows the shop's rates.

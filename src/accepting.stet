@@ -8,7 +8,7 @@ import ./price_list { PriceList }
 import ./quotes { open_quote }
 import ./state { Quote, State }
 
-pub data Choice { quote_id: Text, revision: Int, offer: Offer }
+pub data Choice { quote_id: Text, revision: Int, binding_name: Text, offer: Offer }
 
 export mutation accept(user: User, edit db: State, edit tx: Tx, seen: Seen<Choice>) {
   // A screen whose price is out of date is refused, whether the price has risen or fallen.
@@ -18,14 +18,16 @@ export mutation accept(user: User, edit db: State, edit tx: Tx, seen: Seen<Choic
         == seen.value.offer.price
   }
 
-  // Nobody is bound to a version or a price that they didn't choose.
+  // Nobody is held to a version, a binding or a price that they didn't choose.
   claim if succeeds {
     db.quotes.row(seen.value.quote_id) is some(stored)
       and access.for_customer(user, stored)?.stage is some(:accepted(taken))
       and taken.offer == seen.value.offer
+      and taken.binding_name == seen.value.binding_name
   }
 
-  // It's refused just when the quote or the offer isn't as the screen showed it.
+  // It's refused just when the quote, its binding's name or the offer isn't as the screen showed
+  // it.
   claim succeeds == is_on_offer(old db, user, seen.value)
 
   id = seen.value.quote_id
@@ -35,18 +37,25 @@ export mutation accept(user: User, edit db: State, edit tx: Tx, seen: Seen<Choic
   prices = db.price_list(request.binding_id)
     else fail calls.invalid("The shop has no prices at the moment.")
   offer = todays_offer(prices, request, seen.value.offer)
-  seen.check_unchanged(Choice { quote_id: id, revision: saved.revision, offer })
+  binding_name = db.chosen_binding(request.binding_id).label()
+  seen.check_unchanged(Choice { quote_id: id, revision: saved.revision, binding_name, offer })
 
   email = tx.members.get(user.id)?.name else panic("whoever is signed in has an account")
-  acceptance = Acceptance { offer, email, at: tx.now }
+  acceptance = Acceptance { offer, email, at: tx.now, binding_name }
   db.save_quote(id, user.id, Quote { ..saved, stage: :accepted(acceptance) })
   db.job_presses.put(id, db.press_behind(request, offer))
+  if db.stored_binding(request.binding_id) is some(stored) {
+    db.job_bindings.put(id, stored)
+  } else {
+    db.job_bindings.remove(id)
+  }
 }
 
 spec fn is_on_offer(db: State, user: User, choice: Choice) -> Bool {
   access.saved_for(db, user, choice.quote_id) is some(saved)
     and saved.stage is :open
     and saved.revision == choice.revision
+    and db.chosen_binding(saved.details.request.binding_id).label() == choice.binding_name
     and db.price_list(saved.details.request.binding_id) is some(today)
     and today.allows(saved.details.request, choice.offer.booklet)
     and today.offer(choice.offer.booklet) == choice.offer
@@ -98,4 +107,5 @@ export mutation reopen(user: User, edit db: State, seen: Seen<ShownQuote>) {
   seen.check_unchanged(saved.shown(id))
   db.save_quote(id, user.id, Quote { ..saved, stage: :open })
   db.job_presses.remove(id)
+  db.job_bindings.remove(id)
 }

@@ -17,10 +17,12 @@ with scenarios
 // Every version in the quote's grid. The program's first is 32 pages × 500 copies, for $320.
 pub fn choices(customer: TestClient, id: Str) -> List<Choice> {
   priced = customer.send(Server.quotes.one(id))
-  neighbors = priced.pricing?.neighbors else panic("the quote has no prices")
+  pricing = priced.pricing else panic("the quote isn't open")
+  neighbors = pricing.neighbors else panic("the quote has no prices")
   neighbors.grid.flat_map(row => row.map(offer => Choice {
     quote_id: id,
     revision: priced.quote.revision,
+    binding_name: pricing.binding.label(),
     offer,
   }))
 }

@@ -98,3 +98,8 @@ pub fn job_press(db: State, estimator: Staff, accepted: Order) -> Press {
   stored = db.job_presses.get(accepted.id) else panic("accepting a quote saves its press")
   for_estimator(estimator, stored)
 }
+
+// This gives none if the order is unbound.
+pub fn job_binding(db: State, estimator: Staff, accepted: Order) -> Binding? {
+  for_estimator(estimator, try db.job_bindings.get(accepted.id))
+}

@@ -1,6 +1,7 @@
 // Quotes that have a binding. These scenes call the server directly, as anyone could.
 import calls { Edit, Seen }
-import server/scenarios { TestClient }
+import tasks
+import server/scenarios { TestClient, kill, start }
 import ../share/binding { Sizes }
 import ../share/booklet { Booklet, Offer }
 import ../share/money { Usd }
@@ -9,6 +10,8 @@ import ./accepting { Choice, choices }
 import ./account { joined }
 import ./bindings
 import ./main { play }
+import ./orders { answering }
+import ./presses
 import ./quotes { quote_of }
 import ./sample_shop { catalog, change_saddle, open_bindery, remove_saddle, saddle }
 
@@ -23,7 +26,7 @@ fn send_accept(customer: TestClient, choice: Choice) {
 // A choice that no screen would offer, with the price and blank pages that it would have.
 fn made_up(quote_id: Str, pages: Int, price: Usd, blank_pages: Int) -> Choice {
   offer = Offer { booklet: Booklet { pages, copies: 500 }, price, blank_pages, spare_copies: 0 }
-  Choice { quote_id, revision: 1, offer }
+  Choice { quote_id, revision: 1, binding_name: saddle.name, offer }
 }
 
 test "only the pages that were asked for and multiples of the step can be accepted" {
@@ -114,5 +117,125 @@ test "a request can't choose a binding that the shop doesn't have" {
       expect ann.send(Server.quotes.update(id, Edit.of(catalog(none), missing))) fails e
         and e.message.contains("has been removed")
     }
+  })
+}
+
+test "a screen that has the binding's old name is refused, though its price is right" {
+  play(() => {
+    ((estimator, saddle_id), ann) = (open_bindery(), joined("ann"))
+    id = ann.send(Server.quotes.ask(catalog(saddle_id)))
+    change_saddle(estimator, (edit it) => { it.terms.copy_cost = 0.25 })
+    choice = copy choices(ann, id)[0]
+    expect (choice.binding_name, choice.offer.price) == ("Saddle stitch", 460)
+    change_saddle(estimator, (edit it) => { it.name = "Stapled" })
+    expect send_accept(ann, choice) fails e and e.code == "changed_elsewhere"
+    send_accept(ann, choices(ann, id)[0])
+    expect quote_of(ann, id).stage.acceptance()?.binding_name == "Stapled"
+  })
+}
+
+// ## Orders
+
+// Asks for this, accepts the first version in its grid, and returns the quote's id.
+pub fn accept_first(customer: TestClient, details: Details) -> Text {
+  id = customer.send(Server.quotes.ask(details))
+  send_accept(customer, choices(customer, id)[0])
+  id
+}
+
+test "an order is on the press that's cheapest with its binding, and splits its price" {
+  play(() => {
+    ((estimator, saddle_id), ann) = (open_bindery(), joined("ann"))
+    asked = catalog(saddle_id, copies: 520, bend: 0)
+    order = estimator.send(Server.orders.one(accept_first(ann, asked)))
+    (press, run) = (order.job.press, order.job.run)
+    expect (press.name, run.bound_pages, run.printing_price, run.binding_price, run.price)
+      == ("Digital", 36, 492.5, 120, 612.5)
+
+    costings = estimator.send(Server.presses.compare(asked.request.booklet, saddle_id))
+    expect costings.map(it => "{it.press.name} {it.run.price}")
+      == ["Digital 612.50", "Offset 635.00"]
+    too_long = Booklet { pages: 62, copies: 500 }
+    expect estimator.send(Server.presses.compare(too_long, saddle_id)) fails e
+      and e.kind is :invalid
+  })
+}
+
+test "an order keeps its binding as accepted, and can be confirmed whatever becomes of that" {
+  play(() => {
+    ((estimator, saddle_id), ann) = (open_bindery(), joined("ann"))
+    id = accept_first(ann, catalog(saddle_id))
+    var price_today: Usd? = none
+    match each("dearer", "coarser", "longer", "replaced") {
+      "dearer" => {
+        change_saddle(estimator, (edit it) => { (it.name, it.terms.copy_cost) = ("Stapled", 0.25) })
+        price_today = 460
+      }
+      "coarser" => {
+        change_saddle(estimator, (edit it) => {
+          it.terms.sizes = Sizes { step: 12, fewest: 12, most: 60 }
+        })
+
+        price_today = 495  // Its 32 pages now round up to 36.
+      }
+      "longer" => change_saddle(estimator, (edit it) => { it.terms.sizes.fewest = 40 })
+      else => {
+        remove_saddle(estimator)
+        _ = estimator.send(Server.bindings.add(saddle))
+      }
+    }
+
+    kill()
+    start([])
+    estimator.send(answering(estimator, id, :confirm))
+    order = estimator.send(Server.orders.one(id))
+    expect order.binding == saddle and order.job.run.price == 435
+    expect order.review.price_today == price_today
+    expect quote_of(ann, id).stage is :confirmed(taken, _)
+      and (taken.binding_name, taken.offer.price) == ("Saddle stitch", 435)
+  })
+}
+
+test "reopening an order gives up its binding's old name and terms" {
+  play(() => {
+    ((estimator, saddle_id), ann) = (open_bindery(), joined("ann"))
+    id = accept_first(ann, catalog(saddle_id))
+    change_saddle(estimator, (edit it) => { (it.name, it.terms.copy_cost) = ("Stapled", 0.25) })
+    ann.send(Server.accepting.reopen(Seen.of(quote_of(ann, id))))
+    choice = copy choices(ann, id)[0]
+    expect (choice.binding_name, choice.offer.price) == ("Stapled", 460)
+
+    _ = ann.send(Server.quotes.update(id, Edit.of(catalog(saddle_id), catalog(none))))
+    send_accept(ann, choices(ann, id)[0])
+    order = estimator.send(Server.orders.one(id))
+    expect order.binding is none and order.job.run.price == 320
+  })
+}
+
+test "if a binding changes as a quote is accepted, it's refused or saved wholly as it was" {
+  play(() => {
+    ((estimator, saddle_id), ann) = (open_bindery(), joined("ann"))
+    choice = copy choices(ann, ann.send(Server.quotes.ask(catalog(saddle_id))))[0]
+    var changed = copy saddle
+    (changed.name, changed.terms.copy_cost) = ("Stapled", 0.25)
+    changing = Server.bindings.update(saddle_id, Edit.of(saddle, changed))
+    simulate(only: [], () => {
+      replies = tasks.map_index(2, i => {
+        if i == 0 {
+          estimator.post_call(changing)
+        } else {
+          ann.post_call(Server.accepting.accept(Seen.of(choice)))
+        }
+      })
+
+      expect replies[0].status() == 200
+      if replies[1].status() == 200 {
+        order = estimator.send(Server.orders.one(choice.quote_id))
+        expect order.binding == saddle and order.job.run.price == 435
+      } else {
+        expect replies[1].contains("The price has changed from $435.00 to $460.00")
+        expect quote_of(ann, choice.quote_id).stage is :open
+      }
+    })
   })
 }

@@ -5,6 +5,7 @@ import ../share/money { Usd }
 import ../share/quote { Answer, Note, ShownQuote, Stage }
 import ./access
 import ./account
+import ./bindings { Binding }
 import ./order_mail
 import ./presses { Costing }
 import ./state { Quote, State }
@@ -12,8 +13,8 @@ import ./state { Quote, State }
 // All that an answer depends on.
 pub data Review { quote: ShownQuote, price_today: Usd? }
 
-// `job` is on the press that priced it, at the rates of that time.
-pub data Order { review: Review, customer: Text, job: Costing }
+// `job` is on the press that priced it. That and `binding` are as they were when it was accepted.
+pub data Order { review: Review, customer: Text, job: Costing, binding: Binding? }
 
 export query one(estimator: Staff, db: State, id: Text) -> Order {
   // An estimator sees a quote once it's accepted, and not before.
@@ -22,10 +23,16 @@ export query one(estimator: Staff, db: State, id: Text) -> Order {
       and access.for_estimator(estimator, stored).stage is not :open)
 
   order = access.order(db, estimator, id)
+  binding = access.job_binding(db, estimator, order).map(saved => Binding(saved))
   Order {
     review: review_of(db, order),
     customer: account.name_of(db, order.customer_id),
-    job: Costing(access.job_press(db, estimator, order), order.acceptance.offer.booklet),
+    job: Costing(
+      access.job_press(db, estimator, order),
+      order.acceptance.offer.booklet,
+      binding?.terms,
+    ),
+    binding,
   }
 }
 

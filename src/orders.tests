@@ -26,7 +26,7 @@ test "a customer can't see how their order is costed, or confirm it" {
     (estimator, ann) = (open_shop(), joined("ann"))
     id = accept_lowest(ann)
     expect ann.send(Server.orders.one(id)) fails e and e.kind is :forbidden
-    expect ann.send(Server.presses.compare(program.request.booklet)) fails e
+    expect ann.send(Server.presses.compare(program.request.booklet, none)) fails e
       and e.kind is :forbidden
     expect ann.send(answering(estimator, id, :confirm)) fails e and e.kind is :forbidden
   })

@@ -6,7 +6,7 @@ import server/backend { Staff, Tx }
 import server/private_rows { Private }
 import ../share/booklet { Booklet }
 import ./access
-import ./rates { Rates, Run }
+import ./rates { Rates, Run, Terms }
 import ./state { State }
 
 pub data Press { name: state.PressName, rates: Rates }
@@ -48,16 +48,28 @@ fn save(estimator: Staff, edit db: State, id: Str, press: Press) {
   db.presses.put(id, Private(state.shop, state.Press { name: press.name, rates: press.rates }))
 }
 
-// How one press would print a booklet, and what that comes to.
+// How one press would print a booklet, and what that comes to with its binding.
 pub data Costing { press: Press, run: Run }
 pub Costing is fields.Fields
 
-pub fn Costing.new(saved: state.Press, booklet: Booklet) -> Costing {
-  Costing { press: Press(saved), run: saved.rates.run(booklet, none) }
+pub fn Costing.new(saved: state.Press, booklet: Booklet, binding: Terms?) -> Costing {
+  require rates.sizes_of(binding).makes(booklet.pages)
+
+  Costing { press: Press(saved), run: saved.rates.run(booklet, binding) }
 }
 
 // Gives the press that would get the job first.
-export query compare(estimator: Staff, db: State, booklet: Booklet) -> List<Costing> {
-  costings = access.all_presses(db, estimator).map(((_, saved)) => Costing(saved, booklet))
+export query compare(
+  estimator: Staff,
+  db: State,
+  booklet: Booklet,
+  binding_id: Text?,
+) -> List<Costing> {
+  terms = binding_id.map(id => access.binding(db, estimator, id).terms)
+  if not rates.sizes_of(terms).makes(booklet.pages) {
+    fail calls.invalid("That binding can't make this many pages.")
+  }
+
+  costings = access.all_presses(db, estimator).map(((_, saved)) => Costing(saved, booklet, terms))
   costings.sorted_by(costing => costing.run.rank())
 }

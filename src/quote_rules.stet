@@ -1,6 +1,7 @@
 // The tests that `State.rules` makes of each change to a quote. `was` is none for a quote that's
 // being added, and `now` for one that's being deleted.
 import ../share/booklet { Offer, Request }
+import ../share/quote { Acceptance }
 import ./state { Quote }
 
 pub fn is_confirmed(quote: Quote?) -> Bool { quote?.stage is some(:confirmed(_, _)) }
@@ -18,11 +19,11 @@ pub fn is_only_an_answer(was: Quote?, now: Quote?) -> Bool {
     and later.details == earlier.details
 }
 
-// The offer that's waiting for an estimator's answer, if there is one, and its request.
-pub fn waiting(quote: Quote?) -> (Request, Offer)? {
+// The acceptance that's waiting for an estimator's answer, if there is one, and its request.
+pub fn waiting(quote: Quote?) -> (Request, Acceptance)? {
   saved = try quote
   :accepted(acceptance) = saved.stage else return none
-  (saved.details.request, acceptance.offer)
+  (saved.details.request, acceptance)
 }
 
 // Whether a quote was open, and asks as it did then for a range that has this offer in it.

@@ -4,10 +4,10 @@ import server/members
 import server/private_rows { Private }
 import server/saved_state
 import server/store
-import ../share/binding { BindingName, ChosenBinding, ShownBinding }
+import ../share/binding { BindingName, ChosenBinding, ShownBinding, unbound }
 import ../share/booklet { Booklet, Offer, Request }
 import ../share/money { Usd }
-import ../share/quote { Details, ShownQuote, Stage, Status }
+import ../share/quote { Acceptance, Details, ShownQuote, Stage, Status }
 import ./price_list { PriceList }
 import ./quote_rules
 import ./rates { Rates, Terms }
@@ -61,6 +61,9 @@ pub type State {
 
   // The press that priced each accepted quote, with its rates as they were then. By quote id.
   pub job_presses: store.Table<Text, Private<Press>> = store.Table(),
+
+  // Likewise its binding, unless it's unbound.
+  pub job_bindings: store.Table<Text, Private<Binding>> = store.Table(),
 }
 
 pub State is store.Tables
@@ -88,7 +91,7 @@ pub State is saved_state.Stored {
   // This runs after every change, whichever mutation, job or sign-up made it. If a rule is broken,
   // nothing is saved.
   fn rules(before: State, after: State, edit tx: saved_state.Tx) {
-    State { names, presses, bindings, quotes, job_presses } = after
+    State { names, presses, bindings, quotes, job_presses, job_bindings } = after
     is_estimator = tx.role >= Role.estimator.rank()
 
     only_own_name = names.all_changes(before.names, (member_id, _, _) => member_id == tx.user_id)
@@ -153,7 +156,7 @@ pub State is saved_state.Stored {
     proved require kept_answers
 
     within_bends = quotes.all_changes(before.quotes, (_, was, now) => {
-      (_, offer) = quote_rules.waiting(inside(now)) else return true
+      (_, Acceptance { offer, .. }) = quote_rules.waiting(inside(now)) else return true
       quote_rules.was_open_to(inside(was), inside(now), offer)
     })
 
@@ -161,7 +164,7 @@ pub State is saved_state.Stored {
     proved require kept_bends
 
     at_todays_price = quotes.all_changes(before.quotes, (_, _, now) => {
-      (request, offer) = quote_rules.waiting(inside(now)) else return true
+      (request, Acceptance { offer, .. }) = quote_rules.waiting(inside(now)) else return true
       before.offers(request, offer)
     })
 
@@ -172,8 +175,8 @@ pub State is saved_state.Stored {
     proved require kept_prices
 
     has_its_press = quotes.all_changes(before.quotes, (id, _, now) => {
-      (request, offer) = quote_rules.waiting(inside(now)) else return true
-      terms = terms_inside(before.stored_binding(request.binding_id))
+      (request, Acceptance { offer, .. }) = quote_rules.waiting(inside(now)) else return true
+      terms = binding_inside(before.stored_binding(request.binding_id))?.terms
       job_presses.get(id) is some(stored)
         and rates.sizes_of(terms).makes(offer.booklet.pages)
         and opened(stored).rates.run(offer.booklet, terms).gives(offer)
@@ -190,6 +193,25 @@ pub State is saved_state.Stored {
     kept_job_presses =
       tx.keeps_rule("an order keeps its press until it's reopened", keeps_its_press)
     proved require kept_job_presses
+
+    has_its_binding = quotes.all_changes(before.quotes, (id, _, now) => {
+      (request, acceptance) = quote_rules.waiting(inside(now)) else return true
+      todays = binding_inside(before.stored_binding(request.binding_id))
+      binding_inside(job_bindings.get(id)) == todays
+        and acceptance.binding_name == (todays?.name else unbound)
+    })
+
+    kept_terms =
+      tx.keeps_rule("an order is saved with its binding's name and terms", has_its_binding)
+    proved require kept_terms
+
+    keeps_its_binding = job_bindings.all_changes(before.job_bindings, (id, _, _) => {
+      not quote_rules.stays_an_order(inside(before.quotes.get(id)), inside(quotes.get(id)))
+    })
+
+    kept_job_bindings =
+      tx.keeps_rule("an order keeps its binding until it's reopened", keeps_its_binding)
+    proved require kept_job_bindings
 
     confirmed_is_final = quotes.all_old_rows(
       before.quotes,
@@ -210,7 +232,7 @@ fn opened<T: Copy + Owned>(stored: Private<T>) -> T {
 }
 
 fn inside(row: Private<Quote>?) -> Quote? { opened(try row) }
-fn terms_inside(row: Private<Binding>?) -> Terms? { opened(try row).terms }
+fn binding_inside(row: Private<Binding>?) -> Binding? { opened(try row) }
 
 pub fn State.unconfirmed_count(self, customer_id: Str) -> Int {
   @quotes.count_by(it => it.unconfirmed, customer_id)
@@ -306,7 +328,7 @@ pub fn State.press_behind(self, request: Request, offer: Offer) -> Private<Press
   claim @opened_presses().has(opened(result))
 
   proof every_price_uses_the_cheapest_press(self, request.binding_id, offer.booklet)
-  terms = terms_inside(@stored_binding(request.binding_id))
+  terms = binding_inside(@stored_binding(request.binding_id))?.terms
   Private(shop, first_to_give(@opened_presses(), terms, offer))
 }
 

@@ -1,7 +1,6 @@
 // These tests break each rule in `State.rules` on purpose. The mutations never do, so nothing else
 // would notice if a rule were weakened or removed.
-import ../share/booklet { Booklet, Offer }
-import ../share/money { Usd }
+import ../share/binding { Sizes }
 import ../share/quote { Acceptance, Answer }
 import ./sample_shop { digital, offset, program, saddle }
 
@@ -13,8 +12,13 @@ fn saved_binding(terms: Terms = saddle.terms, name: BindingName = saddle.name) -
   Private(shop, Binding { name, terms })
 }
 
-fn quote_at(stage: Stage, owner: Str = "ann", title: Str = "Program") -> Private<Quote> {
-  details = Details { ..program, title }
+fn quote_at(
+  stage: Stage,
+  owner: Str = "ann",
+  title: Str = "Program",
+  binding_id: Text? = none,
+) -> Private<Quote> {
+  details = Details { ..program, title, request: Request { ..program.request, binding_id } }
   Private(owner, Quote { details, stage, asked_at: Moment.epoch(), revision: 1 })
 }
 
@@ -32,6 +36,10 @@ fn is_allowed(user_id: Str, stage: Stage = :open, make_edit: fn(edit State)) -> 
   before.bindings.insert("saddle", saved_binding())
   before.quotes.insert("1", quote_at(stage))
   if stage is not :open { before.job_presses.insert("1", saved_press(offset.rates)) }
+  passes_rules(before, user_id, make_edit)
+}
+
+fn passes_rules(before: State, user_id: Str, make_edit: fn(edit State)) -> Bool {
   role = if user_id == "eve" { Role.estimator } else { Role.customer }
   var after = copy before, tx = saved_state.fake_tx(user_id, Moment.epoch(), role.rank())
   make_edit(edit after)
@@ -157,4 +165,72 @@ test "the price list has every saved press, whoever owns its row" {
 
   expect db.price_list(none)?.price(Booklet { pages: 34, copies: 90 }) == 110
   expect db.price_list(none)?.price(Booklet { pages: 34, copies: 520 }) == 470
+}
+
+// ## With a binding
+
+// The defaults are the offset press's offer in Saddle stitch.
+fn taking_bound(pages: Int = 32, price: Usd = 435, blank_pages: Int = 0) -> Acceptance {
+  offer = Offer { booklet: Booklet { pages, copies: 500 }, price, blank_pages, spare_copies: 0 }
+  Acceptance { ..taking(), offer, binding_name: saddle.name }
+}
+
+fn bound_shop(stage: Stage, listed: Private<Binding>? = saved_binding()) -> State {
+  var db = State {}
+  db.presses.insert("offset", saved_press(offset.rates))
+  if listed is some(stored) { db.bindings.insert("saddle", stored) }
+  db.quotes.insert("1", quote_at(stage, binding_id: "saddle"))
+  if stage is not :open {
+    db.job_presses.insert("1", saved_press(offset.rates))
+    db.job_bindings.insert("1", saved_binding())
+  }
+
+  db
+}
+
+// `listed` is the binding as the shop has it, and `kept` is what's saved with the order.
+fn may_accept(taken: Acceptance, listed: Private<Binding>?, kept: Private<Binding>?) -> Bool {
+  passes_rules(bound_shop(:open, listed), "ann", db => {
+    db.quotes.put("1", quote_at(:accepted(taken), binding_id: "saddle"))
+    db.job_presses.put("1", saved_press(offset.rates))
+    if kept is some(stored) { db.job_bindings.put("1", stored) }
+  })
+}
+
+test "a quote is accepted at today's price, in a size that its binding makes" {
+  stitch = saved_binding()
+  expect may_accept(each(taking_bound(), taking_bound(34, 495, 14)), stitch, stitch)
+  expect not may_accept(each(taking_bound(price: 320), taking_bound(30, 435, 2)), stitch, stitch)
+  expect not may_accept(taking(), none, none)
+
+  // This makes 32 pages, but not the 34 that were asked for.
+  short = saved_binding(Terms { ..saddle.terms, sizes: Sizes { step: 4, fewest: 8, most: 32 } })
+  expect not may_accept(taking_bound(), short, short)
+}
+
+test "an order is saved with its binding's name and terms" {
+  stitch = saved_binding()
+  dearer = saved_binding(Terms { ..saddle.terms, copy_cost: 0.25 })
+  expect not may_accept(taking_bound(), stitch, none)
+  expect not may_accept(taking_bound(), stitch, each(dearer, saved_binding(name: "Stapled")))
+  expect not may_accept(Acceptance { ..taking_bound(), binding_name: "Stapled" }, stitch, stitch)
+}
+
+test "an order keeps its binding until it's reopened" {
+  stage = each(
+    Stage.accepted(taking_bound()),
+    Stage.declined(taking_bound(), answer),
+    Stage.confirmed(taking_bound(), answer),
+  )
+
+  (before, user) = (bound_shop(stage), each("ann", "eve"))
+  expect not passes_rules(before, user, db => db.job_bindings.remove("1"))
+  expect not passes_rules(before, user, db => db.job_bindings.put("1", saved_binding(name: "Wire")))
+  may_reopen = passes_rules(before, user, db => {
+    db.quotes.put("1", quote_at(:open, binding_id: "saddle"))
+    db.job_presses.remove("1")
+    db.job_bindings.remove("1")
+  })
+
+  expect may_reopen == (user == "ann" and stage is not :confirmed(_, _))
 }

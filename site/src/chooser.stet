@@ -9,7 +9,7 @@ import ./offer_summary { OfferSummary }
 import ./price_grid { PriceGrid }
 import ./words { dollars }
 
-pub view Chooser(shown: ShownQuote, neighbors: Neighbors) {
+pub view Chooser(shown: ShownQuote, binding_name: Text, neighbors: Neighbors) {
   var picked = neighbors.asked.booklet
   live offers = neighbors.grid.flat_map(row => row)
 
@@ -43,7 +43,12 @@ pub view Chooser(shown: ShownQuote, neighbors: Neighbors) {
         <OfferSummary offer={offer}/>
         <AcceptForm
           key={@picked}
-          choice={accepting.Choice { quote_id: shown.id, revision: shown.revision, offer }}
+          choice={accepting.Choice {
+            quote_id: shown.id,
+            revision: shown.revision,
+            binding_name,
+            offer,
+          }}
         />
       } else {
         <p class="alert warning">

@@ -41,7 +41,10 @@ view OrderScreen(id: Text) at "/orders/{id}" in Shell {
       if @shown.stage is :accepted(_) {
         <div class="card stack">
           <h2>"At today's rates"</h2>
-          <PressComparison booklet={acceptance.offer.booklet}/>
+          <PressComparison
+            booklet={acceptance.offer.booklet}
+            binding_id={@shown.details.request.binding_id}
+          />
         </div>
       }
     </div>

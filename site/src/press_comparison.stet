@@ -5,8 +5,8 @@ import ../../share/booklet { Booklet }
 import ../../src/presses
 import ./words { dollars }
 
-pub view PressComparison(booklet: Booklet) {
-  live latest = Server.presses.compare(booklet)
+pub view PressComparison(booklet: Booklet, binding_id: Text?) {
+  live latest = Server.presses.compare(booklet, binding_id)
   live costings = calls.keep_previous(@latest)
   live winner = @costings.value?.first()?.press.name
   live columns = [

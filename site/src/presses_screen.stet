@@ -98,7 +98,7 @@ view TryAJob() {
       <Field label="Copies" inputmode="numeric" value={edit @copies}/>
     </div>
     if @pages is some(pages) and @copies is some(copies) {
-      <PressComparison booklet={Booklet { pages, copies }}/>
+      <PressComparison booklet={Booklet { pages, copies }} binding_id={none}/>
     } else {
       <p class="muted">"Enter up to 1,000 pages and 100,000 copies."</p>
     }

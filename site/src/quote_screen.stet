@@ -7,7 +7,7 @@ import widgets/dialog { Dialog }
 import ../../share/booklet { Offer }
 import ../../share/quote { ShownQuote, reference }
 import ../../src/accepting
-import ../../src/neighbors { Neighbors }
+import ../../src/pricing { Pricing }
 import ../../src/quotes
 import ./badges { StatusBadge }
 import ./chooser { Chooser }
@@ -36,12 +36,12 @@ view QuoteScreen(id: Text) at "/quotes/{id}" in Shell {
   </header>
   if @shown.stage.acceptance() is some(acceptance) {
     <AcceptedQuote shown={@shown} offer={acceptance.offer}/>
-  } else {
-    <OpenQuote key={@request_saved_here} shown={@shown} neighbors={@priced.pricing?.neighbors}/>
+  } else if @priced.pricing is some(pricing) {
+    <OpenQuote key={@request_saved_here} shown={@shown} pricing={pricing}/>
   }
 }
 
-view OpenQuote(shown: ShownQuote, neighbors: Neighbors?) {
+view OpenQuote(shown: ShownQuote, pricing: Pricing) {
   live request = shown.details.request
 
   <p>
@@ -49,8 +49,8 @@ view OpenQuote(shown: ShownQuote, neighbors: Neighbors?) {
     <strong>{words.size(@request.booklet)}</strong>
     ", and would take {words.range(@request)}."
   </p>
-  if neighbors is some(priced) {
-    <Chooser shown={shown} neighbors={priced}/>
+  if pricing.neighbors is some(priced) {
+    <Chooser shown={shown} binding_name={pricing.binding.label()} neighbors={priced}/>
   } else {
     <p class="empty">"The shop has no prices yet. Yours will appear here as soon as it does."</p>
   }
