@@ -23,7 +23,8 @@ test "an order keeps the costing that it was accepted on, beside today's" {
     tab = estimator.open_tab("/orders/{id}")
     expect tab.is_visible("{reference(id)} for ann (ann@example.com)")
       and tab.is_visible("Matte paper.")
-    expect tab.texts(css(".offer > *")) == ["34 pages × 520 copies", "$470.00", "$0.904 a copy"]
+    expect tab.texts(css(".offer > *"))
+      == ["34 pages × 520 copies", "Unbound", "$470.00", "$0.904 a copy"]
     expect tab.texts(css(".stats > div")) == [
       "Sheets a copy 3 16 pages each, 14 left blank",
       "Batches 3 250 copies each, 230 spare",

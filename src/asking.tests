@@ -30,7 +30,8 @@ test "a request is priced as it's typed, with its blank pages and spare copies" 
     tab.click("New quote")
     fill_in_program(tab)
     expect tab.is_visible("We'll look at 28 to 38 pages and 470 to 600 copies.")
-    expect tab.texts(css(".offer > *")) == ["34 pages × 520 copies", "$470.00", "$0.904 a copy"]
+    expect tab.texts(css(".offer > *"))
+      == ["34 pages × 520 copies", "Unbound", "$470.00", "$0.904 a copy"]
     expect tab.texts(css("figcaption")) == [
       "You're already paying for 14 blank pages in each copy.",
       "You're already paying for 230 spare copies.",
@@ -38,6 +39,7 @@ test "a request is priced as it's typed, with its blank pages and spare copies" 
     expect (tab.count(css(".leaves .inked")), tab.count(css(".leaves .unused"))) == (34, 14)
     expect tab.attribute(css(".pile .inked"), "style") == "flex-grow: 520;"
     expect tab.attribute(css(".pile .unused"), "style") == "flex-grow: 230;"
+    expect tab.is_visible("Better deals nearby")
     expect tab.texts(css("aside li")) == [
       "38 pages × 600 copies Same price",
       "32 pages × 600 copies Save $90.00",

@@ -39,7 +39,8 @@ test "picking a version shows what it pays for" {
     _ = open_shop()
     tab = open_program(joined("ann"))
     tab.click("32 pages × 520 copies for $380.00")
-    expect tab.texts(css(".offer > *")) == ["32 pages × 520 copies", "$380.00", "$0.731 a copy"]
+    expect tab.texts(css(".offer > *"))
+      == ["32 pages × 520 copies", "Unbound", "$380.00", "$0.731 a copy"]
     expect tab.texts(css("figcaption"))
       == ["No blank pages: every sheet is full.", "You're already paying for 230 spare copies."]
 

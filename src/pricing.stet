@@ -4,7 +4,7 @@ import ../share/booklet { Request }
 import ./neighbors { Neighbors }
 import ./state { State }
 
-pub data Pricing { binding: ChosenBinding, neighbors: Neighbors? }
+pub data Pricing { binding: ChosenBinding, is_outside_limits: Bool, neighbors: Neighbors? }
 
 pub fn Pricing.new(db: State, request: Request) -> Pricing {
   // A request has suggestions and a grid just when it has a price, and they're in its own binding.
@@ -13,7 +13,12 @@ pub fn Pricing.new(db: State, request: Request) -> Pricing {
     db.price_list(request.binding_id) is some(today) and found == Neighbors(today, request)
   }
 
-  Pricing { binding: db.chosen_binding(request.binding_id), neighbors: neighbors_of(db, request) }
+  binding = db.chosen_binding(request.binding_id)
+  Pricing {
+    binding,
+    is_outside_limits: binding is :bound(shown) and not shown.sizes.makes(request.booklet.pages),
+    neighbors: neighbors_of(db, request),
+  }
 }
 
 fn neighbors_of(db: State, request: Request) -> Neighbors? {

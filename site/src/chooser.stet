@@ -9,8 +9,12 @@ import ./offer_summary { OfferSummary }
 import ./price_grid { PriceGrid }
 import ./words { dollars }
 
-pub view Chooser(shown: ShownQuote, binding_name: Text, neighbors: Neighbors) {
-  var picked = neighbors.asked.booklet
+pub view Chooser(
+  shown: ShownQuote,
+  binding_name: Text,
+  neighbors: Neighbors,
+  edit picked: Booklet,
+) {
   live offers = neighbors.grid.flat_map(row => row)
 
   <div class="with-aside">
@@ -40,7 +44,7 @@ pub view Chooser(shown: ShownQuote, binding_name: Text, neighbors: Neighbors) {
     <aside class="card stack" aria-label="Your choice">
       // The grid can move. No other version is put in the place of the one that's gone.
       if @offers.first_where(offer => offer.booklet == @picked) is some(offer) {
-        <OfferSummary offer={offer}/>
+        <OfferSummary offer={offer} binding_name={binding_name}/>
         <AcceptForm
           key={@picked}
           choice={accepting.Choice {
@@ -62,13 +66,19 @@ pub view Chooser(shown: ShownQuote, binding_name: Text, neighbors: Neighbors) {
   </div>
 }
 
-// If the price changes while this is on the screen, the next press is stopped, and says so.
+// If the price or the binding changes while this is on the screen, the next press is stopped, and
+// says so.
 view AcceptForm(choice: accepting.Choice) {
   live decision = calls.deciding_on(choice)
   var first_price = choice.offer.price
+  var first_binding = choice.binding_name
 
   <form on.submit={await Server.accepting.accept(@decision.seen)}>
-    if choice.offer.price != @first_price {
+    if choice.binding_name != @first_binding {
+      <p class="alert warning" role="status">
+        "The binding has changed. This was {@first_binding}, for {dollars(@first_price)}."
+      </p>
+    } else if choice.offer.price != @first_price {
       <p class="alert warning" role="status">
         "The shop's prices have changed. This was {dollars(@first_price)}."
       </p>

@@ -4,9 +4,12 @@ import editing { Draft }
 import router
 import ../../share/booklet { Booklet, Request }
 import ../../share/quote { Details }
+import ../../src/bindings
+import ../../src/neighbors { Neighbors }
 import ../../src/quotes
 import ./badges { PriceChangeBadge }
 import ./layout { Shell }
+import ./no_price { NoPrice }
 import ./offer_summary { OfferSummary }
 import ./quote_fields { QuoteFields }
 import ./words
@@ -20,6 +23,7 @@ const usual_request = Request {
 }
 
 view NewQuoteScreen() at "/quotes/new" in Shell {
+  live offered = await Server.bindings.offered()
   var draft = Draft<Details>.blank().preset((edit new) => new.request.set(usual_request))
 
   <title>"New quote"</title>
@@ -37,7 +41,7 @@ view NewQuoteScreen() at "/quotes/new" in Shell {
         router.push("/quotes/{id}")
       }
     >
-      <QuoteFields details={edit @draft}/>
+      <QuoteFields details={edit @draft} offered={@offered}/>
       <footer>
         <button type="button" on.click={router.push("/quotes")}>"Cancel"</button>
         <button class="primary">"Save and compare"</button>
@@ -66,19 +70,26 @@ view Preview(request: Request) {
 
   priced = @shown.value else return
 
-  if priced.neighbors is some(neighbors) {
-    <div class="stack" class.stale={@shown.is_stale}>
-      <OfferSummary offer={neighbors.asked}/>
-      <ul class="list">
-        for suggestion in neighbors.suggestions key suggestion.reason {
-          <li>
-            <div>{words.size(suggestion.offer.booklet)}</div>
-            <PriceChangeBadge offer={suggestion.offer} asked={neighbors.asked}/>
-          </li>
-        }
-      </ul>
-    </div>
-  } else {
-    <p class="muted">"The shop has no prices yet. You can still save your request."</p>
-  }
+  <div class="stack" class.stale={@shown.is_stale}>
+    if priced.neighbors is some(neighbors) {
+      <OfferSummary offer={neighbors.asked} binding_name={priced.binding.label()}/>
+      if not neighbors.suggestions.is_empty() { <Suggestions neighbors={neighbors}/> }
+    } else {
+      <NoPrice pricing={priced}>
+        <p class="muted">"The shop has no prices yet. You can still save your request."</p>
+      </NoPrice>
+    }
+  </div>
+}
+
+view Suggestions(neighbors: Neighbors) {
+  <h2>"Better deals nearby"</h2>
+  <ul class="list">
+    for suggestion in neighbors.suggestions key suggestion.reason {
+      <li>
+        <div>{words.size(suggestion.offer.booklet)}</div>
+        <PriceChangeBadge offer={suggestion.offer} asked={neighbors.asked}/>
+      </li>
+    }
+  </ul>
 }

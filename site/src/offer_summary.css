@@ -1,4 +1,5 @@
 .offer > * { margin: 0 }
+.binding { overflow-wrap: anywhere }
 .total { font: 600 2.75rem / 1.15 var(--font-heading); overflow-wrap: anywhere }
 
 figure { display: grid; gap: 0.5rem; margin: 0 }

@@ -1,4 +1,5 @@
 // One version's price, and a drawing of what that pays for.
+import ../../share/binding { unbound }
 import ../../share/booklet { Offer }
 import ../../share/money { FineUsd }
 import ./words { dollars, fine_dollars }
@@ -6,23 +7,28 @@ import ./words { dollars, fine_dollars }
 // A longer booklet is drawn by its last pages.
 const most_pages_drawn = 64
 
-pub view OfferSummary(offer: Offer) {
-  <OfferPrice offer={offer}/>
-  <BlankPages pages={offer.booklet.pages} blank={offer.blank_pages}/>
+pub view OfferSummary(offer: Offer, binding_name: Str) {
+  <OfferPrice offer={offer} binding_name={binding_name}/>
+  <BlankPages
+    pages={offer.booklet.pages}
+    blank={offer.blank_pages}
+    is_bound={binding_name != unbound}
+  />
   <SpareCopies copies={offer.booklet.copies} spare={offer.spare_copies}/>
 }
 
-pub view OfferPrice(offer: Offer) {
+pub view OfferPrice(offer: Offer, binding_name: Str) {
   live per_copy = FineUsd.units(offer.price.units * 10).div(offer.booklet.copies, :half_up)
 
   <div class="offer">
     <h2>{words.size(offer.booklet)}</h2>
+    <p class="binding">{binding_name}</p>
     <p class="total">{dollars(offer.price)}</p>
     <p class="muted">"{fine_dollars(@per_copy)} a copy"</p>
   </div>
 }
 
-view BlankPages(pages: Int, blank: Int) {
+view BlankPages(pages: Int, blank: Int, is_bound: Bool) {
   <figure>
     <div class="leaves" aria-hidden="true">
       if pages > most_pages_drawn { <small>"From page {pages - most_pages_drawn + 1}"</small> }
@@ -30,7 +36,10 @@ view BlankPages(pages: Int, blank: Int) {
       for _page in 0..blank { <span class="unused"></span> }
     </div>
     <figcaption>
-      if blank == 0 {
+      // A binding may not be able to use all of the last sheet.
+      if blank == 0 and is_bound {
+        "No blank pages to fill."
+      } else if blank == 0 {
         "No blank pages: every sheet is full."
       } else {
         "You're already paying for "

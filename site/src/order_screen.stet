@@ -31,7 +31,7 @@ view OrderScreen(id: Text) at "/orders/{id}" in Shell {
   <div class="with-aside">
     <div class="card"><Progress shown={@shown}/></div>
     <aside class="card stack" aria-label="Accepted version">
-      <OfferPrice offer={acceptance.offer}/>
+      <OfferPrice offer={acceptance.offer} binding_name={acceptance.binding_name}/>
       if @shown.stage is :accepted(_) {
         <AnswerForm review={@order.review} offer={acceptance.offer}/>
       }

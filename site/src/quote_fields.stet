@@ -1,11 +1,12 @@
 // The fields of a request, for the form that asks for a quote and the one that changes it.
 import editing { Draft }
+import ../../share/binding { ChosenBinding, ShownBinding, unbound }
 import ../../share/booklet { Bend }
 import ../../share/quote { Details }
 import ./layout { Field }
 import ./words
 
-pub view QuoteFields(edit details: Draft<Details>) {
+pub view QuoteFields(edit details: Draft<Details>, offered: List<ShownBinding>) {
   <Field
     label="Title"
     placeholder="Spring concert program"
@@ -13,6 +14,7 @@ pub view QuoteFields(edit details: Draft<Details>) {
     required
     autofocus
   />
+  <BindingField binding_id={edit @details.request.binding_id} offered={offered}/>
   <div class="field-row">
     <Field label="Pages" inputmode="numeric" value={edit @details.request.booklet.pages} required/>
     <BendFields
@@ -40,6 +42,26 @@ pub view QuoteFields(edit details: Draft<Details>) {
   <div>
     <label>
       "Note for the shop" <textarea placeholder="Optional" value={edit @details.note}></textarea>
+    </label>
+  </div>
+}
+
+view BindingField(edit binding_id: Draft<Text?>, offered: List<ShownBinding>) {
+  live chosen = offered.first_where(binding => binding.id == @binding_id.text())
+
+  <div>
+    <label>
+      "Binding"
+      <select aria-label="Binding" value={edit @binding_id}>
+        <option value="">{unbound}</option>
+        for binding in offered { <option value={binding.id}>{binding.name}</option> }
+
+        // A removed binding stays chosen, so that nothing takes its place.
+        if @chosen is none and not @binding_id.text().is_empty() {
+          <option value={@binding_id.text()}>{ChosenBinding.removed.label()}</option>
+        }
+      </select>
+      if @chosen is some(binding) { <small>"It takes {words.sizes(binding.sizes)}."</small> }
     </label>
   </div>
 }

@@ -4,14 +4,16 @@ import editing { Draft }
 import icons { Icon }
 import router
 import widgets/dialog { Dialog }
-import ../../share/booklet { Offer }
-import ../../share/quote { ShownQuote, reference }
+import ../../share/binding { ShownBinding }
+import ../../share/quote { Acceptance, ShownQuote, reference }
 import ../../src/accepting
+import ../../src/bindings
 import ../../src/pricing { Pricing }
 import ../../src/quotes
 import ./badges { StatusBadge }
 import ./chooser { Chooser }
 import ./layout { Shell }
+import ./no_price { NoPrice }
 import ./offer_summary { OfferSummary }
 import ./progress { Progress }
 import ./quote_fields { QuoteFields }
@@ -19,6 +21,7 @@ import ./words
 
 view QuoteScreen(id: Text) at "/quotes/{id}" in Shell {
   live priced = await Server.quotes.one(id)
+  live offered = await Server.bindings.offered()
   live shown = @priced.quote
 
   // A new request only clears the version that's picked if it was saved from this screen.
@@ -31,11 +34,15 @@ view QuoteScreen(id: Text) at "/quotes/{id}" in Shell {
       <p class="row"><StatusBadge status={@shown.stage.status()}/>{reference(id)}</p>
     </hgroup>
     if @shown.stage is :open {
-      <OpenQuoteButtons shown={@shown} on.save={@request_saved_here = @shown.details.request}/>
+      <OpenQuoteButtons
+        shown={@shown}
+        offered={@offered}
+        on.save={@request_saved_here = @shown.details.request}
+      />
     }
   </header>
   if @shown.stage.acceptance() is some(acceptance) {
-    <AcceptedQuote shown={@shown} offer={acceptance.offer}/>
+    <AcceptedQuote shown={@shown} acceptance={acceptance}/>
   } else if @priced.pricing is some(pricing) {
     <OpenQuote key={@request_saved_here} shown={@shown} pricing={pricing}/>
   }
@@ -44,19 +51,32 @@ view QuoteScreen(id: Text) at "/quotes/{id}" in Shell {
 view OpenQuote(shown: ShownQuote, pricing: Pricing) {
   live request = shown.details.request
 
+  // This is kept here so that it outlasts a spell with no price.
+  var picked = shown.details.request.booklet
+
   <p>
     "You asked for "
     <strong>{words.size(@request.booklet)}</strong>
     ", and would take {words.range(@request)}."
+    if pricing.binding is :bound(binding) and not pricing.is_outside_limits {
+      " {binding.name} takes {words.sizes(binding.sizes)}."
+    }
   </p>
   if pricing.neighbors is some(priced) {
-    <Chooser shown={shown} binding_name={pricing.binding.label()} neighbors={priced}/>
+    <Chooser
+      shown={shown}
+      binding_name={pricing.binding.label()}
+      neighbors={priced}
+      picked={edit @picked}
+    />
   } else {
-    <p class="empty">"The shop has no prices yet. Yours will appear here as soon as it does."</p>
+    <NoPrice pricing={pricing}>
+      <p class="empty">"The shop has no prices yet. Yours will appear here as soon as it does."</p>
+    </NoPrice>
   }
 }
 
-view AcceptedQuote(shown: ShownQuote, offer: Offer) {
+view AcceptedQuote(shown: ShownQuote, acceptance: Acceptance) {
   live decision = calls.deciding_on(shown)
 
   fn withdraw() {
@@ -69,7 +89,7 @@ view AcceptedQuote(shown: ShownQuote, offer: Offer) {
   <div class="with-aside">
     <div class="card"><Progress shown={shown}/></div>
     <aside class="card stack" aria-label="Your choice">
-      <OfferSummary offer={offer}/>
+      <OfferSummary offer={acceptance.offer} binding_name={acceptance.binding_name}/>
       if shown.stage is :accepted(_) {
         <button class="full-width" on.click={await withdraw()}>"Withdraw"</button>
       } else if shown.stage is :declined(_, _) {
@@ -81,7 +101,7 @@ view AcceptedQuote(shown: ShownQuote, offer: Offer) {
   </div>
 }
 
-view OpenQuoteButtons(shown: ShownQuote, on.save) {
+view OpenQuoteButtons(shown: ShownQuote, offered: List<ShownBinding>, on.save) {
   live decision = calls.deciding_on(shown)
   var is_editing = false
 
@@ -99,12 +119,17 @@ view OpenQuoteButtons(shown: ShownQuote, on.save) {
       <Icon name={icons.trash}/>"Delete"
     </button>
     if @is_editing {
-      <RequestEditor shown={shown} on.save={on.save()} on.close={@is_editing = false}/>
+      <RequestEditor
+        shown={shown}
+        offered={offered}
+        on.save={on.save()}
+        on.close={@is_editing = false}
+      />
     }
   </div>
 }
 
-view RequestEditor(shown: ShownQuote, on.save, on.close) {
+view RequestEditor(shown: ShownQuote, offered: List<ShownBinding>, on.save, on.close) {
   var draft = Draft.of(shown.details)
 
   <Dialog aria-label="Your request" on.close={on.close()}>
@@ -118,7 +143,7 @@ view RequestEditor(shown: ShownQuote, on.save, on.close) {
       }
     >
       <h2>"Your request"</h2>
-      <QuoteFields details={edit @draft}/>
+      <QuoteFields details={edit @draft} offered={offered}/>
       <footer>
         <button type="button" on.click={on.close()}>"Cancel"</button>
         <button class="primary">"Save"</button>

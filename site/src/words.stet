@@ -1,5 +1,6 @@
 // How amounts and booklets are written, so that every screen agrees.
 import locale
+import ../../share/binding { Sizes }
 import ../../share/booklet { Booklet, Offer, Request }
 import ../../share/money { FineUsd, Usd }
 import ../../src/suggestions { Reason }
@@ -18,6 +19,10 @@ pub fn range(request: Request) -> Text {
 
 fn range_start(low: Int, high: Int) -> Text {
   if low == high { "exactly" } else { "{low.with_commas()} to" }
+}
+
+pub fn sizes(made: Sizes) -> Text {
+  "{range_start(made.fewest, made.most)} {pages(made.most)}, in steps of {made.step}"
 }
 
 pub fn size_change(version: Booklet, asked: Booklet) -> Text {

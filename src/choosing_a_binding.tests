@@ -1,0 +1,126 @@
+// A customer asks for a bound booklet, and accepts it, through the page.
+import calls { Edit }
+import test_tabs { BrowserTab, css }
+import server/scenarios { TestClient, becomes_true, wait }
+import ../share/quote { Details }
+import ./account { joined }
+import ./bindings
+import ./main { play }
+import ./quotes { quote_of }
+import ./sample_shop { catalog, change_saddle, open_bindery, remove_saddle, saddle }
+
+with scenarios, test_tabs
+
+fn fill_in_catalog(tab: BrowserTab, pages: Str) {
+  tab.type("Title", "Catalog")
+  tab.type("Pages", pages)
+  tab.type("Copies", "500")
+  tab.type("Could drop (copies)", "0")
+  tab.type("Could add (copies)", "0")
+  tab.type("Binding", "Saddle stitch")
+}
+
+fn open_quote(customer: TestClient, details: Details) -> BrowserTab {
+  customer.open_tab("/quotes/{customer.send(Server.quotes.ask(details))}")
+}
+
+const too_long = "Saddle stitch takes 8 to 60 pages, in steps of 4. Change the pages or the binding to get a price."
+
+test "a customer chooses a binding, and accepts one of its sizes" {
+  play(() => {
+    ((_, saddle_id), ann) = (open_bindery(), joined("ann"))
+    tab = ann.open_tab("/quotes/new")
+    expect tab.texts(css("option")) == ["Unbound", "Saddle stitch", "Perfect bound"]
+    expect tab.texts(css(".binding")) == ["Unbound"]
+    fill_in_catalog(tab, "34")
+    expect tab.is_visible("It takes 8 to 60 pages, in steps of 4.")
+    expect tab.texts(css(".offer > *"))
+      == ["34 pages × 500 copies", "Saddle stitch", "$495.00", "$0.990 a copy"]
+    expect tab.texts(css("figcaption")) == [
+      "You're already paying for 14 blank pages in each copy.",
+      "No spare copies: every batch is full.",
+    ]
+    expect tab.texts(css("aside li"))
+      == ["36 pages × 500 copies Same price", "32 pages × 500 copies Save $60.00"]
+
+    tab.click("Save and compare")
+    expect quote_of(ann, ann.send(Server.quotes.mine())[0].id).details == catalog(saddle_id)
+    expect tab.texts(css(".price-grid tbody tr"))
+      == ["32 $435.00 Save $60.00", "34 $495.00 As you asked", "36 $495.00 Same price"]
+    tab.click("32 pages × 500 copies for $435.00")
+    tab.click("Accept for $435.00")
+    expect tab.is_visible("Awaiting confirmation") and tab.is_visible("No blank pages to fill.")
+    expect tab.texts(css(".binding")) == ["Saddle stitch"]
+  })
+}
+
+test "a request that its binding can't make gives the limits, until it's switched" {
+  play(() => {
+    (name, price) = each(("Perfect bound", "$1,250.00"), ("Unbound", "$440.00"))
+    _ = open_bindery()
+    tab = joined("ann").open_tab("/quotes/new")
+    fill_in_catalog(tab, "62")
+    expect tab.is_visible(too_long) and tab.count(css(".offer")) == 0
+    tab.click("Save and compare")
+    expect tab.is_visible(too_long) and tab.count(css(".offer, .choice, .price-grid")) == 0
+
+    tab.click("Change request")
+    tab.type("Binding", name)
+    tab.click("Save")
+    expect tab.texts(css(".binding, .total")) == [name, price]
+  })
+}
+
+test "a quote says that its binding was removed, and has no price until another is chosen" {
+  play(() => {
+    ((estimator, saddle_id), ann) = (open_bindery(), joined("ann"))
+    tab = open_quote(ann, catalog(saddle_id))
+    remove_saddle(estimator)
+    _ = estimator.send(Server.bindings.add(saddle))
+    expect becomes_true(5s, () => tab.has_text(css("main"), "you chose has been removed."))
+
+    tab.click("Change request")
+    tab.type("Title", "Menu")
+    tab.click("Save")
+    expect tab.texts(css("h1")) == ["Menu"] and tab.count(css(".offer")) == 0
+
+    tab.click("Change request")
+    tab.type("Binding", "Saddle stitch")
+    tab.click("Save")
+    expect tab.is_visible("Accept for $495.00")
+  })
+}
+
+test "a binding that's renamed, or switched in another tab, takes a second press" {
+  play(() => {
+    ((estimator, saddle_id), ann) = (open_bindery(), joined("ann"))
+    id = ann.send(Server.quotes.ask(catalog(saddle_id)))
+    tab = ann.open_tab("/quotes/{id}")
+    tab.click("32 pages × 500 copies for $435.00")
+    (name, button) = each(("Stapled", "Accept for $435.00"), ("Unbound", "Accept for $320.00"))
+    if name == "Stapled" {
+      change_saddle(estimator, (edit it) => { it.name = name })
+    } else {
+      _ = ann.send(Server.quotes.update(id, Edit.of(catalog(saddle_id), catalog(none))))
+    }
+
+    wait(3s)
+    expect tab.is_visible("The binding has changed. This was Saddle stitch, for $435.00.")
+    tab.click(button)
+    expect tab.has_text(css("aside"), "has changed since") and tab.is_visible("Open")
+    tab.click(button)
+    expect quote_of(ann, id).stage.acceptance()?.binding_name == name
+  })
+}
+
+test "the picked version is still picked after a spell with no price" {
+  play(() => {
+    ((estimator, saddle_id), ann) = (open_bindery(), joined("ann"))
+    tab = open_quote(ann, catalog(saddle_id))
+    tab.click("32 pages × 500 copies for $435.00")
+    change_saddle(estimator, (edit it) => { it.terms.sizes.most = 32 })
+    expect becomes_true(5s, () => tab.count(css(".offer")) == 0)
+    change_saddle(estimator, (edit it) => { it.terms.sizes.most = 60 })
+    expect becomes_true(5s, () => tab.texts(css("aside button")) == ["Accept for $435.00"])
+  })
+}
