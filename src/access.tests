@@ -2,14 +2,16 @@ import calls { Edit, Seen }
 import server/access_test { Customer }
 import server/scenarios { Reply, TestClient, anonymous, checkpoint }
 import server/two_worlds
+import ../share/booklet { Booklet }
 import ./accepting { accept_lowest }
 import ./account { joined, mailed_code, signed_in }
 import ./bindings
+import ./bound_quotes { accept_first }
 import ./main { play }
 import ./people { invited }
 import ./presses
-import ./rates { Rates, SetupCost }
-import ./sample_shop { digital, open_shop, program, saddle }
+import ./rates { CopyCost, Rates, SetupCost, Terms }
+import ./sample_shop { catalog, digital, open_shop, program, saddle }
 import ./quotes
 import ./reset
 
@@ -17,7 +19,7 @@ import ./reset
 // each export by itself.
 test "each route keeps users apart" with scenarios {
   set_time_limit(5m)
-  access_test.run(play, set_up_users, [
+  access_test.run(play_with_a_binding, set_up_users, [
     :shared("/_calls/account/join"),
     :shared("/_calls/bindings/offered"),
     :shared("/_calls/reset/*"),
@@ -88,6 +90,35 @@ test "a customer learns nothing of a press beyond the prices that it wins" with 
   })
 }
 
+test "a customer learns nothing of a binding's costs beyond the prices that they make"
+    with scenarios {
+  set_time_limit(5m)
+  two_worlds.run(play, worlds => {
+    (admin, bo) = (signed_in("admin"), joined("bo"))
+
+    // This press prints 100,000 copies of every job, so both sets of costs come to $21,000.
+    rates = Rates { ..digital.rates, batch_size: 100_000 }
+    _ = admin.send(Server.presses.add(presses.Press { ..digital, rates }))
+    _ = worlds.secretly_either(
+      owner: admin,
+      outsiders: [copy bo, anonymous()],
+      () => add_wire(admin, 1_000, 0.2),
+      () => add_wire(admin, 0, 0.21),
+    )
+    _ = accept_lowest(bo)
+    follow_invitations([bo, anonymous()])
+    try_to_edit_a_binding([bo, anonymous()])
+    bound = catalog(bo.send(Server.bindings.offered())[0].id)
+    _ = bo.send(Server.quotes.preview(bound.request))
+    _ = bo.send(Server.quotes.one(accept_first(bo, bound)))
+  })
+}
+
+fn add_wire(admin: TestClient, setup_cost: SetupCost, copy_cost: CopyCost) -> Reply {
+  terms = Terms { ..saddle.terms, setup_cost, copy_cost }
+  admin.post_call(Server.bindings.add(bindings.Binding { name: "Wire", terms }))
+}
+
 // two_worlds can't make up a binding's sizes, so this has each outsider send real ones.
 fn try_to_edit_a_binding(outsiders: [TestClient]) {
   id = signed_in("admin").send(Server.bindings.add(saddle))
@@ -122,6 +153,14 @@ const only_for_admins = """
   /_calls/people/set_disabled
   """
 
+// Everyone sees a binding's name, so the two users share one.
+fn play_with_a_binding(scene: fn()) {
+  play(() => {
+    _ = signed_in("admin").send(Server.bindings.add(saddle))
+    scene()
+  })
+}
+
 // This is called for each of two users, on one server. If the test can't make an export work, it
 // prints a line to add here, and a release waits for that.
 fn set_up_users(name: Str) -> Customer {
@@ -130,8 +169,11 @@ fn set_up_users(name: Str) -> Customer {
   ((clerk, _), (leaver, leaver_id)) =
     (invited("clerk-{name}", :estimator), invited("left-{name}", :estimator))
   _ = admin.send(Server.presses.add(presses.Press { ..digital, name: "Press {name}" }))
-  _ = admin.send(Server.bindings.add(bindings.Binding { ..saddle, name: "Binding {name}" }))
   _ = accept_lowest(user, title: "{name}'s program")
+
+  // The test may have edited the binding since the other user was set up.
+  shown = copy admin.send(Server.bindings.offered())[0]
+  _ = admin.send(Server.presses.compare(Booklet { pages: shown.sizes.most, copies: 25 }, shown.id))
   Customer {
     people: [user],
     staff: [copy admin, copy clerk],  // They may see every user's data.

@@ -24,6 +24,8 @@ fn open_quote(customer: TestClient, details: Details) -> BrowserTab {
   customer.open_tab("/quotes/{customer.send(Server.quotes.ask(details))}")
 }
 
+fn other_prices(tab: BrowserTab) -> List<Text> { tab.texts(css(".other-prices li")) }
+
 const too_long = "Saddle stitch takes 8 to 60 pages, in steps of 4. Change the pages or the binding to get a price."
 
 test "a customer chooses a binding, and accepts one of its sizes" {
@@ -40,10 +42,14 @@ test "a customer chooses a binding, and accepts one of its sizes" {
       "You're already paying for 14 blank pages in each copy.",
       "No spare copies: every batch is full.",
     ]
-    expect tab.texts(css("aside li"))
-      == ["36 pages × 500 copies Same price", "32 pages × 500 copies Save $60.00"]
+    expect tab.texts(css("aside li")) == [
+      "36 pages × 500 copies Same price",
+      "32 pages × 500 copies Save $60.00",
+      "Unbound $380.00",
+    ]
 
     tab.click("Save and compare")
+    expect other_prices(tab) == ["Unbound $380.00"]  // Perfect bound starts at 40 pages.
     expect quote_of(ann, ann.send(Server.quotes.mine())[0].id).details == catalog(saddle_id)
     expect tab.texts(css(".price-grid tbody tr"))
       == ["32 $435.00 Save $60.00", "34 $495.00 As you asked", "36 $495.00 Same price"]
@@ -61,13 +67,25 @@ test "a request that its binding can't make gives the limits, until it's switche
     tab = joined("ann").open_tab("/quotes/new")
     fill_in_catalog(tab, "62")
     expect tab.is_visible(too_long) and tab.count(css(".offer")) == 0
+    expect other_prices(tab) == ["Unbound $440.00", "Perfect bound $1,250.00"]
     tab.click("Save and compare")
+    expect other_prices(tab) == ["Unbound $440.00", "Perfect bound $1,250.00"]
     expect tab.is_visible(too_long) and tab.count(css(".offer, .choice, .price-grid")) == 0
 
     tab.click("Change request")
     tab.type("Binding", name)
     tab.click("Save")
     expect tab.texts(css(".binding, .total")) == [name, price]
+  })
+}
+
+test "an unbound quote shows what each binding would cost, as the shop changes them" {
+  play(() => {
+    (estimator, _) = open_bindery()
+    tab = open_quote(joined("ann"), catalog(none, pages: 58))
+    expect other_prices(tab) == ["Saddle stitch $555.00", "Perfect bound $1,250.00"]
+    change_saddle(estimator, (edit it) => { it.terms.sizes.most = 56 })
+    expect becomes_true(5s, () => other_prices(tab) == ["Perfect bound $1,250.00"])
   })
 }
 
@@ -78,6 +96,7 @@ test "a quote says that its binding was removed, and has no price until another 
     remove_saddle(estimator)
     _ = estimator.send(Server.bindings.add(saddle))
     expect becomes_true(5s, () => tab.has_text(css("main"), "you chose has been removed."))
+    expect becomes_true(5s, () => other_prices(tab) == ["Unbound $380.00", "Saddle stitch $495.00"])
 
     tab.click("Change request")
     tab.type("Title", "Menu")

@@ -31,7 +31,7 @@ spec fn have_same_quotes(user: User, first: State, second: State) -> Bool {
 }
 
 spec fn make_same_offers(first: State, second: State) -> Bool {
-  every binding_id: Text? {
+  first.shown_bindings() == second.shown_bindings() and every binding_id: Text? {
     first.chosen_binding(binding_id) == second.chosen_binding(binding_id)
       and match (first.price_list(binding_id), second.price_list(binding_id)) {
         (some(prices), some(others)) => prices.agrees_with(others)

@@ -11,6 +11,7 @@ import ./badges { PriceChangeBadge }
 import ./layout { Shell }
 import ./no_price { NoPrice }
 import ./offer_summary { OfferSummary }
+import ./other_prices { OtherPrices }
 import ./quote_fields { QuoteFields }
 import ./words
 
@@ -79,6 +80,7 @@ view Preview(request: Request) {
         <p class="muted">"The shop has no prices yet. You can still save your request."</p>
       </NoPrice>
     }
+    <OtherPrices others={priced.others}/>
   </div>
 }
 

@@ -15,6 +15,7 @@ import ./chooser { Chooser }
 import ./layout { Shell }
 import ./no_price { NoPrice }
 import ./offer_summary { OfferSummary }
+import ./other_prices { OtherPrices }
 import ./progress { Progress }
 import ./quote_fields { QuoteFields }
 import ./words
@@ -74,6 +75,7 @@ view OpenQuote(shown: ShownQuote, pricing: Pricing) {
       <p class="empty">"The shop has no prices yet. Yours will appear here as soon as it does."</p>
     </NoPrice>
   }
+  <OtherPrices others={pricing.others}/>
 }
 
 view AcceptedQuote(shown: ShownQuote, acceptance: Acceptance) {

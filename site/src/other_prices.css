@@ -1,0 +1,2 @@
+.other-prices { max-width: 30rem }
+li div { overflow-wrap: anywhere }
