@@ -15,7 +15,7 @@
 }
 
 h1 { font-size: 2rem; overflow-wrap: anywhere }
-h2 { font-size: 1.15rem }
+h2 { font-size: 1.15rem; overflow-wrap: anywhere }
 form > p, .stack > p { margin: 0 }
 
 .brand { font-family: var(--font-heading); font-size: 1.15rem }

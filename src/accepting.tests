@@ -61,7 +61,7 @@ test "a customer accepts a version, keeps its price, and can withdraw" with test
     ]
     expect ann.open_tab("/")
       .texts(css("tbody tr"))[0]
-      .contains("32 500 $320.00 Awaiting confirmation")
+      .contains("32 500 Unbound $320.00 Awaiting confirmation")
 
     tab.click("Withdraw")
     tab.click("Withdraw it")

@@ -5,11 +5,15 @@ import server/scenarios { becomes_true, wait }
 import ../share/quote { reference }
 import ./accepting { accept_lowest, choices }
 import ./account { joined }
+import ./bindings
+import ./bound_quotes { accept_first }
 import ./main { play }
 import ./people { invited }
 import ./presses
 import ./quotes { quote_of }
-import ./sample_shop { open_shop, program, set_offset_setup }
+import ./sample_shop {
+  catalog, change_saddle, open_bindery, open_shop, program, remove_saddle, saddle, set_offset_setup,
+}
 
 with scenarios, test_tabs
 
@@ -99,5 +103,58 @@ test "a version that's swapped in while the estimator is being asked isn't confi
     desk.click("Confirm it")
     expect desk.has_text(css("aside"), "has changed since")
     expect quote_of(ann, id).stage is :accepted(_)
+  })
+}
+
+test "a bound order shows its bound pages, its split price, and today's price in that binding" {
+  play(() => {
+    ((estimator, saddle_id), ann) = (open_bindery(), joined("ann"))
+    id = accept_first(ann, catalog(saddle_id, copies: 520, bend: 0))
+    tab = estimator.open_tab("/orders/{id}")
+    expect tab.is_visible("Today's price in this binding is $612.50.")
+
+    change_saddle(estimator, (edit it) => { (it.name, it.terms.copy_cost) = ("Stapled", 0.1) })
+    expect becomes_true(5s, () => tab.is_visible("Today's price in this binding is $560.00."))
+    expect tab.is_visible("Priced on Digital") and tab.is_visible("Binding: Saddle stitch")
+    expect tab.texts(css(".binding-ticket .stats > div")) == [
+      "Bound pages 36 It takes 8 to 60 pages, in steps of 4",
+      "Printing $492.50",
+      "Binding $120.00 $0.20 a copy, $15.00 setup",
+    ]
+    expect becomes_true(
+      5s,
+      () => tab.texts(css("tbody tr"))
+        == ["Digital Cheapest 9 21 4,725 $560.00", "Offset 3 3 2,250 $560.00"],
+    )
+  })
+}
+
+test "an order whose binding was replaced is listed as accepted, and can be confirmed" {
+  play(() => {
+    ((estimator, saddle_id), ann) = (open_bindery(), joined("ann"))
+    id = accept_first(ann, catalog(saddle_id))
+    open_id = ann.send(Server.quotes.ask(catalog(saddle_id)))
+    home = ann.open_tab("/quotes")
+    expect home.texts(css("tbody tr"))[0].contains("34 500 Saddle stitch $495.00 Open")
+
+    remove_saddle(estimator)
+    _ = estimator.send(Server.bindings.add(saddle))
+    home.reload()
+    expect home.texts(css("tbody tr")) == [
+      "Catalog {reference(open_id)} 34 500 Removed binding No price yet Open now",
+      "Catalog {reference(id)} 32 500 Saddle stitch $435.00 Awaiting confirmation now",
+    ]
+
+    desk = estimator.open_tab("/orders")
+    expect desk.texts(css("tbody tr"))
+      == ["Catalog ann {reference(id)} 32 500 Saddle stitch $435.00 now"]
+    desk.click("Catalog")
+    expect desk.has_text(css(".alert"), "The shop no longer prices this in Saddle stitch.")
+    expect desk.count(css(".comparison")) == 0
+    desk.click("Confirm")
+    desk.click("Confirm it")
+    expect desk.texts(css("hgroup .badge, .binding, .total"))
+      == ["Confirmed", "Saddle stitch", "$435.00"]
+    expect desk.is_visible("It has no price in this binding today.")
   })
 }

@@ -92,8 +92,8 @@ test "a customer's list has just their own quotes, newest first" {
     second = ann.send(Server.quotes.ask(Details { title: "Zine", request, note: "" }))
     _ = joined("bo").send(Server.quotes.ask(program))
     expect ann.open_tab("/").texts(css("tbody tr")) == [
-      "Zine {reference(second)} 8 1,200 $260.00 Open now",  // 20 + 2 × 1,200 × 0.10
-      "Program {reference(first)} 34 520 $470.00 Open now",
+      "Zine {reference(second)} 8 1,200 Unbound $260.00 Open now",  // 20 + 2 × 1,200 × 0.10
+      "Program {reference(first)} 34 520 Unbound $470.00 Open now",
     ]
   })
 }

@@ -18,6 +18,7 @@ pub data OrderRow {
   title: Text,
   customer: Text,
   booklet: Booklet,
+  binding_name: Text,
   price: Usd,
   accepted_at: Moment,
 }
@@ -31,6 +32,7 @@ fn OrderRow.new(db: State, order: access.Order) -> OrderRow {
     title: order.quote.details.title,
     customer: account.name_of(db, order.customer_id),
     booklet: order.acceptance.offer.booklet,
+    binding_name: order.acceptance.binding_name,
     price: order.acceptance.offer.price,
     accepted_at: order.acceptance.at,
   }

@@ -26,8 +26,8 @@ test "each order is in the list for its status, and those that wait are counted"
     guide = accept_lowest(ann, "Guide")
     expect becomes_true(5s, () => tab.texts(css("nav .count")) == ["2"])
     expect tab.texts(css("tbody tr")) == [
-      "Zine bo {reference(zine)} 32 500 $320.00 now",
-      "Guide ann {reference(guide)} 32 500 $330.00 now",
+      "Zine bo {reference(zine)} 32 500 Unbound $320.00 now",
+      "Guide ann {reference(guide)} 32 500 Unbound $330.00 now",
     ]
 
     tab.click("Confirmed")

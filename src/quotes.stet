@@ -15,6 +15,7 @@ pub data QuoteRow {
   reference: Text,
   title: Text,
   booklet: Booklet,
+  binding_name: Text,
   price: Usd?,
   status: Status,
   asked_at: Moment,
@@ -37,26 +38,30 @@ export query mine(user: User, db: State) -> List<QuoteRow> {
 
   access.own_quotes(db, user).reversed().map(((id, saved)) => {
     request = saved.details.request
-    taken = saved.stage.acceptance()?.offer
+    taken = saved.stage.acceptance()
     QuoteRow {
       id,
       reference: reference(id),
       title: saved.details.title,
-      booklet: taken?.booklet else request.booklet,
-      price: taken?.price else db.price_today(request.binding_id, request.booklet),
+      booklet: taken?.offer.booklet else request.booklet,
+      binding_name: taken?.binding_name else db.chosen_binding(request.binding_id).label(),
+      price: taken?.offer.price else db.price_today(request.binding_id, request.booklet),
       status: saved.stage.status(),
       asked_at: saved.asked_at,
     }
   })
 }
 
-// An accepted price stands, and an open quote follows the shop's rates and its binding's terms.
+// What was accepted stands, and an open quote follows the shop's rates and its binding's terms.
 spec fn is_rightly_priced(db: State, saved: Quote, row: QuoteRow) -> Bool {
   if saved.stage.acceptance() is some(taken) {
-    row.booklet == taken.offer.booklet and row.price == taken.offer.price
+    row.booklet == taken.offer.booklet
+      and row.price == taken.offer.price
+      and row.binding_name == taken.binding_name
   } else {
     row.booklet == saved.details.request.booklet
       and row.price == db.price_today(saved.details.request.binding_id, row.booklet)
+      and row.binding_name == db.chosen_binding(saved.details.request.binding_id).label()
   }
 }
 

@@ -42,7 +42,7 @@ test "a quote is found by whatever its row shows, apart from its age" {
       estimator.send(answering(estimator, accept_lowest(ann, "Atlas"), :decline))
     }
 
-    expect not_found_again(ann.open_tab("/quotes"), 6) == []
+    expect not_found_again(ann.open_tab("/quotes"), 7) == []
   })
 }
 

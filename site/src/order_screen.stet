@@ -1,10 +1,12 @@
 // An accepted quote, as an estimator sees it.
 import calls
 import widgets/dialog
-import ../../share/booklet { Offer }
-import ../../share/quote { Note, reference }
+import ../../share/money { Usd }
+import ../../share/quote { Acceptance, Note, reference }
+import ../../src/bindings { Binding }
 import ../../src/orders { Review, Verdict }
 import ../../src/presses { Costing }
+import ../../src/rates { Run }
 import ./badges { StatusBadge }
 import ./layout { Shell }
 import ./offer_summary { OfferPrice }
@@ -33,12 +35,20 @@ view OrderScreen(id: Text) at "/orders/{id}" in Shell {
     <aside class="card stack" aria-label="Accepted version">
       <OfferPrice offer={acceptance.offer} binding_name={acceptance.binding_name}/>
       if @shown.stage is :accepted(_) {
-        <AnswerForm review={@order.review} offer={acceptance.offer}/>
+        <AnswerForm review={@order.review} acceptance={acceptance}/>
       }
     </aside>
     <div class="stack">
       <JobTicket job={@order.job}/>
-      if @shown.stage is :accepted(_) {
+      if @order.binding is some(binding) {
+        <BindingTicket
+          binding={binding}
+          run={@order.job.run}
+          price_today={@order.review.price_today}
+        />
+      }
+      if @shown.stage is :accepted(_)
+          and (@order.binding is none or @order.review.price_today is not none) {
         <div class="card stack">
           <h2>"At today's rates"</h2>
           <PressComparison
@@ -76,14 +86,44 @@ view JobTicket(job: Costing) {
   </div>
 }
 
-view AnswerForm(review: Review, offer: Offer) {
+// The binding's name and terms are as they were when it was accepted.
+view BindingTicket(binding: Binding, run: Run, price_today: Usd?) {
+  terms = binding.terms
+
+  <div class="card stack binding-ticket">
+    <h2>"Binding: {binding.name}"</h2>
+    <dl class="stats">
+      <div>
+        <dt>"Bound pages"</dt>
+        <dd>{run.bound_pages.with_commas()}</dd>
+        <dd>"It takes {words.sizes(terms.sizes)}"</dd>
+      </div>
+      <div><dt>"Printing"</dt><dd>{dollars(run.printing_price)}</dd></div>
+      <div>
+        <dt>"Binding"</dt>
+        <dd>{dollars(run.binding_price)}</dd>
+        <dd>"{dollars(terms.copy_cost)} a copy, {dollars(terms.setup_cost)} setup"</dd>
+      </div>
+    </dl>
+    <p>
+      if price_today is some(today) {
+        "Today's price in this binding is {dollars(today)}."
+      } else {
+        "It has no price in this binding today."
+      }
+    </p>
+  </div>
+}
+
+view AnswerForm(review: Review, acceptance: Acceptance) {
+  live offer = acceptance.offer
   live decision = calls.deciding_on(review)
 
   action send(verdict: Verdict, message: Note) {
     skip if running
 
     if verdict is :confirm {
-      question = "Confirm {words.size(offer.booklet)} for {dollars(offer.price)}?"
+      question = "Confirm {words.size(@offer.booklet)} for {dollars(@offer.price)}?"
       if not await dialog.confirm(question, "This can't be undone.", accept: "Confirm it") {
         return
       }
@@ -93,10 +133,12 @@ view AnswerForm(review: Review, offer: Offer) {
   }
 
   <form on.submit={send(form)}>
-    if review.price_today != offer.price {
+    if review.price_today != @offer.price {
       <p class="alert warning">
         if review.price_today is some(today) {
           "At today's rates this would be {dollars(today)}. Confirming keeps the accepted price."
+        } else if review.quote.details.request.binding_id is not none {
+          "The shop no longer prices this in {acceptance.binding_name}. Confirming keeps the accepted price."
         } else {
           "The shop no longer has a press to print this on."
         }

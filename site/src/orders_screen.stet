@@ -36,6 +36,7 @@ view OrdersScreen(
     column("reference", "Reference", sortable: false, cell_class: "wide-only"),
     column("booklet.pages", "Pages", sortable: false),
     column("booklet.copies", "Copies", sortable: false),
+    column("binding_name", "Binding", sortable: false, cell_class: "wrap"),
     column("price", "Price"),
     column("accepted_at", "Accepted"),
   ]

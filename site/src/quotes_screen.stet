@@ -47,6 +47,7 @@ view QuoteTable(rows: List<QuoteRow>) {
     column("quote.reference", "Reference", cell_class: "wide-only"),
     column("quote.booklet.pages", "Pages"),
     column("quote.booklet.copies", "Copies"),
+    column("quote.binding_name", "Binding", cell_class: "wrap"),
     column("quote.price", "Price", also_shows: ["price"]),
     column("quote.status", "Status", also_shows: ["status"]),
     column("quote.asked_at", "Asked"),
