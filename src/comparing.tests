@@ -1,6 +1,8 @@
 // A customer compares the versions of an open quote, through the page.
 import test_tabs { BrowserTab, css }
 import server/scenarios { TestClient, becomes_true, wait }
+import ../share/booklet { Request }
+import ../share/quote { Details }
 import ./account { joined }
 import ./main { play }
 import ./quotes
@@ -96,5 +98,33 @@ test "a quote gets its prices as soon as the shop has presses" {
     expect tab.has_text(css("main"), "The shop has no prices yet.")
     _ = open_shop()
     expect becomes_true(5s, () => tab.texts(css(".total")) == ["$470.00"])
+  })
+}
+
+test "on a phone, Accept and what's picked stay in sight, whichever cell is picked" {
+  set_time_limit(2m)
+  play(() => {
+    (_, ann) = (open_shop(), joined("ann"))
+    request = Request { ..program.request, fewer_pages: 30, more_pages: 90 }
+    tab = ann.open_tab("/quotes/{ann.send(Server.quotes.ask(Details { ..program, request }))}")
+    (width, height) = each((320, 568), (390, 800), (844, 390))
+    tab.resize(width, height)
+    for row in ["first", "last"] {
+      cell = css(".price-grid tbody tr:{row}-child td:last-child button")
+      tab.click(cell)
+      (size, _) = tab.name_of(cell).cut_text(" for ")
+      expect tab.texts(css(".recap strong")) == ["{size}, Unbound"]
+
+      bar = tab.bounding_box(css("aside form"))
+      expect bar.y >= 0 and bar.y + bar.height <= F64(height)
+      for other in [cell, css("nav"), css(".shell > header")] {
+        expect not bar.overlaps(tab.bounding_box(other))
+      }
+    }
+
+    expect tab.texts(css(".recap small")) == ["4 blank pages and 150 spare copies"]  // 124 × 600
+    expect not tab.overflows_horizontally(css("html"))
+    tab.click(css("aside button"))
+    expect tab.is_visible("Awaiting confirmation")
   })
 }

@@ -22,3 +22,18 @@
 .what strong { flex-basis: 100% }
 .cost { display: grid; justify-items: end }
 .cost strong { font: 600 1.25rem / 1.2 var(--font-heading) }
+
+.recap { display: none }
+
+/* With no room for a column beside the grid, Accept and a recap stick to the foot of the window. */
+@media (width < 56rem) {
+  .chooser { display: flex; flex-direction: column; align-items: stretch }
+  .chooser > aside { display: contents }
+  .summary, form.in-reach { padding: 1rem; border: 1px solid var(--border); border-radius: calc(var(--radius) + 2px); background: var(--card) }
+
+  /* The bars are the header, which is 3.25rem high, and on a phone the nav along the bottom. */
+  .in-reach { position: sticky; bottom: calc(var(--look-bars) - 3rem); z-index: 3; order: 1 }
+  form.in-reach { gap: 0.4rem; padding-block: 0.6rem; box-shadow: 0 0 1rem rgb(0 0 0 / 0.15) }
+  .recap { display: grid; overflow-wrap: anywhere }
+  .chooser :global(td button) { scroll-margin-bottom: 15rem }
+}

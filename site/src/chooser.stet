@@ -17,7 +17,7 @@ pub view Chooser(
 ) {
   live offers = neighbors.grid.flat_map(row => row)
 
-  <div class="with-aside">
+  <div class="with-aside chooser">
     <div class="stack">
       <div class="choices" role="group" aria-label="Suggested versions">
         <VersionButton
@@ -44,7 +44,7 @@ pub view Chooser(
     <aside class="card stack" aria-label="Your choice">
       // The grid can move. No other version is put in the place of the one that's gone.
       if @offers.first_where(offer => offer.booklet == @picked) is some(offer) {
-        <OfferSummary offer={offer} binding_name={binding_name}/>
+        <div class="stack summary"><OfferSummary offer={offer} binding_name={binding_name}/></div>
         <AcceptForm
           key={@picked}
           choice={accepting.Choice {
@@ -55,7 +55,7 @@ pub view Chooser(
           }}
         />
       } else {
-        <p class="alert warning">
+        <p class="alert warning in-reach">
           "The shop's prices or your request have just changed. Please pick a version again."
         </p>
       }
@@ -73,7 +73,7 @@ view AcceptForm(choice: accepting.Choice) {
   var first_price = choice.offer.price
   var first_binding = choice.binding_name
 
-  <form on.submit={await Server.accepting.accept(@decision.seen)}>
+  <form class="in-reach" on.submit={await Server.accepting.accept(@decision.seen)}>
     if choice.binding_name != @first_binding {
       <p class="alert warning" role="status">
         "The binding has changed. This was {@first_binding}, for {dollars(@first_price)}."
@@ -83,6 +83,10 @@ view AcceptForm(choice: accepting.Choice) {
         "The shop's prices have changed. This was {dollars(@first_price)}."
       </p>
     }
+    <p class="recap">
+      <strong>"{words.size(choice.offer.booklet)}, {choice.binding_name}"</strong>
+      <small class="muted">{words.unused(choice.offer)}</small>
+    </p>
     <button class="primary full-width">"Accept for {dollars(choice.offer.price)}"</button>
     <small class="muted">
       "Accepting holds this price. You can withdraw until the shop confirms."

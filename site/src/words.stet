@@ -12,6 +12,11 @@ pub fn pages(count: Int) -> Text { count.with_noun("page", "pages") }
 pub fn copies(count: Int) -> Text { count.with_noun("copy", "copies") }
 pub fn size(version: Booklet) -> Text { "{pages(version.pages)} × {copies(version.copies)}" }
 
+pub fn unused(offer: Offer) -> Text {
+  blank = offer.blank_pages.with_noun("blank page", "blank pages")
+  "{blank} and {offer.spare_copies.with_noun("spare copy", "spare copies")}"
+}
+
 pub fn range(request: Request) -> Text {
   (low, high) = (request.smallest(), request.largest())
   "{range_start(low.pages, high.pages)} {pages(high.pages)} and {range_start(low.copies, high.copies)} {copies(high.copies)}"
