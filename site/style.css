@@ -31,6 +31,12 @@ nav .count { padding: 0.05em 0.45em; border-radius: 1em; background: var(--prima
 .rate-list td button { margin-inline: 0 }
 .stale { opacity: 0.5; transition: opacity 0.2s 0.3s }
 
+/* On a tablet, an estimator's five links leave no room for the brand's words. */
+@media (48rem < width < 66rem) {
+  .shell > header:has(nav > :nth-child(5)) .brand { font-size: 0 }
+  .shell > header:has(nav > :nth-child(5)) nav svg { display: none }
+}
+
 /* On a phone, the aside comes between the first part and the rest. */
 .with-aside { display: grid; grid-template-columns: minmax(0, 1fr); gap: 1.25rem 2rem; align-items: start }
 @media (min-width: 56rem) {

@@ -117,7 +117,7 @@ test "a bound order shows its bound pages, its split price, and today's price in
     expect becomes_true(5s, () => tab.is_visible("Today's price in this binding is $560.00."))
     expect tab.is_visible("Priced on Digital") and tab.is_visible("Binding: Saddle stitch")
     expect tab.texts(css(".binding-ticket .stats > div")) == [
-      "Bound pages 36 It takes 8 to 60 pages, in steps of 4",
+      "Bound pages 36 8 to 60 pages, in steps of 4",
       "Printing $492.50",
       "Binding $120.00 $0.20 a copy, $15.00 setup",
     ]

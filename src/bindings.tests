@@ -160,3 +160,14 @@ test "a binding that makes no sense is explained" with test_tabs {
     expect estimator.send(Server.bindings.list()).is_empty()
   })
 }
+
+test "an estimator's links fit beside their account, on a phone or a tablet" with test_tabs {
+  play(() => {
+    tab = signed_in("admin").open_tab("/bindings")
+    for width in [320, 769, 900, 1_056] {
+      tab.resize(width, 800)
+      expect not tab.overflows_horizontally(css("html"))
+      expect not tab.bounding_box("People").overlaps(tab.bounding_box("Your account"))
+    }
+  })
+}

@@ -42,8 +42,8 @@ pub view EditBindingDialog(listed: ListedBinding, on.close) {
 
 view BindingFields(edit binding: Draft<Binding>, on.cancel) {
   <Field label="Name" value={edit @binding.name} required autofocus/>
+  <Field label="Page step" inputmode="numeric" value={edit @binding.terms.sizes.step} required/>
   <div class="field-row">
-    <Field label="Page step" inputmode="numeric" value={edit @binding.terms.sizes.step} required/>
     <Field
       label="Fewest pages"
       inputmode="numeric"

@@ -96,7 +96,7 @@ view BindingTicket(binding: Binding, run: Run, price_today: Usd?) {
       <div>
         <dt>"Bound pages"</dt>
         <dd>{run.bound_pages.with_commas()}</dd>
-        <dd>"It takes {words.sizes(terms.sizes)}"</dd>
+        <dd>{words.sizes(terms.sizes)}</dd>
       </div>
       <div><dt>"Printing"</dt><dd>{dollars(run.printing_price)}</dd></div>
       <div>

@@ -1,2 +1,2 @@
-.other-prices { max-width: 30rem }
+.other-prices { max-width: 30rem; padding-top: 1rem }
 li div { overflow-wrap: anywhere }
