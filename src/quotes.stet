@@ -36,16 +36,24 @@ export query mine(user: User, db: State) -> List<QuoteRow> {
     access.saved_for(db, user, row.id) is some(saved) and is_rightly_priced(db, saved, row)
   }
 
+  // The unbound quotes share one price list, which saves reading the presses for each.
+  unbound_prices = db.price_list(none)
   access.own_quotes(db, user).reversed().map(((id, saved)) => {
     request = saved.details.request
     taken = saved.stage.acceptance()
+    price: Usd? = match (taken, request.binding_id) {
+      (some(acceptance), _) => acceptance.offer.price
+      (none, none) => unbound_prices?.price(request.booklet)
+      (none, some(_)) => db.price_today(request.binding_id, request.booklet)
+    }
+
     QuoteRow {
       id,
       reference: reference(id),
       title: saved.details.title,
       booklet: taken?.offer.booklet else request.booklet,
       binding_name: taken?.binding_name else db.chosen_binding(request.binding_id).label(),
-      price: taken?.offer.price else db.price_today(request.binding_id, request.booklet),
+      price,
       status: saved.stage.status(),
       asked_at: saved.asked_at,
     }
