@@ -42,13 +42,14 @@ export mutation accept(user: User, edit db: State, edit tx: Tx, seen: Seen<Choic
 
   email = tx.members.get(user.id)?.name else panic("whoever is signed in has an account")
   acceptance = Acceptance { offer, email, at: tx.now, binding_name }
-  db.save_quote(id, user.id, Quote { ..saved, stage: :accepted(acceptance) })
   db.job_presses.put(id, db.press_behind(request, offer))
   if db.stored_binding(request.binding_id) is some(stored) {
     db.job_bindings.put(id, stored)
   } else {
     db.job_bindings.remove(id)
   }
+
+  db.save_quote(id, user.id, Quote { ..saved, stage: :accepted(acceptance) })
 }
 
 spec fn is_on_offer(db: State, user: User, choice: Choice) -> Bool {

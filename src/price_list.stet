@@ -51,7 +51,7 @@ spec fn beats(run: Run, offer: Offer) -> Bool {
 }
 
 pub fn PriceList.price(self, booklet: Booklet) -> Usd {
-  proved require @makes(booklet)
+  require @makes(booklet)
 
   @offer(booklet).price
 }

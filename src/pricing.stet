@@ -51,12 +51,23 @@ fn neighbors_of(db: State, request: Request) -> Neighbors? {
   if prices.makes(request.booklet) { Neighbors(prices, request) } else { none }
 }
 
-fn other_prices(db: State, request: Request) -> List<OtherPrice> {
-  var binding_ids: List<Text?> = [none]
-  binding_ids.append(db.shown_bindings().map(shown => some(shown.id)))
-  binding_ids.filter_map(binding_id => {
-    if binding_id == request.binding_id { return none }
-    price = try db.price_today(binding_id, request.booklet)
-    OtherPrice { binding_id, name: db.chosen_binding(binding_id).label(), price }
-  })
+pub fn other_prices(db: State, request: Request) -> List<OtherPrice> {
+  binding_ids(db).filter_map(binding_id => other_price(db, request, binding_id))
+}
+
+// Unbound comes first.
+pub fn binding_ids(db: State) -> List<Text?> {
+  claim every binding_id: Text? {
+    if db.price_list(binding_id) is not none { result.has(binding_id) }
+  }
+
+  var ids: List<Text?> = [none]
+  ids.append(db.shown_bindings().map(shown => some(shown.id)))
+  ids
+}
+
+pub fn other_price(db: State, request: Request, binding_id: Text?) -> OtherPrice? {
+  if binding_id == request.binding_id { return none }
+  price = try db.price_today(binding_id, request.booklet)
+  OtherPrice { binding_id, name: db.chosen_binding(binding_id).label(), price }
 }

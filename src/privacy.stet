@@ -1,5 +1,5 @@
-// Proves that a customer learns nothing of anyone else's quotes, and nothing of the presses beyond
-// the offers that they win. Nothing calls this code.
+// Proves that a customer learns nothing of anyone else's quotes, and nothing of the presses or the
+// bindings' costs beyond the offers that they make. Nothing calls this code.
 import calls { Edit, Seen }
 import server/backend { Staff, Tx, User }
 import ../share/booklet { Request }
@@ -7,6 +7,7 @@ import ../share/quote { Details, Note, ShownQuote }
 import ./accepting { Choice }
 import ./access
 import ./account
+import ./bindings
 import ./neighbors
 import ./orders { Review, Verdict }
 import ./pricing { Pricing }
@@ -14,8 +15,8 @@ import ./quotes
 import ./state { Quote, State }
 
 // Whether two shops are the same in all that this user may know. They may have different presses,
-// and any number of other people's quotes. This doesn't call access.stet, or a mistake there would
-// change the rule along with the code.
+// different costs for their bindings, and any number of other people's quotes. This doesn't call
+// access.stet, or a mistake there would change the rule along with the code.
 spec fn look_alike(user: User, first: State, second: State) -> Bool {
   first.names.row(user.id) == second.names.row(user.id)
     and have_same_quotes(user, first, second)
@@ -60,6 +61,16 @@ pub fn my_name_reveals_nothing(user: User, first: State, second: State) -> Proof
   proof_only(identical(reply, other_reply))
 }
 
+pub fn offered_reveals_nothing(user: User, first: State, second: State) -> ProofOnly<Bool>
+    fails nothing {
+  proved require look_alike(user, first, second)
+  claim result
+
+  reply = outcome(() => bindings.offered(user, first))
+  other_reply = outcome(() => bindings.offered(user, second))
+  proof_only(identical(reply, other_reply))
+}
+
 pub fn preview_reveals_nothing(
   user: User,
   first: State,
@@ -101,12 +112,32 @@ pub fn mine_reveals_nothing(user: User, first: State, second: State) -> ProofOnl
 proof fn same_pricing(first: State, second: State) {
   require make_same_offers(first, second)
   claim every request: Request { Pricing(first, request) == Pricing(second, request) } by {
+    same_other_prices(first, second, request)
     if first.price_list(request.binding_id) is some(prices)
         and second.price_list(request.binding_id) is some(others)
         and prices.makes(request.booklet) {
       neighbors.same_neighbors(prices, others, request)
     }
   }
+}
+
+proof fn same_other_prices(first: State, second: State, request: Request) {
+  require make_same_offers(first, second)
+  claim pricing.other_prices(first, request) == pricing.other_prices(second, request)
+
+  prove identical(pricing.binding_ids(first), pricing.binding_ids(second))
+
+  same_for_each(first, second, request, pricing.binding_ids(first))
+}
+
+proof fn same_for_each(first: State, second: State, request: Request, ids: [Text?]) {
+  require make_same_offers(first, second)
+  claim identical(
+    ids.filter_map(id => pricing.other_price(first, request, id)),
+    ids.filter_map(id => pricing.other_price(second, request, id)),
+  )
+
+  if ids.size > 0 { same_for_each(first, second, request, ids[..ids.size - 1]) }
 }
 
 // ## Mutations

@@ -7,6 +7,7 @@ import ../share/booklet { Booklet, Request }
 import ../share/money { Usd }
 import ../share/quote { Details, ShownQuote, Status, reference }
 import ./access
+import ./price_list { PriceList }
 import ./pricing { Pricing }
 import ./state { Quote, State, max_unconfirmed }
 
@@ -36,28 +37,31 @@ export query mine(user: User, db: State) -> List<QuoteRow> {
     access.saved_for(db, user, row.id) is some(saved) and is_rightly_priced(db, saved, row)
   }
 
-  // The unbound quotes share one price list, which saves reading the presses for each.
   unbound_prices = db.price_list(none)
   access.own_quotes(db, user).reversed().map(((id, saved)) => {
     request = saved.details.request
     taken = saved.stage.acceptance()
-    price: Usd? = match (taken, request.binding_id) {
-      (some(acceptance), _) => acceptance.offer.price
-      (none, none) => unbound_prices?.price(request.booklet)
-      (none, some(_)) => db.price_today(request.binding_id, request.booklet)
-    }
-
     QuoteRow {
       id,
       reference: reference(id),
       title: saved.details.title,
       booklet: taken?.offer.booklet else request.booklet,
       binding_name: taken?.binding_name else db.chosen_binding(request.binding_id).label(),
-      price,
+      price: taken?.offer.price else asked_price(db, unbound_prices, request),
       status: saved.stage.status(),
       asked_at: saved.asked_at,
     }
   })
+}
+
+// The unbound quotes share one price list, which saves reading the presses for each.
+fn asked_price(db: State, unbound_prices: PriceList?, request: Request) -> Usd? {
+  claim if identical(unbound_prices, db.price_list(none)) {
+    result == db.price_today(request.binding_id, request.booklet)
+  }
+
+  if request.binding_id is none { return unbound_prices?.price(request.booklet) }
+  db.price_today(request.binding_id, request.booklet)
 }
 
 // What was accepted stands, and an open quote follows the shop's rates and its binding's terms.

@@ -176,7 +176,7 @@ pub State is saved_state.Stored {
 
     has_its_press = quotes.all_changes(before.quotes, (id, _, now) => {
       (request, Acceptance { offer, .. }) = quote_rules.waiting(inside(now)) else return true
-      terms = binding_inside(before.stored_binding(request.binding_id))?.terms
+      terms = before.saved_terms(request.binding_id)
       job_presses.get(id) is some(stored)
         and rates.sizes_of(terms).makes(offer.booklet.pages)
         and opened(stored).rates.run(offer.booklet, terms).gives(offer)
@@ -254,6 +254,12 @@ pub fn State.save_quote(edit self, id: Str, customer_id: Str, quote: Quote) {
 
 // The bindings without their costs, in the order that they were added.
 pub fn State.shown_bindings(self) -> List<ShownBinding> {
+  claim every id: Text {
+    if @bindings.row(id) is not none {
+      any shown in result { shown.id == id }
+    }
+  }
+
   @bindings.all().keys().filter_map(id => @shown_binding(id))
 }
 
@@ -283,8 +289,8 @@ pub fn State.price_list(self, binding_id: Text?) -> PriceList? {
   PriceList.for_presses(@opened_presses().map(press => press.rates), terms)
 }
 
-spec fn State.saved_terms(self, binding_id: Text?) -> Terms? {
-  opened(try @bindings.row(try binding_id)).terms
+fn State.saved_terms(self, binding_id: Text?) -> Terms? {
+  binding_inside(@stored_binding(binding_id))?.terms
 }
 
 // This gives none if there's no price list, or if the binding can't make the booklet.
@@ -328,8 +334,7 @@ pub fn State.press_behind(self, request: Request, offer: Offer) -> Private<Press
   claim @opened_presses().has(opened(result))
 
   proof every_price_uses_the_cheapest_press(self, request.binding_id, offer.booklet)
-  terms = binding_inside(@stored_binding(request.binding_id))?.terms
-  Private(shop, first_to_give(@opened_presses(), terms, offer))
+  Private(shop, first_to_give(@opened_presses(), @saved_terms(request.binding_id), offer))
 }
 
 // This gives none for an unbound request, and for a binding that has been removed.

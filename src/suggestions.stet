@@ -49,11 +49,20 @@ pub fn for_request(prices: PriceList, request: Request) -> List<Suggestion> {
     or any found in result { found.reason is :more_for_the_money }
 
   lowest = suggest(prices, request, :lowest_price)
-  Reason.all.filter_map(reason => {
-    version = try suggest(prices, request, reason)
-    if reason is not :lowest_price and lowest == version { return none }
-    Suggestion { reason, offer: prices.offer(version) }
-  })
+  Reason.all.filter_map(reason => unless_repeated(prices, request, reason, lowest))
+}
+
+fn unless_repeated(
+  prices: PriceList,
+  request: Request,
+  reason: Reason,
+  lowest: Booklet?,
+) -> Suggestion? {
+  require prices.makes(request.booklet)
+
+  version = try suggest(prices, request, reason)
+  if reason is not :lowest_price and lowest == version { return none }
+  Suggestion { reason, offer: prices.offer(version) }
 }
 
 spec fn is_honest(prices: PriceList, request: Request, found: Suggestion) -> Bool {

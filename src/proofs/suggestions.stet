@@ -9,6 +9,30 @@ pub proof fn same_suggestions(prices: PriceList, others: PriceList, request: Req
   prove every reason: Reason {
     suggest(prices, request, reason) == suggest(others, request, reason)
   }
+
+  same_for_each(prices, others, request, Reason.all, suggest(prices, request, :lowest_price))
+}
+
+proof fn same_for_each(
+  prices: PriceList,
+  others: PriceList,
+  request: Request,
+  reasons: [Reason],
+  lowest: Booklet?,
+) {
+  require prices.agrees_with(others) and prices.makes(request.booklet)
+  require every reason: Reason {
+    suggest(prices, request, reason) == suggest(others, request, reason)
+  }
+
+  claim identical(
+    reasons.filter_map(reason => unless_repeated(prices, request, reason, lowest)),
+    reasons.filter_map(reason => unless_repeated(others, request, reason, lowest)),
+  )
+
+  if reasons.size > 0 {
+    same_for_each(prices, others, request, reasons[..reasons.size - 1], lowest)
+  }
 }
 
 pub proof fn same_growth(prices: PriceList, others: PriceList, request: Request) {
