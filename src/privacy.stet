@@ -125,11 +125,10 @@ proof fn same_other_prices(first: State, second: State, request: Request) {
   require make_same_offers(first, second)
   claim pricing.other_prices(first, request) == pricing.other_prices(second, request)
 
-  prove identical(pricing.binding_ids(first), pricing.binding_ids(second))
-
   same_for_each(first, second, request, pricing.binding_ids(first))
 }
 
+// This goes by induction on the list.
 proof fn same_for_each(first: State, second: State, request: Request, ids: [Text?]) {
   require make_same_offers(first, second)
   claim identical(

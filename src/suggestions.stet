@@ -239,6 +239,8 @@ fn bisect(prices: PriceList, start: Booklet, axis: Axis, limit: Int, budget: Usd
   while too_many - axis.count(best) > 1 {
     invariant best == axis.resize(start, axis.count(best))
     invariant axis.count(start) <= axis.count(best) < too_many <= limit + 1
+
+    // The budget pays for `best`, and not for `too_many`.
     invariant prices.price(best) <= budget
     invariant too_many > limit or prices.price(axis.resize(start, too_many)) > budget
 

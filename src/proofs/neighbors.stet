@@ -40,8 +40,4 @@ proof fn same_grid(prices: PriceList, others: PriceList, page_counts: [Int], qua
 
   require every copies in quantities { 1 <= copies <= booklet.max_copies }
   claim priced_grid(prices, page_counts, quantities) == priced_grid(others, page_counts, quantities)
-
-  (grid, other_grid) =
-    (priced_grid(prices, page_counts, quantities), priced_grid(others, page_counts, quantities))
-  prove every i, row in grid { row == other_grid[i] }
 }

@@ -13,6 +13,7 @@ pub proof fn same_suggestions(prices: PriceList, others: PriceList, request: Req
   same_for_each(prices, others, request, Reason.all, suggest(prices, request, :lowest_price))
 }
 
+// This goes by induction on the list.
 proof fn same_for_each(
   prices: PriceList,
   others: PriceList,
