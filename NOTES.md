@@ -49,6 +49,7 @@ Bindings:
 - An open quote follows its binding's terms. A change to the binding only stops an acceptance if it changes the name, or that version's price, blank pages or spare copies, or if the version is no longer offered.
 - If a binding is removed, its open quotes say so, and have no price until their customers choose again. Nothing takes its place, not even a new binding of the same name. Such a quote can still be edited, but no other request can choose that binding.
 - An order can be confirmed after its binding is changed or removed. Its estimator sees the bound pages, the price split into printing and binding, and today's price in that binding, or that it has none. Today's price rounds the accepted pages up to today's step.
+- The Presses screen's "Which press wins?" compares unbound jobs. An order's comparison includes its binding.
 
 Everything else:
 - A booklet has 1 to 1,000 pages, and an order is for 1 to 100,000 copies. A bend stops at those limits.
