@@ -1,7 +1,7 @@
 # Notes
 
 ## Open questions for the owner
-There are none.
+- Should "Fill the blank pages" and "Take the spare copies" go past a customer's bends? The ticket says that they add the blank pages and the spare copies, but no version may be offered or accepted that bends further than the customer allowed. That rule is kept, so a button adds only as many as the bends have room for. With 230 spare copies and "could add 80", it adds 80.
 
 ## Rules that must always hold
 Who may see and do what:
@@ -20,6 +20,8 @@ Prices:
 - Apart from the page count that was asked for, only multiples of the binding's step are offered or accepted.
 - No version is offered or accepted that bends further than the customer allowed.
 - A version that's called cheaper costs less. One that's called more for the same money costs the same, and has no fewer pages or copies.
+- The version that "Fill the blank pages" or "Take the spare copies" picks costs the same as the one that it started from.
+- Neither of those buttons accepts anything. Only Accept does.
 - A quote is only accepted at today's price, and only if that's the price that the customer saw.
 - An order's binding and price are those that the customer saw on accepting.
 - A quote has at most one accepted version, and that version and its price are what the estimator confirms.
@@ -51,6 +53,11 @@ Bindings:
 - An order can be confirmed after its binding is changed or removed. Its estimator sees the bound pages, the price split into printing and binding, and today's price in that binding, or that it has none. Today's price rounds the accepted pages up to today's step.
 - The Presses screen's "Which press wins?" compares unbound jobs. An order's comparison includes its binding.
 
+Taking what's already paid for:
+- On an open quote, the picked version's summary has "Fill the blank pages" and "Take the spare copies". Each adds just that, and the result becomes the picked version, in the same binding, whether or not the grid shows it. No other screen has them.
+- A button stops at the customer's bends, at the binding's last size within them, and at the limits of 1,000 pages and 100,000 copies. If that leaves some untaken, the summary says how many there's room for. If there's nothing to take, there's no button.
+- A version that a button picked follows the shop's rates. It stays picked while it's in range, and the grid has it or has a version whose price pays for it. Otherwise the customer is asked to pick again.
+
 Everything else:
 - A booklet has 1 to 1,000 pages, and an order is for 1 to 100,000 copies. A bend stops at those limits.
 - An account can save 2,000 changes in a day, and is then refused until the earlier ones are a day old.
@@ -59,7 +66,7 @@ Everything else:
 - A suggestion includes all the pages, and then all the copies, that cost nothing more and are within the bends and the binding's sizes.
 - No two presses have the same name, whatever its capitals.
 - An open quote follows the shop's rates. With no presses it's saved, but has no price and can't be accepted.
-- A change to the presses only stops an acceptance if it changes that version's price, blank pages or spare copies, or takes it off the grid. Then the customer is asked to pick again.
+- A change to the presses only stops an acceptance if it changes that version's price, blank pages or spare copies, or takes it off the grid. Then the customer is asked to pick again. For a version that a button picked, the grid only has to have one that pays for it.
 - A request that's changed in another tab stops the next press of Accept, and no other version takes the place of the one that's picked.
 - On a phone, the picked version and Accept stay on the screen while the grid is scrolled.
 - A customer can withdraw an accepted quote until it's confirmed, and can reopen a declined one. Either makes it open again, at today's prices, and takes it off the estimators' lists.
