@@ -42,6 +42,15 @@ pub const program_request = Request {
 
 pub const program = Details { title: "Program", request: program_request, note: "Matte paper." }
 
+// The same booklet, with room for all of its 14 blank pages and 230 spare copies.
+pub const roomy_request = Request {
+  ..program_request,
+  fewer_pages: 10,
+  more_pages: 30,
+  fewer_copies: 300,
+  more_copies: 500,
+}
+
 // Adds both presses, and returns the estimator who did.
 pub fn open_shop() -> TestClient {
   estimator = signed_in("admin")

@@ -1,4 +1,5 @@
 import ../share/binding { Sizes }
+import ../share/extras { Extra, Pick }
 import ../share/money { FineUsd }
 import ./neighbors
 import ./price_list { prices_of }
@@ -166,6 +167,15 @@ fn slow_suggest(versions: [Version], asked: Version, reason: Reason) -> Version?
   }
 }
 
+fn slow_take(versions: [Version], start: Version, extra: Extra) -> Version? {
+  versions
+    .filter(it => match extra {
+      :blank_pages => it.copies == start.copies and it.pages <= start.pages + start.blank
+      :spare_copies => it.pages == start.pages and it.copies <= start.copies + start.spare
+    })
+    .max_by(it => (it.pages, it.copies))
+}
+
 fn version_of(offer: Offer) -> Version {
   Booklet { pages, copies } = offer.booklet
   Version {
@@ -203,6 +213,20 @@ fn compare_with_model(
 
   grid = neighbors.Neighbors(prices, request).grid
   expect grid.all(row => row.all(cell => versions.has(version_of(cell))))
+
+  // From any cell, either button and then the other gives the model's version, at the cell's price.
+  for cell in grid.flat_map(row => row) {
+    for order in [[Extra.blank_pages, :spare_copies], [Extra.spare_copies, :blank_pages]] {
+      var offer = cell
+      for extra in order {
+        expected = slow_take(versions, version_of(offer), extra)
+        version = extras.with_extra(offer, extra, prices.sizes(), request)
+        offer = Pick { version, took_extra: true }.offer(grid, prices.sizes(), request)
+          else panic("a button's version has an offer")
+        expect version_of(offer) == expected and offer.price == cell.price
+      }
+    }
+  }
 }
 
 test "each suggestion is the best of all the versions" (
