@@ -95,3 +95,11 @@ pub fn ChosenBinding.label(self) -> Text {
     :removed => "Removed binding"
   }
 }
+
+pub fn ChosenBinding.sizes(self) -> Sizes? {
+  match self {
+    :unbound => any_size
+    :bound(shown) => shown.sizes
+    :removed => none
+  }
+}

@@ -122,7 +122,7 @@ test "a request that's changed in another tab doesn't swap the version under Acc
     other_tab.type("Could add (pages)", "5")
     other_tab.click("Save")
     wait(3s)
-    expect tab.texts(css("aside button")) == ["Accept for $320.00"]
+    expect tab.texts(css("aside form button")) == ["Accept for $320.00"]
     tab.click("Accept for $320.00")
     expect tab.has_text(css("aside"), "has changed since") and tab.is_visible("Open")
     tab.click("Accept for $320.00")
@@ -155,7 +155,7 @@ test "whatever changes elsewhere, a press of Accept saves what was picked, or no
     }
 
     wait(3s)
-    if tab.count(css("aside button")) > 0 { tab.click(css("aside button")) }
+    if tab.count(css("aside button")) > 0 { tab.click(css("aside form button")) }
     expect (quote_of(ann, id).stage.acceptance()?.offer else picked) == picked
   })
 }

@@ -140,6 +140,6 @@ test "the picked version is still picked after a spell with no price" {
     change_saddle(estimator, (edit it) => { it.terms.sizes.most = 32 })
     expect becomes_true(5s, () => tab.count(css(".offer")) == 0)
     change_saddle(estimator, (edit it) => { it.terms.sizes.most = 60 })
-    expect becomes_true(5s, () => tab.texts(css("aside button")) == ["Accept for $435.00"])
+    expect becomes_true(5s, () => tab.texts(css("aside form button")) == ["Accept for $435.00"])
   })
 }

@@ -124,7 +124,7 @@ test "on a phone, Accept and what's picked stay in sight, whichever cell is pick
 
     expect tab.texts(css(".recap small")) == ["4 blank pages and 150 spare copies"]  // 124 × 600
     expect not tab.overflows_horizontally(css("html"))
-    tab.click(css("aside button"))
+    tab.click(css("aside form button"))
     expect tab.is_visible("Awaiting confirmation")
   })
 }

@@ -35,5 +35,5 @@
   .in-reach { position: sticky; bottom: calc(var(--look-bars) - 3rem); z-index: 3; order: 1 }
   form.in-reach { gap: 0.4rem; padding-block: 0.6rem; box-shadow: 0 0 1rem rgb(0 0 0 / 0.15) }
   .recap { display: grid; overflow-wrap: anywhere }
-  .chooser :global(td button) { scroll-margin-bottom: 15rem }
+  .chooser :global(td button), .summary :global(button) { scroll-margin-bottom: 15rem }
 }

@@ -1,21 +1,25 @@
 // Where a customer compares the versions of an open quote, and accepts one.
 import calls
-import ../../share/booklet { Booklet, Offer }
+import ../../share/binding { Sizes }
+import ../../share/booklet { Offer }
+import ../../share/extras { Pick }
 import ../../share/quote { ShownQuote }
 import ../../src/accepting
 import ../../src/neighbors { Neighbors }
 import ./badges { PriceChangeBadge }
-import ./offer_summary { OfferSummary }
+import ./picked_summary { PickedSummary }
 import ./price_grid { PriceGrid }
 import ./words { dollars }
 
 pub view Chooser(
   shown: ShownQuote,
   binding_name: Text,
+  sizes: Sizes,
   neighbors: Neighbors,
-  edit picked: Booklet,
+  edit picked: Pick,
 ) {
   live offers = neighbors.grid.flat_map(row => row)
+  live request = shown.details.request
 
   <div class="with-aside chooser">
     <div class="stack">
@@ -43,10 +47,18 @@ pub view Chooser(
     </div>
     <aside class="card stack" aria-label="Your choice">
       // The grid can move. No other version is put in the place of the one that's gone.
-      if @offers.first_where(offer => offer.booklet == @picked) is some(offer) {
-        <div class="stack summary"><OfferSummary offer={offer} binding_name={binding_name}/></div>
+      if @picked.offer(neighbors.grid, sizes, @request) is some(offer) {
+        <div class="stack summary">
+          <PickedSummary
+            offer={offer}
+            binding_name={binding_name}
+            sizes={sizes}
+            request={@request}
+            picked={edit @picked}
+          />
+        </div>
         <AcceptForm
-          key={@picked}
+          key={@picked.version}
           choice={accepting.Choice {
             quote_id: shown.id,
             revision: shown.revision,
@@ -94,11 +106,11 @@ view AcceptForm(choice: accepting.Choice) {
   </form>
 }
 
-view VersionButton(heading: Str, offer: Offer, asked: Offer, edit picked: Booklet) {
+view VersionButton(heading: Str, offer: Offer, asked: Offer, edit picked: Pick) {
   <button
     class="plain choice"
-    aria-pressed={@picked == offer.booklet}
-    on.click={@picked = offer.booklet}
+    aria-pressed={@picked.version == offer.booklet}
+    on.click={@picked = Pick { version: offer.booklet }}
   >
     <span class="what">
       <strong>{heading}</strong>

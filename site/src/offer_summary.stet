@@ -9,12 +9,8 @@ const most_pages_drawn = 64
 
 pub view OfferSummary(offer: Offer, binding_name: Str) {
   <OfferPrice offer={offer} binding_name={binding_name}/>
-  <BlankPages
-    pages={offer.booklet.pages}
-    blank={offer.blank_pages}
-    is_bound={binding_name != unbound}
-  />
-  <SpareCopies copies={offer.booklet.copies} spare={offer.spare_copies}/>
+  <BlankPages offer={offer} binding_name={binding_name}/>
+  <SpareCopies offer={offer}/>
 }
 
 pub view OfferPrice(offer: Offer, binding_name: Str) {
@@ -28,7 +24,9 @@ pub view OfferPrice(offer: Offer, binding_name: Str) {
   </div>
 }
 
-view BlankPages(pages: Int, blank: Int, is_bound: Bool) {
+pub view BlankPages(offer: Offer, binding_name: Str) {
+  (pages, blank) = (offer.booklet.pages, offer.blank_pages)
+
   <figure>
     <div class="leaves" aria-hidden="true">
       if pages > most_pages_drawn { <small>"From page {pages - most_pages_drawn + 1}"</small> }
@@ -37,7 +35,7 @@ view BlankPages(pages: Int, blank: Int, is_bound: Bool) {
     </div>
     <figcaption>
       // A binding may not be able to use all of the last sheet.
-      if blank == 0 and is_bound {
+      if blank == 0 and binding_name != unbound {
         "No blank pages to fill."
       } else if blank == 0 {
         "No blank pages: every sheet is full."
@@ -50,7 +48,9 @@ view BlankPages(pages: Int, blank: Int, is_bound: Bool) {
   </figure>
 }
 
-view SpareCopies(copies: Int, spare: Int) {
+pub view SpareCopies(offer: Offer) {
+  (copies, spare) = (offer.booklet.copies, offer.spare_copies)
+
   <figure>
     <div class="pile" aria-hidden="true">
       <span class="inked" style.flex-grow="{copies}"></span>

@@ -1,7 +1,8 @@
 // The nearby prices, with a row for each page count and a column for each quantity.
 import fields
 import extra/data_table { Column, column }
-import ../../share/booklet { Booklet, Offer }
+import ../../share/booklet { Offer }
+import ../../share/extras { Pick }
 import ../../src/neighbors { Neighbors }
 import ./words { dollars }
 
@@ -18,7 +19,7 @@ fn columns_for(neighbors: Neighbors) -> List<Column> {
   columns
 }
 
-pub view PriceGrid(neighbors: Neighbors, edit picked: Booklet) {
+pub view PriceGrid(neighbors: Neighbors, edit picked: Pick) {
   live rows = neighbors.grid.map(offers => GridRow { pages: offers[0].booklet.pages, offers })
   live columns = columns_for(neighbors)
   live table = data_table.table(@rows, row => "{row.pages}", @columns)
@@ -44,7 +45,7 @@ pub view PriceGrid(neighbors: Neighbors, edit picked: Booklet) {
   </data_table.Table>
 }
 
-view PriceCell(offer: Offer, asked: Offer, edit picked: Booklet) {
+view PriceCell(offer: Offer, asked: Offer, edit picked: Pick) {
   live remark = if offer == asked { "As you asked" } else { words.price_change(offer, asked) }
 
   <button
@@ -52,8 +53,8 @@ view PriceCell(offer: Offer, asked: Offer, edit picked: Booklet) {
     class.cheaper={offer.price < asked.price}
     class.same={offer.price == asked.price}
     aria-label="{words.size(offer.booklet)} for {dollars(offer.price)}"
-    aria-pressed={@picked == offer.booklet}
-    on.click={@picked = offer.booklet}
+    aria-pressed={@picked.version == offer.booklet}
+    on.click={@picked = Pick { version: offer.booklet }}
   >
     <strong>{dollars(offer.price)}</strong>
     <small>{@remark}</small>

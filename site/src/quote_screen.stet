@@ -5,6 +5,7 @@ import icons { Icon }
 import router
 import widgets/dialog { Dialog }
 import ../../share/binding { ShownBinding }
+import ../../share/extras { Pick }
 import ../../share/quote { Acceptance, ShownQuote, reference }
 import ../../src/accepting
 import ../../src/bindings
@@ -53,7 +54,7 @@ view OpenQuote(shown: ShownQuote, pricing: Pricing) {
   live request = shown.details.request
 
   // This is kept here so that it outlasts a spell with no price.
-  var picked = shown.details.request.booklet
+  var picked = Pick { version: shown.details.request.booklet }
 
   <p>
     "You asked for "
@@ -63,10 +64,11 @@ view OpenQuote(shown: ShownQuote, pricing: Pricing) {
       " {binding.name} takes {words.sizes(binding.sizes)}."
     }
   </p>
-  if pricing.neighbors is some(priced) {
+  if pricing.neighbors is some(priced) and pricing.binding.sizes() is some(sizes) {
     <Chooser
       shown={shown}
       binding_name={pricing.binding.label()}
+      sizes={sizes}
       neighbors={priced}
       picked={edit @picked}
     />

@@ -1,0 +1,145 @@
+// A customer takes the blank pages or the spare copies, through the page.
+import test_tabs { BrowserTab, css }
+import server/scenarios { TestClient, becomes_true, wait }
+import ../share/booklet { Request }
+import ../share/quote { Details }
+import ./account { joined }
+import ./main { play }
+import ./quotes { quote_of }
+import ./sample_shop { open_bindery, open_shop, program, roomy_request, set_offset_setup }
+
+with scenarios, test_tabs
+
+const fill = "Fill the blank pages"
+const spares = "Take the spare copies"
+
+// Asks for a quote, and returns its screen and its id.
+fn open_quote(customer: TestClient, request: Request = roomy_request) -> (BrowserTab, Text) {
+  id = customer.send(Server.quotes.ask(Details { ..program, request }))
+  (customer.open_tab("/quotes/{id}"), id)
+}
+
+fn picked(tab: BrowserTab) -> Text { tab.texts(css(".offer h2, .binding, .total")).join(", ") }
+fn paid_for(tab: BrowserTab) -> List<Text> { tab.texts(css("figcaption strong")) }
+fn buttons(tab: BrowserTab) -> List<Text> { tab.texts(css("aside button")) }
+
+test "a customer takes the spare copies, and the estimator sees them once they're accepted" {
+  play(() => {
+    (estimator, ann) = (open_shop(), joined("ann"))
+    (tab, id) = open_quote(ann)
+    expect picked(tab) == "34 pages × 520 copies, Unbound, $470.00"
+    expect paid_for(tab) == ["14 blank pages", "230 spare copies"]
+    expect buttons(tab) == [fill, spares, "Accept for $470.00"]
+
+    untouched = quote_of(ann, id)
+    tab.click(spares)
+    expect picked(tab) == "34 pages × 750 copies, Unbound, $470.00"
+    expect paid_for(tab) == ["14 blank pages"] and tab.count(css(".pile .unused")) == 0
+    expect buttons(tab) == [fill, "Accept for $470.00"]
+    expect quote_of(ann, id) == untouched and untouched.stage is :open
+
+    tab.click("Accept for $470.00")
+    desk = estimator.open_tab("/orders/{id}")
+    expect picked(desk) == "34 pages × 750 copies, Unbound, $470.00"
+    expect not desk.is_visible(fill) and not desk.is_visible(spares)
+  })
+}
+
+test "the two buttons end at the same version in either order" {
+  play(() => {
+    (first, second, between, left) = each(
+      (fill, spares, "48 pages × 520 copies", "230 spare copies"),
+      (spares, fill, "34 pages × 750 copies", "14 blank pages"),
+    )
+    (_, ann) = (open_shop(), joined("ann"))
+    (tab, id) = open_quote(ann)
+    tab.click(first)
+    expect picked(tab) == "{between}, Unbound, $470.00" and paid_for(tab) == [left]
+    tab.click(second)
+    expect picked(tab) == "48 pages × 750 copies, Unbound, $470.00"
+    expect (tab.count(css(".leaves .inked")), tab.count(css(".unused"))) == (48, 0)
+    expect buttons(tab) == ["Accept for $470.00"] and quote_of(ann, id).stage is :open
+  })
+}
+
+test "the buttons keep the binding" {
+  play(() => {
+    ((_, saddle_id), ann) = (open_bindery(), joined("ann"))
+    (tab, _) = open_quote(ann, Request { ..roomy_request, binding_id: saddle_id })
+    expect paid_for(tab) == ["2 blank pages", "5 spare copies"]
+    tab.click(fill)
+    expect picked(tab) == "36 pages × 520 copies, Saddle stitch, $612.50"
+    tab.click(spares)
+    expect picked(tab) == "36 pages × 525 copies, Saddle stitch, $612.50"
+    tab.click("Accept for $612.50")
+    expect tab.is_visible("Awaiting confirmation")
+    expect picked(tab) == "36 pages × 525 copies, Saddle stitch, $612.50"
+  })
+}
+
+test "a cell's spare copies give a version that the grid doesn't show, which can be accepted" {
+  play(() => {
+    (_, ann) = (open_shop(), joined("ann"))
+    (tab, _) = open_quote(ann)
+    tab.click("24 pages × 520 copies for $335.00")
+    expect paid_for(tab) == ["5 spare copies"] and buttons(tab) == [spares, "Accept for $335.00"]
+    tab.click(spares)
+    expect picked(tab) == "24 pages × 525 copies, Unbound, $335.00"
+    expect tab.count(css("[aria-pressed=true]")) == 0
+    tab.click("Accept for $335.00")
+    expect tab.is_visible("Awaiting confirmation")
+    expect picked(tab) == "24 pages × 525 copies, Unbound, $335.00"
+  })
+}
+
+test "an old price is refused for a version that a button picked, which then has the new one" {
+  play(() => {
+    (estimator, ann) = (open_shop(), joined("ann"))
+    (tab, id) = open_quote(ann)
+    tab.click(spares)
+    tab.set_network(:late_request(2s))
+    tab.click("Accept for $470.00")
+    set_offset_setup(estimator, 210)
+    refusal = "The price has changed from $470.00 to $480.00, so nothing was accepted."
+    expect becomes_true(10s, () => tab.is_visible(refusal))
+    expect becomes_true(10s, () => picked(tab) == "34 pages × 750 copies, Unbound, $480.00")
+    expect quote_of(ann, id).stage is :open
+  })
+}
+
+test "an accepted quote has neither button until it's withdrawn" {
+  play(() => {
+    _ = open_shop()
+    (tab, _) = open_quote(joined("ann"))
+    tab.click("Accept for $470.00")
+    expect paid_for(tab) == ["14 blank pages", "230 spare copies"] and buttons(tab) == ["Withdraw"]
+    tab.click("Withdraw")
+    tab.click("Withdraw it")
+    expect buttons(tab) == [fill, spares, "Accept for $470.00"]
+  })
+}
+
+test "the new-quote screen has neither button" {
+  play(() => {
+    _ = open_shop()
+    tab = joined("ann").open_tab("/quotes/new")
+    expect paid_for(tab) == ["2 blank pages", "15 spare copies"] and buttons(tab).is_empty()
+  })
+}
+
+test "a button stops at the customer's bends, and the summary says so" {
+  play(() => {
+    _ = open_shop()
+    (tab, _) = open_quote(joined("ann"), program.request)
+    expect tab.texts(css(".extra > small"))
+      == ["Your range has room for 4 of them.", "Your range has room for 80 of them."]
+    tab.click(spares)
+    expect paid_for(tab) == ["14 blank pages", "150 spare copies"]
+    expect buttons(tab) == [fill, "Accept for $470.00"]
+    expect tab.texts(css(".extra > small"))
+      == ["Your range has room for 4 of them.", "Your range has no room to add any."]
+    tab.click("Accept for $470.00")
+    expect tab.is_visible("Awaiting confirmation")
+    expect picked(tab) == "34 pages × 600 copies, Unbound, $470.00"
+  })
+}
