@@ -1,10 +1,12 @@
 // A customer takes the blank pages or the spare copies, through the page.
+import calls { Edit, Seen }
 import test_tabs { BrowserTab, css }
 import server/scenarios { TestClient, becomes_true, wait }
 import ../share/booklet { Request }
 import ../share/quote { Details }
 import ./account { joined }
 import ./main { play }
+import ./presses
 import ./quotes { quote_of }
 import ./sample_shop { open_bindery, open_shop, program, roomy_request, set_offset_setup }
 
@@ -92,6 +94,19 @@ test "a cell's spare copies give a version that the grid doesn't show, which can
   })
 }
 
+test "a suggestion has nothing left to take, and the buttons come back with the request" {
+  play(() => {
+    _ = open_shop()
+    (tab, _) = open_quote(joined("ann"), Request { ..roomy_request, fewer_pages: 0 })
+    tab.click(css(".choice strong", text: "Lowest price"))
+    expect picked(tab) == "36 pages × 225 copies, Unbound, $222.50"
+    expect buttons(tab) == ["Accept for $222.50"]  // A suggestion has taken all that's in range.
+    tab.click(css(".choice strong", text: "As you asked"))
+    tab.click(spares)
+    expect picked(tab) == "34 pages × 750 copies, Unbound, $470.00"
+  })
+}
+
 test "an old price is refused for a version that a button picked, which then has the new one" {
   play(() => {
     (estimator, ann) = (open_shop(), joined("ann"))
@@ -131,15 +146,129 @@ test "a button stops at the customer's bends, and the summary says so" {
   play(() => {
     _ = open_shop()
     (tab, _) = open_quote(joined("ann"), program.request)
-    expect tab.texts(css(".extra > small"))
+    expect tab.texts(css(".taking small"))
       == ["Your range has room for 4 of them.", "Your range has room for 80 of them."]
     tab.click(spares)
     expect paid_for(tab) == ["14 blank pages", "150 spare copies"]
     expect buttons(tab) == [fill, "Accept for $470.00"]
-    expect tab.texts(css(".extra > small"))
+    expect tab.texts(css(".taking small"))
       == ["Your range has room for 4 of them.", "Your range has no room to add any."]
     tab.click("Accept for $470.00")
     expect tab.is_visible("Awaiting confirmation")
     expect picked(tab) == "34 pages × 600 copies, Unbound, $470.00"
+  })
+}
+
+// ## When something else changes
+
+// Picks 24 pages × 525 copies, for $335, which the grid doesn't show.
+fn pick_off_the_grid(tab: BrowserTab) {
+  tab.click("24 pages × 520 copies for $335.00")
+  tab.click(spares)
+}
+
+fn change_digital(estimator: TestClient, change: fn(edit presses.Press)) {
+  listed = copy estimator.send(Server.presses.list())[0]
+  var changed = copy listed.press
+  change(edit changed)
+  _ = estimator.send(Server.presses.update(listed.id, Edit.of(listed.press, changed)))
+}
+
+test "a version that's off the grid follows the rates, and a new price takes a second press" {
+  play(() => {
+    (estimator, ann) = (open_shop(), joined("ann"))
+    (tab, _) = open_quote(ann)
+    pick_off_the_grid(tab)
+    change_digital(estimator, (edit it) => { it.rates.setup_cost = 25 })
+    wait(3s)
+    expect tab.is_visible("The shop's prices have changed. This was $335.00.")
+    tab.click("Accept for $340.00")
+    expect tab.has_text(css("aside"), "has changed since") and tab.is_visible("Open")
+    tab.click("Accept for $340.00")
+    expect tab.is_visible("Awaiting confirmation")
+    expect picked(tab) == "24 pages × 525 copies, Unbound, $340.00"
+  })
+}
+
+test "a change to a press that doesn't print it leaves a button's version as it is" {
+  play(() => {
+    (estimator, ann) = (open_shop(), joined("ann"))
+    (tab, _) = open_quote(ann)
+    pick_off_the_grid(tab)
+    estimator.send(Server.presses.remove(Seen.of(estimator.send(Server.presses.list())[1])))
+    wait(3s)
+    tab.click("Accept for $335.00")
+    expect tab.is_visible("Awaiting confirmation")
+    expect picked(tab) == "24 pages × 525 copies, Unbound, $335.00"
+  })
+}
+
+test "if a button's version is no longer paid for or in range, none is picked in its place" {
+  play(() => {
+    (estimator, ann) = (open_shop(), joined("ann"))
+    (tab, id) = open_quote(ann)
+    pick_off_the_grid(tab)
+    if each("batches", "bend") == "batches" {
+      change_digital(estimator, (edit it) => { it.rates.batch_size = 10 })
+    } else {
+      details = quote_of(ann, id).details
+      narrower = Details { ..details, request: Request { ..roomy_request, more_copies: 4 } }
+      _ = ann.send(Server.quotes.update(id, Edit.of(details, narrower)))
+    }
+
+    expect becomes_true(5s, () => tab.has_text(css("aside"), "Please pick a version again."))
+    expect buttons(tab).is_empty()
+  })
+}
+
+// ## By mouse, keyboard and touch
+
+test "pressing a button twice accepts nothing, though it's just above Accept" {
+  set_time_limit(2m)
+  play(() => {
+    (_, ann) = (open_shop(), joined("ann"))
+    (tab, id) = open_quote(ann)
+    tab.resize(1280, 900)
+    tab.point_at(spares, 20.0, tab.bounding_box(spares).height - 2.0)
+    match each("double click", "two clicks", "keyboard") {
+      "double click" => tab.double_click(spares)
+      "two clicks" => {
+        for _click in 0..2 {
+          tab.pointer_down()
+          tab.pointer_up()
+          wait(1s)
+        }
+      }
+      else => {
+        tab.press_in(spares, "enter")
+        tab.press("enter")
+        expect tab.is_focused(css(".extra:last-child"))
+      }
+    }
+
+    wait(3s)
+    expect picked(tab) == "34 pages × 750 copies, Unbound, $470.00"
+    expect quote_of(ann, id).stage is :open
+  })
+}
+
+test "on a phone, both buttons can be tapped, and the bar shows what they picked" {
+  set_time_limit(2m)
+  play(() => {
+    (_, ann) = (open_shop(), joined("ann"))
+    (tab, id) = open_quote(ann)
+    (width, height) = each((320, 568), (390, 800), (844, 390))
+    tab.resize(width, height)
+    tab.tap(fill)
+    expect tab.texts(css(".recap > *"))
+      == ["48 pages × 520 copies, Unbound", "0 blank pages and 230 spare copies"]
+    wait(1s)
+    tab.tap(spares)
+    expect tab.texts(css(".recap > *"))
+      == ["48 pages × 750 copies, Unbound", "0 blank pages and 0 spare copies"]
+    expect not tab.overflows_horizontally(css("html")) and quote_of(ann, id).stage is :open
+    wait(1s)
+    tab.tap("Accept for $470.00")
+    expect tab.is_visible("Awaiting confirmation")
   })
 }

@@ -1,2 +1,8 @@
 .extra { display: grid; gap: 0.4rem; outline: none }
-.extra button { justify-self: start }
+.taking { display: flex; flex-wrap: wrap; gap: 0.4rem 0.6rem; align-items: center }
+.taking small { flex: 1 1 7rem; font-size: 0.8rem; line-height: 1.2 }
+
+/* Accept is just below the last button. This keeps it from moving up under a second click. */
+@media (width >= 56rem) {
+  .extra:last-child .taking { min-height: 2rem }
+}

@@ -39,13 +39,15 @@ pub view PickedSummary(
 view Extra(label: Str, paid_for: Int, in_range: Int, children: view(), on.press) {
   <div class="extra" tabindex="-1">
     children()
-    if in_range > 0 {
-      <button type="button" on.click={on.press()}>{label}</button>
-    }
-    if in_range == 0 and paid_for > 0 {
-      <small class="muted">"Your range has no room to add any."</small>
-    } else if in_range < paid_for {
-      <small class="muted">"Your range has room for {in_range.with_commas()} of them."</small>
-    }
+    <div class="taking">
+      if in_range > 0 {
+        <button type="button" on.click={on.press()}>{label}</button>
+      }
+      if in_range == 0 and paid_for > 0 {
+        <small class="muted">"Your range has no room to add any."</small>
+      } else if in_range < paid_for {
+        <small class="muted">"Your range has room for {in_range.with_commas()} of them."</small>
+      }
+    </div>
   </div>
 }
