@@ -9,6 +9,24 @@ pub type Extra = blank_pages | spare_copies
 pub fn with_extra(offer: Offer, extra: Extra, sizes: Sizes, request: Request) -> Booklet {
   require sizes.allows(request, offer.booklet)
   require offer.blank_pages >= 0 and offer.spare_copies >= 0
+  claim sizes.allows(request, result) and pays_for(offer, result)
+
+  // It adds only that extra, and leaves none of it that's in range.
+  claim if extra is :blank_pages {
+    result.copies == offer.booklet.copies
+  } else {
+    result.pages == offer.booklet.pages
+  }
+
+  claim every other: Booklet {
+    if sizes.allows(request, other) and pays_for(offer, other) {
+      if extra is :blank_pages {
+        other.pages <= result.pages
+      } else {
+        other.copies <= result.copies
+      }
+    }
+  }
 
   (start, limit) = (offer.booklet, request.largest())
   match extra {
@@ -45,6 +63,16 @@ pub data Pick { version: Booklet, took_extra: Bool = false }
 
 // This gives none if the grid has moved away from the version, or the version is out of range.
 pub fn Pick.offer(self, grid: [List<Offer>], sizes: Sizes, request: Request) -> Offer? {
+  // No other version is ever put in the place of the one that's picked.
+  claim if result is some(found) { found.booklet == @version }
+
+  // Any cell can be picked.
+  claim every row in grid {
+    every cell in row {
+      if cell.booklet == @version and not @took_extra { result is not none }
+    }
+  }
+
   cells = grid.flat_map(row => row)
   if not @took_extra { return cells.first_where(cell => cell.booklet == @version) }
   if not sizes.allows(request, @version) { return none }

@@ -26,7 +26,7 @@ pub fn Neighbors.new(prices: PriceList, request: Request) -> Neighbors {
     }
   }
 
-  // The page only has an Accept button for a version that it finds in the grid.
+  // The page only has an Accept button for a version that the grid has, or that a cell pays for.
   claim has_cell(result.grid, result.asked)
   claim every found in result.suggestions { has_cell(result.grid, found.offer) }
 

@@ -3,6 +3,7 @@
 // leak.
 import ../share/binding { Sizes }
 import ../share/booklet { Booklet, Offer, Request }
+import ../share/extras { pays_for, stretched }
 import ../share/money { Usd }
 import ./rates { Rates, Run, Terms }
 
@@ -66,6 +67,31 @@ pub proof fn less_never_costs_more(prices: PriceList, less: Booklet, more: Bookl
     press.run(less, prices.binding).price <= press.run(more, prices.binding).price
   } by {
     rates.less_never_costs_more(press, prices.binding, less, more)
+  }
+}
+
+// The page's sum for a version that uses up blank pages and spare copies is just what the shop
+// would offer, since no other press can take the job over.
+pub proof fn extras_are_free(prices: PriceList, start: Booklet, version: Booklet) {
+  require prices.makes(start) and prices.makes(version) and pays_for(prices.offer(start), version)
+  claim prices.offer(version) == stretched(prices.offer(start), version)
+
+  offer = prices.offer(start)
+  prove every press in prices.presses {
+    not beats(press.run(version, prices.binding), stretched(offer, version))
+  } by {
+    rates.less_never_costs_more(press, prices.binding, start, version)
+    rates.more_never_prints_less(press, prices.binding, start, version)
+  }
+
+  prove every press in prices.presses {
+    if press.run(start, prices.binding).gives(offer) {
+      press.run(version, prices.binding).gives(stretched(offer, version))
+    }
+  } by {
+    if press.run(start, prices.binding).gives(offer) {
+      rates.extras_are_free(press, prices.binding, offer, version)
+    }
   }
 }
 

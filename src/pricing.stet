@@ -1,4 +1,6 @@
 // All that a customer is told about a request's price.
+part proofs/pricing
+
 import ../share/binding { ChosenBinding }
 import ../share/booklet { Request }
 import ../share/money { Usd }

@@ -1,6 +1,7 @@
 // What a press and a binding charge. A form shows the message that follows each `where`.
 import ../share/binding { Sizes, any_size }
 import ../share/booklet { Booklet, Offer }
+import ../share/extras { pays_for, stretched }
 import ../share/money { FineUsd, Usd }
 
 pub type SetupCost = Usd where 0 <= it <= 100_000, "Enter a setup cost from 0 to 100,000."
@@ -142,4 +143,31 @@ pub proof fn less_never_costs_more(press: Rates, binding: Terms?, less: Booklet,
   prove small.sheets_per_copy <= large.sheets_per_copy
   prove small.batches <= large.batches
   prove small.sheets <= large.sheets
+}
+
+// A larger booklet never has fewer pages to fill, or fewer copies printed.
+pub proof fn more_never_prints_less(press: Rates, binding: Terms?, less: Booklet, more: Booklet) {
+  require less.pages <= more.pages and less.copies <= more.copies
+  require sizes_of(binding).makes(less.pages) and sizes_of(binding).makes(more.pages)
+
+  spec small = press.run(less, binding)
+  spec large = press.run(more, binding)
+  claim less.pages + small.blank_pages <= more.pages + large.blank_pages
+  claim less.copies + small.spare_copies <= more.copies + large.spare_copies
+
+  prove small.bound_pages <= large.bound_pages
+  prove small.sheets_per_copy <= large.sheets_per_copy
+  prove small.batches <= large.batches
+}
+
+// Using up blank pages and spare copies takes no more sheets or batches.
+pub proof fn extras_are_free(press: Rates, binding: Terms?, offer: Offer, version: Booklet) {
+  require sizes_of(binding).makes(offer.booklet.pages) and sizes_of(binding).makes(version.pages)
+  require press.run(offer.booklet, binding).gives(offer) and pays_for(offer, version)
+  claim press.run(version, binding).gives(stretched(offer, version))
+
+  (small, large) = (press.run(offer.booklet, binding), press.run(version, binding))
+  prove small.bound_pages <= large.bound_pages <= offer.booklet.pages + offer.blank_pages
+  prove small.sheets_per_copy == large.sheets_per_copy
+  prove small.batches == large.batches
 }

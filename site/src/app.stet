@@ -2,10 +2,12 @@
 import calls { CallError }
 import router
 import site
+import ../../src/accepting
 import ../../src/account
 import ./layout { Layout, Letterhead, Shell }
 import ./account_screen
 import ./bindings_screen
+import ./chooser
 import ./new_quote_screen
 import ./order_screen
 import ./orders_screen
@@ -15,6 +17,9 @@ import ./quote_screen
 import ./quotes_screen
 import ./reset_screens
 import ./sign_in { SignInForm }
+
+// Only Accept accepts a quote.
+claim never uses accepting.accept except [chooser.AcceptForm]
 
 const config = site.Config {}
 
