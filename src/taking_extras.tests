@@ -2,7 +2,7 @@
 import calls { Edit, Seen }
 import test_tabs { BrowserTab, css }
 import server/scenarios { TestClient, becomes_true, wait }
-import ../share/booklet { Request }
+import ../share/booklet { Booklet, Request }
 import ../share/quote { Details }
 import ./account { joined }
 import ./main { play }
@@ -156,6 +156,26 @@ test "a button stops at the customer's bends, and the summary says so" {
     tab.click("Accept for $470.00")
     expect tab.is_visible("Awaiting confirmation")
     expect picked(tab) == "34 pages × 600 copies, Unbound, $470.00"
+  })
+}
+
+test "the buttons reach the largest order, with the widest bends, and it can be accepted" {
+  play(() => {
+    _ = open_shop()
+    (tab, _) = open_quote(joined("ann"), Request {
+      booklet: Booklet { pages: 995, copies: 99_990 },
+      fewer_pages: 100_000,
+      more_pages: 100_000,
+      fewer_copies: 100_000,
+      more_copies: 100_000,
+    })
+
+    tab.click(fill)
+    tab.click(spares)
+    expect paid_for(tab) == ["8 blank pages"] and buttons(tab) == ["Accept for $756,200.00"]
+    tab.click("Accept for $756,200.00")  // 200 + 63 × 100,000 × 0.12
+    expect tab.is_visible("Awaiting confirmation")
+    expect picked(tab) == "1,000 pages × 100,000 copies, Unbound, $756,200.00"
   })
 }
 
