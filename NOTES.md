@@ -55,7 +55,7 @@ Bindings:
 
 Taking what's already paid for:
 - On an open quote, the picked version's summary has "Fill the blank pages" and "Take the spare copies". Each adds just that, and the result becomes the picked version, in the same binding, whether or not the grid shows it. No other screen has them.
-- A button stops at the customer's bends, at the binding's last size within them, and at the limits of 1,000 pages and 100,000 copies. If that leaves some untaken, the summary says how many there's room for. If there's nothing to take, there's no button.
+- A button stops at the customer's bends, at the binding's last size within them, and at the limits of 1,000 pages and 100,000 copies. If that leaves some untaken, the summary says how many there's room for. If there's nothing to take, there's no button, so a suggestion never has one: it has already taken all that's in range.
 - A version that a button picked follows the shop's rates. It stays picked while it's in range, and the grid has it or has a version whose price pays for it. Otherwise the customer is asked to pick again.
 
 Everything else:

@@ -1,6 +1,6 @@
 # The Nearby Cheaper Booklet
 
-A print shop's quote portal. A customer asks for a booklet, bound or unbound, and says how far its pages and copies may bend. The app prices that request and its neighbors, draws the blank pages and spare copies that are already being paid for, and points out the versions that cost less or give more for the same money. It also shows what the other bindings would cost. The customer accepts one, and an estimator confirms or declines it. NOTES.md has the rules, and the owner's decisions.
+A print shop's quote portal. A customer asks for a booklet, bound or unbound, and says how far its pages and copies may bend. The app prices that request and its neighbors, draws the blank pages and spare copies that are already being paid for, and points out the versions that cost less or give more for the same money. One press takes just the blank pages, or just the spare copies. It also shows what the other bindings would cost. The customer accepts one, and an estimator confirms or declines it. NOTES.md has the rules, and the owner's decisions.
 
     ADMIN_EMAIL=you@example.com ADMIN_PASSWORD=a-long-password stet run --watch
 
@@ -23,6 +23,12 @@ Suggestions and the grid, as the server sends them for a preview or an open quot
 - No saving is missed. If anything in range is cheaper, the lowest price is suggested, and so is the smallest cut that saves money in just the pages, or in just the copies. If more can be had for the same money, that's suggested too.
 - The grid holds the request and each suggestion, and its rows and columns line up and are in order. Working all this out ends, and doesn't panic, whatever the rates and the binding, for any request that the binding can make.
 
+Taking the blank pages or the spare copies, as share/extras.stet works it out for the page:
+- Each button's version adds only its own kind, and all of that which is paid for and in range.
+- From whatever is picked, that version has an offer on the same screen, at the same price.
+- Any cell can be picked, and a pick never gives another version's offer. If the screen is up to date, its offer is in range, and has today's price, blank pages and spare copies, even if it's off the grid.
+- The compiler checks that nothing on the page but Accept's form can accept a quote.
+
 Accepting and answering:
 - Accepting succeeds just when the quote is the customer's, is open and is unchanged, and the page sent today's offer for a version in range, and the binding's name as it is today. It saves just that offer and that name.
 - From a screen that's up to date, a customer can withdraw until the shop confirms, and an estimator can answer an order that's waiting, with a reason if they decline. Their verdict is saved on the version and price that they saw. An estimator can look a quote up as an order once it's accepted, and not before.
@@ -43,13 +49,14 @@ Privacy:
 - That no other route leaks a quote, a press or a binding's costs to a customer, and that no reply to an estimator depends on someone else's open quote. Tests compare replies with and without each secret. Those rows are also private, and the compiler checks that only the six functions listed in src/main.stet can open one.
 - That a press, a binding or a request is saved as it was typed, that an old screen can't overwrite or delete one, that no two presses or two bindings have the same name, and that no binding is called Unbound.
 - That a new binding doesn't take a removed one's place, which rests on its getting a new id, and that a change of request can't choose a removed one.
+- That each button is wired to its own version, and is drawn only on an open quote that has something to take. That a second click on one doesn't land on Accept.
 - That the page sends the version that the customer picked, with the binding that it showed. The server can only tell that it's on offer.
 - Which quotes count toward the 500, and the limit on an account's saves in a day.
 - Accounts and roles, the estimators' lists and costings, the reason that's given for having no price, the mail, and all that the page shows and sends, including with old screens, races, lost replies and a crash.
 
 ## Where things are
 - share/ has the types that the server and the page both use.
-- In src/, pricing goes from rates.stet to price_list, suggestions, neighbors and pricing. share/binding.stet says which page counts a binding allows. state.stet has the saved data and its rules, and access.stet says who may see what. routes.stet lists the files that the page calls. privacy.stet and src/proofs/ hold only proofs.
+- In src/, pricing goes from rates.stet to price_list, suggestions, neighbors and pricing. share/binding.stet says which page counts a binding allows, and share/extras.stet takes the blank pages or the spare copies. state.stet has the saved data and its rules, and access.stet says who may see what. routes.stet lists the files that the page calls. privacy.stet and src/proofs/ hold only proofs.
 - site/src/ is the page, which starts in app.stet.
 - test/ has the scripts that run the built server. play.sh starts its browser through scripts/chromium.sh, which says why.
 
