@@ -1,0 +1,35 @@
+# Reviews
+
+## 2027-01-08, of d38a9a4
+Two bugs, both of a second press that lands on Accept. No wrong price, leak or lost data was found.
+
+### Bugs
+Both were seen in Chromium against the built server. The shop has the ticket's presses, Digital ($20 setup, $0.10 a sheet, 4 pages, batches of 25) and Offset ($200, $0.12, 16 pages, batches of 250). The requests are unbound, and could drop 10 pages, and drop 300 or add 500 copies.
+
+A second press within 0.4 s was dropped, so neither is a quick double click. In a scene, use `point_at`, and then `pointer_down` and `pointer_up` twice, since those are never dropped.
+
+**1. On a phone, a second tap on "Choose again" accepts another version, at another price.**
+- Input: ask for 34 pages × 520 copies, and could add 30 pages. Accept the lowest price, 24 × 225 for $155.00, and have an estimator decline it. At 390 × 844, scroll to the foot of the quote and tap "Choose again". Tap the same spot 0.7 s later.
+- Right: the quote is open, and nothing is accepted. The customer asked to choose again, and has only been looking at $155.00.
+- Seen: Accept took the button's place, and 34 × 520 was accepted for $470.00. An estimator can then confirm that for good. Scenes did the same at 360 × 740, 375 × 667 and 390 × 664, but not at 1440 × 800.
+
+**2. A second click on "Fill the blank pages" can accept the quote, or take the spare copies.**
+- Input: add a third press ($200, $0.12, 64 pages a sheet, batches of 250). Ask for 66 pages × 520 copies, and could add 100 pages. At 1280 × 800, click the middle of "Fill the blank pages". Click the same spot 0.6 s or 1 s later.
+- Right: 128 × 520 is picked, and the quote is still open. The ticket and NOTES.md say that neither button accepts anything, and README.md said that a second click on one doesn't land on Accept.
+- Seen: Accept moved under the pointer, and 128 × 520 was accepted for $380.00. In a scene, a 48-page sheet and 100 pages did it too, from the button's lower edge.
+- With a 32-page sheet, the second click lands on "Take the spare copies", and picks 96 × 750 in place of 96 × 520. In a scene, Offset's 16 pages did that too, from the lower edge.
+
+### For the owner to decide
+- **Should either button clear the warning that a price has changed?** With 34 × 520 at $470.00 on the screen, switch the request to Saddle stitch in another tab, and then press "Take the spare copies". The warning goes, and the first press of Accept takes $612.50. A change of rates does the same. Accept does show the new price, but these buttons promise the same money, and NOTES.md says that such a change stops the next press.
+- **Should a spell with no price clear it?** Replacing both presses with a dearer one took an open screen from $470.00 to $1,170.00, with no warning and no second press.
+- **Should a pick outlast a reload, or a link and Back?** After both buttons, 36 × 525 goes back to 34 × 520. Accept still says $612.50, so it's easy to accept the smaller booklet without noticing.
+- **Should the buttons go past the bends?** This is NOTES.md's open question. With "could add 50", a customer takes 50 of 230 spare copies, and is told that they're paying for 180 more that they can't have.
+- **Should a reference be unique?** Among 10,000 quotes, two had the reference of an earlier one. It's meant for reading out on the phone.
+
+### What was tried and held
+- 2,400 random requests in 60 shops, bound and unbound, with ties and at the limits, against a separate model that prices every version. Every cell, suggested offer and lowest price agreed. 198 versions with their extras taken were accepted, and the estimator's costing had the same price.
+- A visitor, another customer and an admin on someone's open quote, and forged offers. Eight Accepts at once, and a confirm, a decline and a withdrawal at once, of which just one was saved each time. A kill and a restart.
+- A button's version while the rates, the binding or the request changed, while offline, after a lost reply, and as the quote was deleted.
+- Odd titles, odd paging, and rates typed with commas, a dollar sign or in German.
+- 500 quotes on about 100 presses, and 10,000 waiting orders. Each list took about 30 ms or less.
+- Two planted slips, in a copy. The compiler refused a button that calls accept. The proofs all passed when a removed binding was read as Unbound, so README.md no longer calls that refusal proved.
