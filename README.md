@@ -18,29 +18,40 @@ Prices:
 - A preview and an open quote list today's price for the request unbound and in every other binding that can make it, even if their own binding can't.
 
 Suggestions and the grid, as the server sends them for a preview or an open quote:
-- A request has these just when it has a price. Each version is in range: it's within the customer's bends, and has the pages that were asked for, or else a multiple of the binding's step within its limits. It has the right price, blank pages and spare copies.
+- A request has a grid just when it has a price.
+- Each version has the right price, blank pages and spare copies, and is *in range*. That means that it's within the customer's bends, and has either the pages that were asked for or a multiple of the binding's step within its limits.
 - A suggestion really is cheaper, or really is more booklet at the same price. Nothing in range could be added to it for free, and none comes twice.
 - No saving is missed. If anything in range is cheaper, the lowest price is suggested, and so is the smallest cut that saves money in just the pages, or in just the copies. If more can be had for the same money, that's suggested too.
 - The grid holds the request and each suggestion, and its rows and columns line up and are in order. Working all this out ends, and doesn't panic, whatever the rates and the binding, for any request that the binding can make.
 
-Taking the blank pages or the spare copies, as share/extras.stet works it out for the page:
-- Each button's version adds only its own kind, and all of that which is paid for and in range.
-- From whatever is picked, that version has an offer on the same screen, at the same price.
-- Any cell can be picked, and a pick never gives another version's offer. If the screen is up to date, its offer is in range, and has today's price, blank pages and spare copies, even if it's off the grid.
-- The compiler checks that nothing on the page but Accept's form can accept a quote.
+The sums behind "Fill the blank pages" and "Take the spare copies":
+- One adds only pages, and the other only copies. Each adds all that are paid for and in range.
+- The new version costs the same as the one that it started from, whichever that was.
+- Every cell of the grid can be picked, and no other version is put in the place of the one that's picked.
+- On a screen that's up to date, the picked version is in range and has today's price, blank pages and spare copies, even if the grid doesn't show it.
+- Only Accept's form can accept a quote, which the compiler checks. That doesn't stop Accept from moving under a second click or tap, and REVIEWS.md has two cases where it does.
 
 Accepting and answering:
-- Accepting succeeds just when the quote is the customer's, is open and is unchanged, and the page sent today's offer for a version in range, and the binding's name as it is today. It saves just that offer and that name.
+- A customer can accept just when the quote is theirs, open and unchanged, and the version is in range. The price, blank pages, spare copies and binding's name that their page sends all have to be today's, and are just what's saved.
 - From a screen that's up to date, a customer can withdraw until the shop confirms, and an estimator can answer an order that's waiting, with a reason if they decline. Their verdict is saved on the version and price that they saw. An estimator can look a quote up as an order once it's accepted, and not before.
-- No mutation can break these, which are also checked at each change: only an estimator changes the presses or the bindings, answers a quote or sets someone else's name; an answer leaves what was accepted as it is; only its customer does anything else to a quote; only an open quote is edited or deleted; only an open quote is accepted, in range and at today's price; an order is saved with a press that makes its offer and with its binding's name and terms, and keeps those until it's reopened; a confirmed quote never changes.
-- A customer can ask for a quote just when they have fewer than 500 that aren't confirmed, and it's unbound or in a binding that the shop has.
+- A customer can ask for a quote, unbound or in one of the shop's bindings, just when they have fewer than 500 that aren't confirmed. That a removed binding is refused is only tested.
+
+No save can break these, which are also checked each time:
+- Only an estimator changes the presses or the bindings, answers a quote or sets someone else's name.
+- An answer leaves what was accepted as it is. Only its customer does anything else to a quote.
+- Only an open quote is edited, deleted or accepted, and it's only accepted in range and at today's price.
+- An order is saved with a press that charges its price, and with its binding's name and terms. It keeps those until it's reopened.
+- A confirmed quote never changes.
 
 Privacy:
-- No reply or refusal to a customer depends on anyone else's quotes, or on the presses and the bindings beyond the list of bindings that customers are shown, and the prices, blank pages and spare copies that win. src/privacy.stet proves that of the five queries and five mutations by which a customer reaches their quotes, the bindings and their name. That the list has only names, steps and limits is tested.
+- Replies and refusals tell a customer nothing of anyone else's quotes.
+- Of the presses and the bindings, they tell only the list of bindings, and the winning prices with their blank pages and spare copies. That the list has only names, steps and limits is only tested.
 
 ### Where the proofs stop
-- They're about the server's functions, and only about calls that don't panic. They take Stet's word for its store, for who is signed in, and for keeping customers out of an export that takes `Staff`.
-- The privacy proof covers only the exports that it lists. It says nothing of timing, so it doesn't hide when the shop is busy, and it takes the clock and each new id as given. One preview's exact prices still reveal the rates and costs behind them, which the owner has decided is no leak.
+- They're about the server's functions and the page's sums in share/extras.stet, and only about calls that don't panic. What the page draws and sends is only tested.
+- They take Stet's word for its store, for who is signed in, and for keeping customers out of the calls that are for estimators.
+- Where they say that someone can do something, they leave out the limit of 2,000 saves a day.
+- The privacy proof covers only the ten calls that src/privacy.stet lists, by which a customer reaches their quotes, the bindings and their name. It says nothing of timing, so it doesn't hide when the shop is busy, and it takes the clock and each new id as given. One preview's exact prices still reveal the rates and costs behind them, which the owner has decided is no leak.
 - The rules are about changes, and say nothing of rows that another release saved.
 
 ## What's only tested
@@ -48,8 +59,8 @@ Privacy:
 - Which other rows and columns the grid has, and that it stays small.
 - That no other route leaks a quote, a press or a binding's costs to a customer, and that no reply to an estimator depends on someone else's open quote. Tests compare replies with and without each secret. Those rows are also private, and the compiler checks that only the six functions listed in src/main.stet can open one.
 - That a press, a binding or a request is saved as it was typed, that an old screen can't overwrite or delete one, that no two presses or two bindings have the same name, and that no binding is called Unbound.
-- That a new binding doesn't take a removed one's place, which rests on its getting a new id, and that a change of request can't choose a removed one.
-- That each button is wired to its own version, and is drawn only on an open quote that has something to take. That a second click on one doesn't land on Accept.
+- That a new binding doesn't take a removed one's place, which rests on its getting a new id, and that a new or changed request can't choose a removed one.
+- That each button is wired to its own version, and is drawn only on an open quote that has something to take. That a second click on "Take the spare copies" doesn't land on Accept.
 - That the page sends the version that the customer picked, with the binding that it showed. The server can only tell that it's on offer.
 - Which quotes count toward the 500, and the limit on an account's saves in a day.
 - Accounts and roles, the estimators' lists and costings, the reason that's given for having no price, the mail, and all that the page shows and sends, including with old screens, races, lost replies and a crash.
