@@ -12,16 +12,16 @@ import ./sample_shop { open_bindery, open_shop, program, roomy_request, set_offs
 
 with scenarios, test_tabs
 
-const fill = "Fill the blank pages"
-const spares = "Take the spare copies"
+pub const fill = "Fill the blank pages"
+pub const spares = "Take the spare copies"
 
 // Asks for a quote, and returns its screen and its id.
-fn open_quote(customer: TestClient, request: Request = roomy_request) -> (BrowserTab, Text) {
+pub fn open_quote(customer: TestClient, request: Request = roomy_request) -> (BrowserTab, Text) {
   id = customer.send(Server.quotes.ask(Details { ..program, request }))
   (customer.open_tab("/quotes/{id}"), id)
 }
 
-fn picked(tab: BrowserTab) -> Text { tab.texts(css(".offer h2, .binding, .total")).join(", ") }
+pub fn picked(tab: BrowserTab) -> Text { tab.texts(css(".offer h2, .binding, .total")).join(", ") }
 fn paid_for(tab: BrowserTab) -> List<Text> { tab.texts(css("figcaption strong")) }
 fn buttons(tab: BrowserTab) -> List<Text> { tab.texts(css("aside button")) }
 
