@@ -1,7 +1,7 @@
 // A press can move another button under the finger or the pointer, just in time for a second one.
 import calls { Seen }
 import test_tabs { BrowserTab, css }
-import server/scenarios { TestClient, wait }
+import server/scenarios { TestClient, anonymous, wait }
 import ../share/booklet { Booklet, Request }
 import ../share/quote { Details }
 import ./accepting { choices }
@@ -12,7 +12,7 @@ import ./presses { Press }
 import ./quotes { quote_of }
 import ./rates { PagesPerSheet, Rates }
 import ./sample_shop { offset, open_shop, program, roomy_request }
-import ./taking_extras { fill, open_quote, picked }
+import ./taking_extras { fill, open_quote, picked, spares }
 
 with scenarios, test_tabs
 
@@ -129,5 +129,93 @@ test "a second click on Fill the blank pages neither accepts nor takes the spare
     (tab, id) = open_quote(ann, long_request)
     press_twice(tab, spot_on(tab, fill), :mouse)
     expect quote_of(ann, id).stage is :open and picked(tab) == filled
+  })
+}
+
+// ## Every button that leads to an open quote, or moves what's on it
+
+type Button =
+  | sign_in
+  | quotes_link
+  | save_and_compare
+  | choose_again
+  | withdraw_it
+  | save
+  | cancel_change
+  | cancel_delete
+  | fill_pages
+  | take_copies
+  | suggestion
+  | cell
+
+// Brings up a button that leads to a new open quote, or is on one, and returns its target.
+fn bring_up(button: Button, tab: BrowserTab, estimator: TestClient, ann: TestClient) -> Text {
+  if button is :save_and_compare {
+    tab.visit("/quotes/new")
+    tab.type("Title", "Menu")
+    return "Save and compare"
+  }
+
+  id = ann.send(Server.quotes.ask(Details { ..program, request: long_request }))
+  if button is :choose_again | :withdraw_it { accept_lowest(ann, id) }
+  if button is :choose_again { estimator.send(answering(estimator, id, :decline)) }
+  tab.visit(if button is :quotes_link { "/quotes" } else { "/quotes/{id}" })
+  match button {
+    :sign_in => {
+      tab.type("Email", "ann@example.com")
+      tab.type("Password", "a-password")
+    }
+    :withdraw_it => tab.press_in("Withdraw", "enter")
+    :save | :cancel_change => tab.press_in("Change request", "enter")
+    :cancel_delete => tab.press_in("Delete", "enter")
+    :suggestion => scroll(tab, css(".choice:last-child"), 60)
+    else => {}
+  }
+
+  match button {
+    :sign_in => "Sign in"
+    :quotes_link => program.title
+    :save_and_compare => never
+    :choose_again => "Choose again"
+    :withdraw_it => "Withdraw it"
+    :save => "Save"
+    :cancel_change | :cancel_delete => "Cancel"
+    :fill_pages => fill
+    :take_copies => spares
+    :suggestion => css(".choice:last-child")
+    :cell => css(".price-grid tbody tr:first-child td:nth-child(2) button")
+  }
+}
+
+test "whatever the button and the window, a second press accepts nothing and picks nothing new" {
+  set_time_limit(10m)
+  play(() => {
+    button = each(Button.all)
+    (estimator, ann) = (open_shop(), joined("ann"))
+    add_wide_press(estimator, 64)
+    for (width, height) in [(320, 568), (390, 844), (844, 390), (1280, 800)] {
+      for down in [0.15, 0.85] {
+        browser = "{width} {down}"
+        tab = (if button is :sign_in { anonymous() } else { ann }).open_tab("/", browser: browser)
+        tab.resize(width, height)
+        target = bring_up(button, tab, estimator, ann)
+        size = tab.bounding_box(target)
+        tab.point_at(target, size.width / 2.0, size.height * down)  // This scrolls it into reach.
+        spot = spot_on(tab, target, down)
+        pointer = if width < 1280 { Pointer.finger } else { Pointer.mouse }
+        press_at(tab, spot, pointer)
+        wait(1s)
+        after_one = picked(tab)
+        expect not after_one.is_empty() and tab.is_visible("Open")
+
+        press_at(tab, spot, pointer)
+        wait(1s)
+        [row] = ann.send(Server.quotes.mine()) else panic("Ann has one quote")
+        expect row.status is :open
+        expect tab.address() != "/quotes/{row.id}" or picked(tab) == after_one
+        tab.close()
+        ann.send(Server.quotes.delete(Seen.of(quote_of(ann, row.id))))
+      }
+    }
   })
 }
