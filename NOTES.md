@@ -22,6 +22,7 @@ Prices:
 - A version that's called cheaper costs less. One that's called more for the same money costs the same, and has no fewer pages or copies.
 - The version that "Fill the blank pages" or "Take the spare copies" picks costs the same as the one that it started from.
 - Neither of those buttons accepts anything. Only Accept does.
+- Pressing any button but Accept twice in one spot, up to a second apart, never accepts a quote, or takes pages or copies that the first press didn't. README.md gives the rule, and its limit.
 - A quote is only accepted at today's price, and only if that's the price that the customer saw.
 - An order's binding and price are those that the customer saw on accepting.
 - A quote has at most one accepted version, and that version and its price are what the estimator confirms.

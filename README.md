@@ -8,6 +8,11 @@ Open http://127.0.0.1:8081, sign in as that admin, and add a press and any bindi
 
 To check a change, run `stet prove --thorough` and then `stet test --thorough --scripts`, which needs Node 22.15 or later, Chromium and curl. If a saved type has changed, run `stet accept` too.
 
+## A second press
+A press can bring another button under the finger. So for 1.5 seconds after a click or a tap on anything else, Accept, the two buttons, the suggestions and the cells ignore one that's within 32 pixels of it. The keyboard is never ignored, and nor is a suggestion or a cell that's been scrolled to from another.
+
+The limit is that the page can't tell what was meant. A press that's meant for Accept, but is that soon and that near, does nothing and has to be made again. A stray one that's later or further away counts, and the customer can withdraw until the shop confirms. If the browser allows the page no storage, a second press on "Sign in" counts too.
+
 ## What's proved
 Prices:
 - A price pays for the setup and for whole sheets and batches, with no more of them than the booklet needs once its pages are rounded up to its binding's step. It adds the binding's setup once, and its cost for every copy printed. In any one binding, asking for less never costs more.
@@ -29,7 +34,7 @@ The sums behind "Fill the blank pages" and "Take the spare copies":
 - The new version costs the same as the one that it started from, whichever that was.
 - Every cell of the grid can be picked, and no other version is put in the place of the one that's picked.
 - On a screen that's up to date, the picked version is in range and has today's price, blank pages and spare copies, even if the grid doesn't show it.
-- Only Accept's form can accept a quote, which the compiler checks. That doesn't stop Accept from moving under a second click or tap, and REVIEWS.md has two cases where it does.
+- Only Accept's form can accept a quote, which the compiler checks. That a second press doesn't land on it is only tested.
 
 Accepting and answering:
 - A customer can accept just when the quote is theirs, open and unchanged, and the version is in range. The price, blank pages, spare copies and binding's name that their page sends all have to be today's, and are just what's saved.
@@ -60,7 +65,8 @@ Privacy:
 - That no other route leaks a quote, a press or a binding's costs to a customer, and that no reply to an estimator depends on someone else's open quote. Tests compare replies with and without each secret. Those rows are also private, and the compiler checks that only the six functions listed in src/main.stet can open one.
 - That a press, a binding or a request is saved as it was typed, that an old screen can't overwrite or delete one, that no two presses or two bindings have the same name, and that no binding is called Unbound.
 - That a new binding doesn't take a removed one's place, which rests on its getting a new id, and that a new or changed request can't choose a removed one.
-- That each button is wired to its own version, and is drawn only on an open quote that has something to take. That a second click on "Take the spare copies" doesn't land on Accept.
+- That each button is wired to its own version, and is drawn only on an open quote that has something to take.
+- That a second press accepts nothing and picks nothing new, for twelve buttons in several windows. A tap that comes before the page's script was only tried by hand.
 - That the page sends the version that the customer picked, with the binding that it showed. The server can only tell that it's on offer.
 - Which quotes count toward the 500, and the limit on an account's saves in a day.
 - Accounts and roles, the estimators' lists and costings, the reason that's given for having no price, the mail, and all that the page shows and sends, including with old screens, races, lost replies and a crash.

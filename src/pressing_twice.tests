@@ -132,6 +132,34 @@ test "a second click on Fill the blank pages neither accepts nor takes the spare
   })
 }
 
+test "just after another button, Accept works by keyboard, in another spot, or once the pause is over" {
+  set_time_limit(2m)
+  play(() => {
+    (estimator, ann) = (open_shop(), joined("ann"))
+    add_wide_press(estimator, 64)
+    (tab, id) = open_quote(ann, long_request)
+    (spot, accept) = (spot_on(tab, fill), "Accept for $380.00")
+    press_at(tab, spot, :mouse)
+    wait(700ms)
+    press_at(tab, Spot { ..spot, x: spot.x + 20.0 }, :finger)
+    wait(700ms)
+    press_at(tab, spot, :mouse)
+    expect quote_of(ann, id).stage is :open
+
+    match each("keyboard", "elsewhere", "later") {
+      "keyboard" => tab.press_in(accept, "enter")
+      "elsewhere" => press_at(tab, Spot { ..spot, x: spot.x + 40.0 }, :mouse)
+      else => {
+        wait(600ms)
+        press_at(tab, spot, each(Pointer.all))
+      }
+    }
+
+    expect tab.is_visible("Awaiting confirmation")
+    expect picked(tab) == "128 pages × 520 copies, Unbound, $380.00"
+  })
+}
+
 // ## Every button that leads to an open quote, or moves what's on it
 
 type Button =

@@ -282,12 +282,12 @@ test "on a phone, both buttons can be tapped, and the bar shows what they picked
     tab.tap(fill)
     expect tab.texts(css(".recap > *"))
       == ["48 pages × 520 copies, Unbound", "0 blank pages and 230 spare copies"]
-    wait(1s)
+    wait(2s)  // A tap scrolls to its button, which may put that where the last one was.
     tab.tap(spares)
     expect tab.texts(css(".recap > *"))
       == ["48 pages × 750 copies, Unbound", "0 blank pages and 0 spare copies"]
     expect not tab.overflows_horizontally(css("html")) and quote_of(ann, id).stage is :open
-    wait(1s)
+    wait(2s)
     tab.tap("Accept for $470.00")
     expect tab.is_visible("Awaiting confirmation")
   })

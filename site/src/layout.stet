@@ -5,6 +5,7 @@ import router
 import widgets/dialog
 import ../../src/account
 import ../../src/order_list
+import ./second_press { ignore_second_presses }
 import ./sign_in { SignInAgain }
 
 // Goes around every screen.
@@ -13,7 +14,7 @@ pub view Layout(children: view()) {
   if Server.session_ended { <SignInAgain/> }
 
   // An invisible screen keeps its typing and its scroll position.
-  <div class.signed-out={Server.session_ended}>children()</div>
+  <div class.signed-out={Server.session_ended} on.mount={ignore_second_presses()}>children()</div>
   <dialog.ConfirmDialog/>
 
   // The last title wins, and the screen's may be private.
