@@ -4,7 +4,7 @@ import server/scenarios { wait }
 import ./account { joined }
 import ./main { play }
 import ./quotes { quote_of }
-import ./sample_shop { open_shop }
+import ./sample_shop { open_bindery, open_shop }
 import ./taking_extras { open_quote, picked }
 
 with scenarios, test_tabs
@@ -36,5 +36,48 @@ test "after a change in another tab, saving a note or nothing keeps the pick" {
     tab.click("Accept for $155.00")
     expect tab.is_visible("Awaiting confirmation")
     expect picked(tab) == "24 pages × 225 copies, Unbound, $155.00"
+  })
+}
+
+// What can be typed in the request's form. The last puts back what the quote began with.
+const edits: List<(Text, Text)> = [
+  ("Title", "Menu"),
+  ("Note for the shop", "Gloss."),
+  ("Binding", "Saddle stitch"),
+  ("Pages", "32"),
+  ("Copies", "510"),
+  ("Could drop (pages)", "11"),
+  ("Could add (pages)", "31"),
+  ("Could drop (copies)", "301"),
+  ("Could add (copies)", "600"),
+  ("Could add (copies)", "500"),
+]
+
+test "whatever another tab saved, a save picks what's asked for if it changes the request, and otherwise keeps the pick" {
+  set_time_limit(10m)
+  play(() => {
+    (_, ann) = (open_bindery(), joined("ann"))
+    (other_label, other_typed) = edits[each(1, 2, 3, 8)]
+    for (label, typed) in edits {
+      (tab, id) = open_quote(ann)
+      pick_suggestion(tab, "Lowest price")
+      other_tab = ann.open_tab(tab.address())
+      pick_suggestion(other_tab, "Trim the pages")
+      save(other_tab, [(other_label, other_typed)])
+
+      (was, other_was) = (picked(tab), picked(other_tab))
+      before = quote_of(ann, id).details.request
+      save(tab, [(label, typed)])
+      after = quote_of(ann, id).details.request
+      if after == before {
+        expect picked(tab) == was and picked(other_tab) == other_was
+      } else {
+        asked = "{after.booklet.pages} pages × {after.booklet.copies} copies"
+        expect tab.texts(css(".offer h2")) == [asked] and tab.count(css(".chooser .alert")) == 0
+      }
+
+      tab.close()
+      other_tab.close()
+    }
   })
 }
