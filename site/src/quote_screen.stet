@@ -6,7 +6,7 @@ import router
 import widgets/dialog { Dialog }
 import ../../share/binding { ShownBinding }
 import ../../share/extras { Pick }
-import ../../share/quote { Acceptance, ShownQuote, reference }
+import ../../share/quote { Acceptance, Details, ShownQuote, reference }
 import ../../src/accepting
 import ../../src/bindings
 import ../../src/pricing { Pricing }
@@ -26,36 +26,43 @@ view QuoteScreen(id: Text) at "/quotes/{id}" in Shell {
   live offered = await Server.bindings.offered()
   live shown = @priced.quote
 
-  // A new request only clears the version that's picked if it was saved from this screen.
-  var request_saved_here = @shown.details.request
-
   <title>{@shown.details.title}</title>
-  <header>
-    <hgroup>
-      <h1>{@shown.details.title}</h1>
-      <p class="row"><StatusBadge status={@shown.stage.status()}/>{reference(id)}</p>
-    </hgroup>
-    if @shown.stage is :open {
-      <OpenQuoteButtons
-        shown={@shown}
-        offered={@offered}
-        on.save={@request_saved_here = @shown.details.request}
-      />
-    }
-  </header>
   if @shown.stage.acceptance() is some(acceptance) {
+    <header><Heading shown={@shown}/></header>
     <AcceptedQuote shown={@shown} acceptance={acceptance}/>
   } else if @priced.pricing is some(pricing) {
-    <OpenQuote key={@request_saved_here} shown={@shown} pricing={pricing}/>
+    <OpenQuote shown={@shown} pricing={pricing} offered={@offered}/>
   }
 }
 
-view OpenQuote(shown: ShownQuote, pricing: Pricing) {
+view Heading(shown: ShownQuote) {
+  <hgroup>
+    <h1>{shown.details.title}</h1>
+    <p class="row"><StatusBadge status={shown.stage.status()}/>{reference(shown.id)}</p>
+  </hgroup>
+}
+
+// What a save from this screen replaced, and with what.
+data Save { was: Details, now: Details }
+
+view OpenQuote(shown: ShownQuote, pricing: Pricing, offered: List<ShownBinding>) {
   live request = shown.details.request
 
   // This is kept here so that it outlasts a spell with no price.
   var picked = Pick { version: shown.details.request.booklet }
 
+  <header>
+    <Heading shown={shown}/>
+    <OpenQuoteButtons
+      shown={shown}
+      offered={offered}
+      on.save={
+        if value.now.request != value.was.request {
+          @picked = Pick { version: value.now.request.booklet }
+        }
+      }
+    />
+  </header>
   <p>
     "You asked for "
     <strong>{words.size(@request.booklet)}</strong>
@@ -105,7 +112,7 @@ view AcceptedQuote(shown: ShownQuote, acceptance: Acceptance) {
   </div>
 }
 
-view OpenQuoteButtons(shown: ShownQuote, offered: List<ShownBinding>, on.save) {
+view OpenQuoteButtons(shown: ShownQuote, offered: List<ShownBinding>, on.save: Save) {
   live decision = calls.deciding_on(shown)
   var is_editing = false
 
@@ -126,14 +133,14 @@ view OpenQuoteButtons(shown: ShownQuote, offered: List<ShownBinding>, on.save) {
       <RequestEditor
         shown={shown}
         offered={offered}
-        on.save={on.save()}
+        on.save={on.save(value)}
         on.close={@is_editing = false}
       />
     }
   </div>
 }
 
-view RequestEditor(shown: ShownQuote, offered: List<ShownBinding>, on.save, on.close) {
+view RequestEditor(shown: ShownQuote, offered: List<ShownBinding>, on.save: Save, on.close) {
   var draft = Draft.of(shown.details)
 
   <Dialog aria-label="Your request" on.close={on.close()}>
@@ -141,8 +148,10 @@ view RequestEditor(shown: ShownQuote, offered: List<ShownBinding>, on.save, on.c
       edits={edit @draft}
       key={shown.id}
       on.submit={
+        // These are read first, since the reply may bring another tab's change too.
+        (was, typed) = (shown.details, @draft.value())
         await Server.quotes.update(shown.id, form)
-        on.save()
+        on.save(Save { was, now: typed else panic("a form is only sent if it's valid") })
         on.close()
       }
     >
