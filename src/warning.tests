@@ -1,13 +1,18 @@
 // A customer is told of a new price or binding before they can accept it.
-import calls { Seen }
+import calls { Edit, Seen }
 import test_tabs { BrowserTab, css }
 import server/scenarios { TestClient, wait }
-import ./account { joined }
+import ../share/booklet { Request }
+import ./account { joined, signed_in }
+import ./keeping_the_pick { pick_suggestion, save }
 import ./main { play }
 import ./presses { Press }
+import ./quotes { quote_of }
 import ./rates { Rates }
-import ./sample_shop { offset, open_shop, set_offset_setup }
-import ./taking_extras { open_quote, picked, spares }
+import ./sample_shop {
+  change_saddle, digital, offset, open_bindery, open_shop, roomy_request, set_offset_setup,
+}
+import ./taking_extras { fill, open_quote, picked, spares }
 
 with scenarios, test_tabs
 
@@ -59,5 +64,123 @@ test "a new price after a spell with none is warned of, and the next press is st
     wait(3s)
     expect picked(tab) == "34 pages × 520 copies, Unbound, $1,170.00" and warnings(tab) == [was_470]
     expect presses_to_accept(tab) == 2
+  })
+}
+
+// ## Each change from elsewhere, with each thing that can come before the press
+
+type Change = no_change | new_price | new_name | other_binding
+type Step = fill_pages | take_copies | no_price | out_of_range | save_note | pick_same
+
+fn change_request(customer: TestClient, id: Str, change: fn(edit Request)) {
+  details = quote_of(customer, id).details
+  var changed = copy details
+  change(edit changed.request)
+  _ = customer.send(Server.quotes.update(id, Edit.of(details, changed)))
+  wait(3s)
+}
+
+test "only another pick clears a warning, and it stops just one press" {
+  set_time_limit(10m)
+  play(() => {
+    (change, step) = (each(Change.all), each(Step.all))
+    ((estimator, saddle_id), ann) = (open_bindery(), joined("ann"))
+    (tab, id) = open_quote(ann, Request { ..roomy_request, binding_id: saddle_id })
+    match change {
+      :no_change => {}
+      :new_price => change_saddle(estimator, (edit it) => { it.terms.setup_cost = 25 })
+      :new_name => change_saddle(estimator, (edit it) => { it.name = "Stapled" })
+      :other_binding => change_request(ann, id, (edit it) => { it.binding_id = none })
+    }
+
+    wait(3s)
+    match step {
+      :fill_pages => tab.click(fill)
+      :take_copies => tab.click(spares)
+      :no_price => {
+        remove_presses(estimator)
+        expect picked(tab).is_empty()
+        for press in [digital, offset] { _ = estimator.send(Server.presses.add(press)) }
+      }
+      :out_of_range => {
+        change_request(ann, id, (edit it) => { it.booklet.copies = 5_000 })
+        expect picked(tab).is_empty()
+        change_request(ann, id, (edit it) => { it.booklet.copies = 520 })
+      }
+      :save_note => save(tab, [("Note for the shop", "Gloss.")])
+      :pick_same => pick_suggestion(tab, "As you asked")
+    }
+
+    wait(3s)
+    expected: List<Text> = match change {
+      :no_change => []
+      :new_price => ["The shop's prices have changed. This was $612.50."]
+      else => ["The binding has changed. This was Saddle stitch, for $612.50."]
+    }
+
+    expect warnings(tab) == expected
+    expect presses_to_accept(tab) == if change is :no_change { 1 } else { 2 }
+  })
+}
+
+test "picking another suggestion or cell clears the warning, and a later change brings a new one" {
+  play(() => {
+    estimator = open_shop()
+    (tab, _) = open_quote(joined("ann"))
+    set_offset_setup(estimator, 210)
+    wait(3s)
+    tab.click(each(css(".choice:nth-child(2)"), "48 pages × 520 copies for $480.00"))
+    expect warnings(tab).is_empty()
+    if each(true, false) {
+      expect presses_to_accept(tab) == 1
+    } else {
+      set_offset_setup(estimator, 200)
+      wait(3s)
+      expect warnings(tab) == ["The shop's prices have changed. This was $480.00."]
+      expect presses_to_accept(tab) == 2
+    }
+  })
+}
+
+test "the first price that a screen shows needs no warning, though the next does" {
+  play(() => {
+    (tab, _) = open_quote(joined("ann"))
+    estimator = signed_in("admin")
+    _ = estimator.send(Server.presses.add(offset))
+    wait(3s)
+    expect picked(tab) == "34 pages × 520 copies, Unbound, $470.00" and warnings(tab).is_empty()
+    if each(true, false) {
+      expect presses_to_accept(tab) == 1
+    } else {
+      add_cheap_press(estimator)
+      expect warnings(tab) == [was_470] and presses_to_accept(tab) == 2
+    }
+  })
+}
+
+fn add_cheap_press(estimator: TestClient) {
+  cheap = Press { name: "Cheap", rates: Rates { ..offset.rates, setup_cost: 100 } }
+  _ = estimator.send(Server.presses.add(cheap))
+  wait(3s)
+}
+
+test "a price that goes and comes back stops a press, and a double press doesn't get past that" {
+  play(() => {
+    (estimator, ann) = (open_shop(), joined("ann"))
+    (tab, id) = open_quote(ann)
+    set_offset_setup(estimator, 100)
+    wait(3s)
+    set_offset_setup(estimator, 200)
+    wait(3s)
+    if each("mouse", "keyboard") == "mouse" {
+      tab.double_click(accept)
+    } else {
+      tab.press_in(accept, "enter")
+      tab.press("enter")
+    }
+
+    wait(3s)
+    expect tab.has_text(css("aside"), "has changed since") and quote_of(ann, id).stage is :open
+    expect presses_to_accept(tab) == 1
   })
 }
