@@ -24,6 +24,7 @@ Prices:
 - Neither of those buttons accepts anything. Only Accept does.
 - Pressing any button but Accept twice in one spot, up to a second apart, never accepts a quote, or takes pages or copies that the first press didn't. README.md gives the rule, and its limit.
 - A save that changes none of the pages, copies, bends or binding keeps the picked version.
+- If the picked version's price or binding changes from elsewhere, the customer is told before they can accept it.
 - A quote is only accepted at today's price, and only if that's the price that the customer saw.
 - An order's binding and price are those that the customer saw on accepting.
 - A quote has at most one accepted version, and that version and its price are what the estimator confirms.
@@ -69,6 +70,7 @@ Everything else:
 - No two presses have the same name, whatever its capitals.
 - An open quote follows the shop's rates. With no presses it's saved, but has no price and can't be accepted.
 - A change to the presses only stops an acceptance if it changes that version's price, blank pages or spare copies, or takes it off the grid. Then the customer is asked to pick again. For a version that a button picked, the grid only has to have one that pays for it.
+- A new price or binding shows a warning of what it was, and stops the next press of Accept. Both outlast either of the two buttons, a spell with no price, and a save that keeps the pick. Picking another suggestion or cell clears them, and so does a save that changes the request. If the old price comes back, the warning goes, but the press is still stopped. The first price that a screen shows has no warning.
 - A request that's changed in another tab stops the next press of Accept, and no other version takes the place of the one that's picked.
 - A save that changes the pages, copies, bends or binding picks the request as asked, in the tab that saved it.
 - On a phone, the picked version and Accept stay on the screen while the grid is scrolled.

@@ -33,8 +33,9 @@ fn presses_to_accept(tab: BrowserTab) -> Int {
   panic("Accept never worked")
 }
 
+// Offset goes first, since a stitched program would otherwise show its dearer price on the way.
 fn remove_presses(estimator: TestClient) {
-  for listed in estimator.send(Server.presses.list()) {
+  for listed in estimator.send(Server.presses.list()).reversed() {
     estimator.send(Server.presses.remove(Seen.of(listed)))
   }
 
@@ -119,7 +120,8 @@ test "only another pick clears a warning, and it stops just one press" {
     }
 
     expect warnings(tab) == expected
-    expect presses_to_accept(tab) == if change is :no_change { 1 } else { 2 }
+    is_untouched = change is :no_change and step is not :out_of_range
+    expect presses_to_accept(tab) == if is_untouched { 1 } else { 2 }
   })
 }
 
@@ -172,15 +174,38 @@ test "a price that goes and comes back stops a press, and a double press doesn't
     wait(3s)
     set_offset_setup(estimator, 200)
     wait(3s)
-    if each("mouse", "keyboard") == "mouse" {
-      tab.double_click(accept)
-    } else {
-      tab.press_in(accept, "enter")
-      tab.press("enter")
+    match each("mouse", "finger", "keyboard") {
+      "mouse" => tab.double_click(accept)
+      "finger" => {
+        for _tap in 0..2 { tab.tap(accept) }
+      }
+      else => {
+        tab.press_in(accept, "enter")
+        tab.press("enter")
+      }
     }
 
     wait(3s)
     expect tab.has_text(css("aside"), "has changed since") and quote_of(ann, id).stage is :open
     expect presses_to_accept(tab) == 1
+  })
+}
+
+test "a change to the request is the customer's own, and the next one from elsewhere is warned of" {
+  play(() => {
+    estimator = open_shop()
+    (tab, _) = open_quote(joined("ann"))
+    set_offset_setup(estimator, 190)
+    wait(3s)
+    save(tab, [("Could add (copies)", "600")])
+    expect warnings(tab).is_empty()
+    if each(true, false) {
+      expect presses_to_accept(tab) == 1
+    } else {
+      set_offset_setup(estimator, 200)
+      wait(3s)
+      expect warnings(tab) == ["The shop's prices have changed. This was $460.00."]
+      expect presses_to_accept(tab) == 2
+    }
   })
 }

@@ -2,13 +2,13 @@
 import calls
 import ../../share/binding { Sizes }
 import ../../share/booklet { Offer }
-import ../../share/extras { Pick }
 import ../../share/quote { ShownQuote }
 import ../../src/accepting
 import ../../src/neighbors { Neighbors }
 import ./badges { PriceChangeBadge }
 import ./picked_summary { PickedSummary }
 import ./price_grid { PriceGrid }
+import ./selection { Selection }
 import ./words { dollars }
 
 pub view Chooser(
@@ -16,7 +16,7 @@ pub view Chooser(
   binding_name: Text,
   sizes: Sizes,
   neighbors: Neighbors,
-  edit picked: Pick,
+  edit selection: Selection,
 ) {
   live offers = neighbors.grid.flat_map(row => row)
   live request = shown.details.request
@@ -28,14 +28,14 @@ pub view Chooser(
           heading="As you asked"
           offer={neighbors.asked}
           asked={neighbors.asked}
-          picked={edit @picked}
+          selection={edit @selection}
         />
         for suggestion in neighbors.suggestions key suggestion.reason {
           <VersionButton
             heading={words.heading(suggestion.reason)}
             offer={suggestion.offer}
             asked={neighbors.asked}
-            picked={edit @picked}
+            selection={edit @selection}
           />
         }
       </div>
@@ -47,24 +47,25 @@ pub view Chooser(
     </div>
     <aside class="card stack" aria-label="Your choice">
       // The grid can move. No other version is put in the place of the one that's gone.
-      if @picked.offer(neighbors.grid, sizes, @request) is some(offer) {
+      if @selection.pick.offer(neighbors.grid, sizes, @request) is some(offer) {
         <div class="stack summary">
           <PickedSummary
             offer={offer}
             binding_name={binding_name}
             sizes={sizes}
             request={@request}
-            picked={edit @picked}
+            selection={edit @selection}
           />
         </div>
         <AcceptForm
-          key={@picked.version}
+          key={@selection.pick.version}
           choice={accepting.Choice {
             quote_id: shown.id,
             revision: shown.revision,
             binding_name,
             offer,
           }}
+          selection={edit @selection}
         />
       } else {
         <p class="alert warning in-reach">
@@ -73,44 +74,78 @@ pub view Chooser(
       }
     </aside>
     if @offers.size > 1 {
-      <div class="stack"><PriceGrid neighbors={neighbors} picked={edit @picked}/></div>
+      <div class="stack"><PriceGrid neighbors={neighbors} selection={edit @selection}/></div>
     }
   </div>
 }
 
-// If the price or the binding changes while this is on the screen, the next press is stopped, and
-// says so.
-view AcceptForm(choice: accepting.Choice) {
-  live decision = calls.deciding_on(choice)
-  var first_price = choice.offer.price
-  var first_binding = choice.binding_name
+view AcceptForm(choice: accepting.Choice, edit selection: Selection) {
+  live first = @selection.first else choice
+  var stopped: accepting.Choice? = none
 
-  <form class="in-reach" on.submit={await Server.accepting.accept(@decision.seen)}>
-    if choice.binding_name != @first_binding {
+  // A save can start the selection afresh after its choice has been drawn.
+  task note_shown {
+    restart on choice, @selection.first is none
+
+    @selection.note_shown(choice)
+  }
+
+  action stop_press() {
+    restart if running
+
+    @stopped = choice
+    await sleep(500ms)
+  }
+
+  // The rest of a double click, tap or Enter would get past the stop before it could be read.
+  fn drop_if_double(event: PointerEvent) {
+    is_single_click = event.click_count == 1 and not event.touch
+    if stop_press.running and not is_single_click { event.prevent_default() }
+  }
+
+  <form
+    class="in-reach"
+    on.submit={
+      if @selection.press(choice) {
+        await Server.accepting.accept(calls.Seen.of(choice))
+      } else {
+        stop_press()
+      }
+    }
+  >
+    if choice.binding_name != @first.binding_name {
       <p class="alert warning" role="status">
-        "The binding has changed. This was {@first_binding}, for {dollars(@first_price)}."
+        "The binding has changed. This was {@first.binding_name}, for {dollars(@first.offer.price)}."
       </p>
-    } else if choice.offer.price != @first_price {
+    } else if choice.offer.price != @first.offer.price {
       <p class="alert warning" role="status">
-        "The shop's prices have changed. This was {dollars(@first_price)}."
+        "The shop's prices have changed. This was {dollars(@first.offer.price)}."
       </p>
     }
     <p class="recap">
       <strong>"{words.size(choice.offer.booklet)}, {choice.binding_name}"</strong>
       <small class="muted">{words.unused(choice.offer)}</small>
     </p>
-    <button class="primary full-width">"Accept for {dollars(choice.offer.price)}"</button>
-    <small class="muted">
-      "Accepting holds this price. You can withdraw until the shop confirms."
-    </small>
+    <button class="primary full-width" on.click={drop_if_double(event)}>
+      "Accept for {dollars(choice.offer.price)}"
+    </button>
+    if @stopped == choice {
+      <small class="danger" role="alert">
+        "Not accepted, as this has changed since you picked it. Check it, and press again."
+      </small>
+    } else {
+      <small class="muted">
+        "Accepting holds this price. You can withdraw until the shop confirms."
+      </small>
+    }
   </form>
 }
 
-view VersionButton(heading: Str, offer: Offer, asked: Offer, edit picked: Pick) {
+view VersionButton(heading: Str, offer: Offer, asked: Offer, edit selection: Selection) {
   <button
     class="plain choice"
-    aria-pressed={@picked.version == offer.booklet}
-    on.click={@picked = Pick { version: offer.booklet }}
+    aria-pressed={@selection.pick.version == offer.booklet}
+    on.click={@selection.choose(offer.booklet)}
   >
     <span class="what">
       <strong>{heading}</strong>

@@ -1,27 +1,26 @@
 // The picked version's summary, with buttons that take its blank pages or its spare copies.
 import ../../share/binding { Sizes }
-import ../../share/booklet { Booklet, Offer, Request }
-import ../../share/extras { Pick, with_extra }
+import ../../share/booklet { Offer, Request }
+import ../../share/extras { with_extra }
 import ./offer_summary { BlankPages, OfferPrice, SpareCopies }
+import ./selection { Selection }
 
 pub view PickedSummary(
   offer: Offer,
   binding_name: Str,
   sizes: Sizes,
   request: Request,
-  edit picked: Pick,
+  edit selection: Selection,
 ) {
   live filled = with_extra(offer, :blank_pages, sizes, request)
   live with_spares = with_extra(offer, :spare_copies, sizes, request)
-
-  fn pick(version: Booklet) { @picked = Pick { version, took_extra: true } }
 
   <OfferPrice offer={offer} binding_name={binding_name}/>
   <Extra
     label="Fill the blank pages"
     paid_for={offer.blank_pages}
     in_range={@filled.pages - offer.booklet.pages}
-    on.press={pick(@filled)}
+    on.press={@selection.take_extra(@filled)}
   >
     <BlankPages offer={offer} binding_name={binding_name}/>
   </Extra>
@@ -29,7 +28,7 @@ pub view PickedSummary(
     label="Take the spare copies"
     paid_for={offer.spare_copies}
     in_range={@with_spares.copies - offer.booklet.copies}
-    on.press={pick(@with_spares)}
+    on.press={@selection.take_extra(@with_spares)}
   >
     <SpareCopies offer={offer}/>
   </Extra>

@@ -2,8 +2,8 @@
 import fields
 import extra/data_table { Column, column }
 import ../../share/booklet { Offer }
-import ../../share/extras { Pick }
 import ../../src/neighbors { Neighbors }
+import ./selection { Selection }
 import ./words { dollars }
 
 data GridRow { pages: Int, offers: List<Offer> }
@@ -19,7 +19,7 @@ fn columns_for(neighbors: Neighbors) -> List<Column> {
   columns
 }
 
-pub view PriceGrid(neighbors: Neighbors, edit picked: Pick) {
+pub view PriceGrid(neighbors: Neighbors, edit selection: Selection) {
   live rows = neighbors.grid.map(offers => GridRow { pages: offers[0].booklet.pages, offers })
   live columns = columns_for(neighbors)
   live table = data_table.table(@rows, row => "{row.pages}", @columns)
@@ -37,7 +37,7 @@ pub view PriceGrid(neighbors: Neighbors, edit picked: Pick) {
   >
     view cell(row, field) {
       if row.offers.first_where(offer => "{offer.booklet.copies}" == field) is some(offer) {
-        <PriceCell offer={offer} asked={neighbors.asked} picked={edit @picked}/>
+        <PriceCell offer={offer} asked={neighbors.asked} selection={edit @selection}/>
       } else {
         "{row.pages}"
       }
@@ -45,7 +45,7 @@ pub view PriceGrid(neighbors: Neighbors, edit picked: Pick) {
   </data_table.Table>
 }
 
-view PriceCell(offer: Offer, asked: Offer, edit picked: Pick) {
+view PriceCell(offer: Offer, asked: Offer, edit selection: Selection) {
   live remark = if offer == asked { "As you asked" } else { words.price_change(offer, asked) }
 
   <button
@@ -53,8 +53,8 @@ view PriceCell(offer: Offer, asked: Offer, edit picked: Pick) {
     class.cheaper={offer.price < asked.price}
     class.same={offer.price == asked.price}
     aria-label="{words.size(offer.booklet)} for {dollars(offer.price)}"
-    aria-pressed={@picked.version == offer.booklet}
-    on.click={@picked = Pick { version: offer.booklet }}
+    aria-pressed={@selection.pick.version == offer.booklet}
+    on.click={@selection.choose(offer.booklet)}
   >
     <strong>{dollars(offer.price)}</strong>
     <small>{@remark}</small>

@@ -5,7 +5,6 @@ import icons { Icon }
 import router
 import widgets/dialog { Dialog }
 import ../../share/binding { ShownBinding }
-import ../../share/extras { Pick }
 import ../../share/quote { Acceptance, Details, ShownQuote, reference }
 import ../../src/accepting
 import ../../src/bindings
@@ -19,6 +18,7 @@ import ./offer_summary { OfferSummary }
 import ./other_prices { OtherPrices }
 import ./progress { Progress }
 import ./quote_fields { QuoteFields }
+import ./selection { Selection }
 import ./words
 
 view QuoteScreen(id: Text) at "/quotes/{id}" in Shell {
@@ -49,18 +49,14 @@ view OpenQuote(shown: ShownQuote, pricing: Pricing, offered: List<ShownBinding>)
   live request = shown.details.request
 
   // This is kept here so that it outlasts a spell with no price.
-  var picked = Pick { version: shown.details.request.booklet }
+  var selection = Selection(shown.details.request.booklet)
 
   <header>
     <Heading shown={shown}/>
     <OpenQuoteButtons
       shown={shown}
       offered={offered}
-      on.save={
-        if value.now.request != value.was.request {
-          @picked = Pick { version: value.now.request.booklet }
-        }
-      }
+      on.save={@selection.note_save(value.was.request, value.now.request)}
     />
   </header>
   <p>
@@ -77,7 +73,7 @@ view OpenQuote(shown: ShownQuote, pricing: Pricing, offered: List<ShownBinding>)
       binding_name={pricing.binding.label()}
       sizes={sizes}
       neighbors={priced}
-      picked={edit @picked}
+      selection={edit @selection}
     />
   } else {
     <NoPrice pricing={pricing}>
