@@ -1,0 +1,55 @@
+// Accept's bar mustn't hide the versions, however little room the window has.
+import test_tabs { BrowserTab, css }
+import server/scenarios { wait }
+import ./account { joined }
+import ./main { play }
+import ./sample_shop { open_shop, set_offset_setup }
+import ./taking_extras { open_quote }
+
+with scenarios, test_tabs
+
+const controls = css(".chooser button")
+
+// Scrolls each of the chooser's buttons up to the header, and checks that all of it is in view.
+fn expect_all_in_reach(tab: BrowserTab, height: Int) {
+  header = css(".shell > header")
+  count = tab.count(controls)
+  expect count > 20
+  for index in 0..count {
+    top = tab.bounding_box(header).height + 1.0
+    distance = tab.bounding_boxes(controls)[index].y - top
+    if distance.abs() > 1.0 { tab.scroll_by(header, 0.0, distance) }
+    box = tab.bounding_boxes(controls)[index]
+    expect box.y >= 0 and box.y + box.height <= F64(height)
+
+    is_accept = box == tab.bounding_box(css("aside form button"))
+    expect not box.overlaps(tab.bounding_box(header))
+    expect not box.overlaps(tab.bounding_box(css("nav")))
+    expect is_accept or not box.overlaps(tab.bounding_box(css("aside form")))
+  }
+}
+
+test "on a small phone held sideways, every button scrolls into view, with or without a warning" {
+  set_time_limit(5m)
+  play(() => {
+    (width, height) = each((740, 280), (667, 331))
+    estimator = open_shop()
+    (tab, _) = open_quote(joined("ann"))
+    tab.resize(width, height)
+    expect_all_in_reach(tab, height)
+    set_offset_setup(estimator, 210)
+    wait(3s)
+    expect tab.is_visible("The shop's prices have changed. This was $470.00.")
+    expect_all_in_reach(tab, height)
+
+    for target in [
+      "Fill the blank pages", "Take the spare copies", css(".choice:last-child"),
+      "34 pages × 520 copies for $480.00", "Accept for $480.00",
+    ] {
+      tab.tap(target)
+      wait(2s)
+    }
+
+    expect tab.is_visible("Awaiting confirmation")
+  })
+}
