@@ -73,7 +73,7 @@ Everything else:
 - A new price or binding shows a warning of what it was, and stops the next press of Accept. Both outlast either of the two buttons, a spell with no price, and a save that keeps the pick. Picking another suggestion or cell clears them, and so does a save that changes the request. If the old price comes back, the warning goes, but the press is still stopped. The first price that a screen shows has no warning.
 - A request that's changed in another tab stops the next press of Accept, and no other version takes the place of the one that's picked.
 - A save that changes the pages, copies, bends or binding picks the request as asked, in the tab that saved it.
-- On a phone, the picked version and Accept stay on the screen while the grid is scrolled.
+- On a phone, the picked version and Accept stay on the screen while the grid is scrolled. In a window under 480 pixels high they scroll with the page, or under 384 if it's wide enough to have its links at the top. Every suggestion, cell and button can be scrolled wholly into view.
 - A customer can withdraw an accepted quote until it's confirmed, and can reopen a declined one. Either makes it open again, at today's prices, and takes it off the estimators' lists.
 - An estimator has to give a reason to decline, and the customer sees it.
 - A customer is mailed a link when their quote is confirmed or declined. A mail that's held up is dropped if its answer no longer stands. Estimators get no mail, and see a count of what is waiting.

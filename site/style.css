@@ -17,6 +17,7 @@
 h1 { font-size: 2rem; overflow-wrap: anywhere }
 h2 { font-size: 1.15rem; overflow-wrap: anywhere }
 form > p, .stack > p { margin: 0 }
+main > p, .alert { overflow-wrap: anywhere }
 
 .brand { font-family: var(--font-heading); font-size: 1.15rem }
 .brand .inks { width: 1.9rem; height: 1.9rem; flex: none; fill-opacity: 0.8 }

@@ -221,7 +221,7 @@ test "whatever the button and the window, a second press accepts nothing and pic
     button = each(Button.all)
     (estimator, ann) = (open_shop(), joined("ann"))
     add_wide_press(estimator, 64)
-    for (width, height) in [(320, 568), (390, 844), (844, 390), (1280, 800)] {
+    for (width, height) in [(320, 568), (390, 844), (740, 280), (844, 390), (1280, 800)] {
       for down in [0.15, 0.85] {
         browser = "{width} {down}"
         tab = (if button is :sign_in { anonymous() } else { ann }).open_tab("/", browser: browser)

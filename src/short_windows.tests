@@ -16,6 +16,9 @@ pub fn expect_all_in_reach(tab: BrowserTab, height: Int) {
   header = css(".shell > header")
   count = tab.count(controls)
   expect count > 20
+
+  // In a wide window Accept is beside the grid, whose last columns scroll sideways to clear it.
+  is_beside = tab.bounding_box(css("aside form")).x > tab.bounding_box(css(".choices")).width
   for index in 0..count {
     top = tab.bounding_box(header).height + 1.0
     distance = tab.bounding_boxes(controls)[index].y - top
@@ -26,7 +29,7 @@ pub fn expect_all_in_reach(tab: BrowserTab, height: Int) {
     is_accept = box == tab.bounding_box(css("aside form button"))
     expect not box.overlaps(tab.bounding_box(header))
     expect not box.overlaps(tab.bounding_box(css("nav")))
-    expect is_accept or not box.overlaps(tab.bounding_box(css("aside form")))
+    expect is_accept or is_beside or not box.overlaps(tab.bounding_box(css("aside form")))
   }
 }
 
