@@ -209,3 +209,16 @@ test "a change to the request is the customer's own, and the next one from elsew
     }
   })
 }
+
+test "the reason for a stopped press is in sight, though Accept is at the foot of the window" {
+  play(() => {
+    estimator = open_shop()
+    (tab, _) = open_quote(joined("ann"))
+    set_offset_setup(estimator, 210)
+    wait(3s)
+    tab.click(accept)
+    wait(1s)
+    reason = tab.bounding_box(css("aside [role=alert]"))
+    expect reason.y + reason.height <= 801
+  })
+}

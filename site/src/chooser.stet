@@ -130,7 +130,7 @@ view AcceptForm(choice: accepting.Choice, edit selection: Selection) {
       "Accept for {dollars(choice.offer.price)}"
     </button>
     if @stopped == choice {
-      <small class="danger" role="alert">
+      <small id="stopped" class="danger" role="alert" on.mount={Window.scroll_into_view("stopped")}>
         "Not accepted, as this has changed since you picked it. Check it, and press again."
       </small>
     } else {
