@@ -45,7 +45,7 @@ The owner has decided:
 
 Bindings:
 - A binding has a name, a page step (1 to 32), its fewest and most pages (multiples of the step, in order, from 1 to 1,000), a setup cost ($0 to $100,000) and a cost per copy ($0 to $1,000, in whole cents).
-- No two bindings have the same name, whatever its capitals, and none is called "Unbound". An old screen can't overwrite or remove one that has changed.
+- No two bindings have the same name, and none is called "Unbound" or "Removed binding". A name has at most 60 characters. An old screen can't overwrite or remove a binding that has changed.
 - A request has one binding, or is Unbound, which is the default. Quotes and orders from before there were bindings are Unbound.
 - The pages round up to the step, and the press prints that many. The binding adds its setup once, and its cost for every copy that's printed, including the spares.
 - Blank pages go up to the largest size that the binding makes from the sheets that are paid for.
@@ -67,7 +67,9 @@ Everything else:
 - A sheet can be priced to a tenth of a cent, and can't be free. A job's total is rounded up to a whole cent.
 - If presses tie on price, the one that leaves the fewest blank pages wins, and then the fewest spare copies.
 - A suggestion includes all the pages, and then all the copies, that cost nothing more and are within the bends and the binding's sizes.
-- No two presses have the same name, whatever its capitals.
+- No two presses have the same name.
+- Among presses, and among bindings, names that differ only in capitals, extra spaces or invisible characters are the same name. One with nothing visible is blank, and is refused.
+- A name is only checked when it's new or changed. So a press or a binding whose name an earlier release allowed still works, and can be edited under that name.
 - An open quote follows the shop's rates. With no presses it's saved, but has no price and can't be accepted.
 - A change to the presses only stops an acceptance if it changes that version's price, blank pages or spare copies, or takes it off the grid. Then the customer is asked to pick again. For a version that a button picked, the grid only has to have one that pays for it.
 - A new price or binding shows a warning of what it was, and stops the next press of Accept. Both outlast either of the two buttons, a spell with no price, and a save that keeps the pick. Picking another suggestion or cell clears them, and so does a save that changes the request. If the old price comes back, the warning goes, but the press is still stopped. The first price that a screen shows has no warning.

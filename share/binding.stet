@@ -1,7 +1,7 @@
 // What anyone may know of a binding. Its costs are in src/rates.stet.
 import ./booklet { Booklet, Pages, Request, max_pages }
 
-// What a request with no binding is called. No binding may have this name.
+// What a request with no binding is called. No binding may be given this name.
 pub const unbound = "Unbound"
 
 pub type BindingName = Text where not it.is_blank(), "Enter a name."

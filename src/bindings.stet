@@ -1,11 +1,11 @@
 // The shop's bindings. Only estimators see their costs, or change them.
 import calls { Edit, Seen }
 import fields
-import unicode
 import server/backend { Staff, Tx, User }
 import server/private_rows { Private }
-import ../share/binding { BindingName, ShownBinding, unbound }
+import ../share/binding { BindingName, ChosenBinding, ShownBinding, unbound }
 import ./access
+import ./names
 import ./rates { Terms }
 import ./state { State }
 
@@ -49,16 +49,27 @@ export mutation remove(estimator: Staff, edit db: State, seen: Seen<ListedBindin
   db.bindings.remove(id)
 }
 
+// This isn't in BindingName's `where`, since longer names have been saved.
+const max_name_length = 60
+
+fn check_name(db: State, id: Str, name: Str) {
+  if name.char_count() > max_name_length {
+    fail calls.invalid("Enter a name of up to {max_name_length} characters.", field: "name")
+  }
+
+  names.check(name, [unbound], "That name is kept for booklets with no binding.")
+  names.check(
+    name,
+    [ChosenBinding.removed.label()],
+    "That name is kept for bindings that have been removed.",
+  )
+  others = db.shown_bindings().filter(other => other.id != id).map(other => other.name)
+  names.check(name, others, "Another binding has that name.")
+}
+
 fn save(edit db: State, id: Str, binding: Binding) {
-  name = unicode.name_key(binding.name)
-  if name == unicode.name_key(unbound) {
-    fail calls.invalid("That name is kept for booklets with no binding.", field: "name")
-  }
-
-  if db.shown_bindings().any(other => other.id != id and unicode.name_key(other.name) == name) {
-    fail calls.invalid("Another binding has that name.", field: "name")
-  }
-
+  // A binding can keep a name that an earlier release let it have.
+  if db.shown_binding(id)?.name != binding.name { check_name(db, id, binding.name) }
   db.bindings.put(id, Private(state.shop, state.Binding {
     name: binding.name,
     terms: binding.terms,

@@ -99,13 +99,13 @@ test "however a name is disguised, it's still taken, and one more letter frees i
       (disguised(decomposed, few), taken),
       (disguised("Unbound", few), kept_for_unbound),
       (disguised("Removed binding", few), kept_for_removed),
-      (disguised("\u{200b}", few), "Enter a name."),
+      (disguised("\u{ad}", few), "Enter a name."),
     ] {
       expect estimator.send(Server.bindings.add(Binding { ..perfect, name })) fails e
         and e.message == reason
     }
 
-    for name in [composed, disguised(decomposed, few), disguised("\u{200b}", few)] {
+    for name in [composed, disguised(decomposed, few), disguised("\u{ad}", few)] {
       expect estimator.send(Server.presses.add(Press { ..offset, name })) fails e
         and e.field == "name"
     }

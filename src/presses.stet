@@ -1,11 +1,11 @@
 // The shop's rate list, which is only for estimators.
 import calls { Edit, Seen }
 import fields
-import unicode
 import server/backend { Staff, Tx }
 import server/private_rows { Private }
 import ../share/booklet { Booklet }
 import ./access
+import ./names
 import ./rates { Rates, Run, Terms }
 import ./state { State }
 
@@ -39,10 +39,11 @@ export mutation remove(estimator: Staff, edit db: State, seen: Seen<ListedPress>
 }
 
 fn save(estimator: Staff, edit db: State, id: Str, press: Press) {
-  name = unicode.name_key(press.name)
-  if list(estimator, db)
-      .any(other => other.id != id and unicode.name_key(other.press.name) == name) {
-    fail calls.invalid("Another press has that name.", field: "name")
+  // A press can keep a name that an earlier release let it have.
+  listed = list(estimator, db)
+  if not listed.any(row => row.id == id and row.press.name == press.name) {
+    others = listed.filter(row => row.id != id).map(row => row.press.name)
+    names.check(press.name, others, "Another press has that name.")
   }
 
   db.presses.put(id, Private(state.shop, state.Press { name: press.name, rates: press.rates }))
