@@ -107,6 +107,7 @@ view AcceptForm(choice: accepting.Choice, edit selection: Selection) {
     class="in-reach"
     on.submit={
       if @selection.press(choice) {
+        // allow(unchecked-edit): `press` does deciding_on's job, and outlasts this form.
         await Server.accepting.accept(calls.Seen.of(choice))
       } else {
         stop_press()

@@ -6,12 +6,15 @@ import ../../src/accepting { Choice }
 pub type Selection {
   pub readonly pick: Pick,
 
-  // How the screen first showed the pick, and how it last did. A spell with no price changes neither.
+  // How the screen first showed the pick, and how it last did. Both outlast a spell with no price.
   pub readonly first: Choice? = none,
   latest: Choice? = none,
 
-  has_changed: Bool = false,  // since it was picked, or since a press was last stopped
-  known_revision: Int? = none,  // The quote's, apart from any save in another tab since then.
+  // Whether what's shown has changed since it was picked, or since a press was last stopped.
+  has_changed: Bool = false,
+
+  // The quote's revision then, plus one for each save from this screen. Any other is another tab's.
+  known_revision: Int? = none,
 }
 
 pub fn Selection.new(version: Booklet) -> Selection { Selection { pick: Pick { version } } }
@@ -32,7 +35,11 @@ pub fn Selection.take_extra(edit self, version: Booklet) {
 
 // This screen has saved the quote, with `now` in the place of `was`.
 pub fn Selection.note_save(edit self, was: Request, now: Request) {
-  claim if now == was { @pick == old @pick and @warns_as(old self) } else { @pick.version == now.booklet }
+  claim if now == was {
+    @pick == old @pick and @warns_as(old self)
+  } else {
+    @pick.version == now.booklet
+  }
 
   if now != was {
     self = Selection(now.booklet)
