@@ -6,26 +6,31 @@ import json { Json }
 const pause = 1.5s
 const radius = 32.0  // in pixels, since a finger never lands in quite the same place
 
-// A click or a tap, and where it was in the window.
-data Press { x: F64, y: F64, at: Moment }
-Press is Json
+data Point { x: F64, y: F64 }
+Point is Json
 
-fn Press.is_near(self, other: Press) -> Bool {
+fn Point.is_near(self, other: Point) -> Bool {
   (across, down) = (@x - other.x, @y - other.y)
   across * across + down * down <= radius * radius
 }
 
+// A click or a tap. A phone may move the window under a finger, as its keyboard or its bars go.
+data Press { in_window: Point, on_screen: Point, at: Moment }
+Press is Json
+
 // The last press is also kept in the tab's storage, since "Sign in" loads the page afresh.
 const storage_key = "last-press"
-var last_press = json.try_decode<Press>(Storage.get(:tab, storage_key) else "")
+var last_press: Press? = none
+
+fn stored_press() -> Press? { json.try_decode<Press>(try Storage.get(:tab, storage_key)) }
 
 // The chooser's button that took the last press, if any did, and where that press left it.
 var last_button: Element? = none
-var left_at: (F64, F64)? = none
+var left_at: Point? = none
 
-fn corner_of(button: Element) -> (F64, F64) {
+fn corner_of(button: Element) -> Point {
   box = button.get_bounding_client_rect()
-  (box.x, box.y)
+  Point { x: box.x, y: box.y }
 }
 
 action remember(press: Press, button: Element?) {
@@ -54,9 +59,14 @@ fn judge(event: browser.PointerEvent) {
 
   // Stet holds a click that comes before the page's script, and replays it however late that is.
   was_held = not event.is_trusted
-  press = Press { x: event.client_x, y: event.client_y, at: Clock.now() }
-  is_repeat = @last_press is some(last)
-    and press.is_near(last)
+  press = Press {
+    in_window: Point { x: event.client_x, y: event.client_y },
+    on_screen: Point { x: event.screen_x, y: event.screen_y },
+    at: Clock.now(),
+  }
+
+  is_repeat = (@last_press else stored_press()) is some(last)
+    and (press.in_window.is_near(last.in_window) or press.on_screen.is_near(last.on_screen))
     and (was_held or last.at <= press.at <= last.at + pause)
 
   is_another_button = button is not none and button != @last_button
