@@ -1,7 +1,7 @@
 # Notes
 
 ## Open questions for the owner
-- Should "Fill the blank pages" and "Take the spare copies" go past a customer's bends? The ticket says that they add the blank pages and the spare copies, but no version may be offered or accepted that bends further than the customer allowed. That rule is kept, so a button adds only as many as the bends have room for. With 230 spare copies and "could add 80", it adds 80.
+None.
 
 ## Rules that must always hold
 Who may see and do what:
@@ -42,6 +42,11 @@ The owner has decided:
 - An estimator may confirm their own quote.
 - Reopening erases a decline, with its reason.
 - The limits of 500 unconfirmed quotes and 2,000 saves a day stay.
+- "Fill the blank pages" and "Take the spare copies" stop at the bends.
+- A reload picks the request as asked.
+- Two quotes may have the same reference.
+- An estimator's unsent message may be lost if the order changes, and a long address needn't wrap.
+- An admin's invitations still work after that admin is disabled or demoted.
 
 Bindings:
 - A binding has a name, a page step (1 to 32), its fewest and most pages (multiples of the step, in order, from 1 to 1,000), a setup cost ($0 to $100,000) and a cost per copy ($0 to $1,000, in whole cents).

@@ -4,7 +4,7 @@ A print shop's quote portal. A customer asks for a booklet, bound or unbound, an
 
     ADMIN_EMAIL=you@example.com ADMIN_PASSWORD=a-long-password stet run --watch
 
-Open http://127.0.0.1:8081, sign in as that admin, and add a press and any bindings. Anyone else who joins is a customer, and `stet run` prints the code that it would mail them. Admins appoint estimators on the People screen, and can demote or disable each other.
+Open http://127.0.0.1:8081, sign in as that admin, and add a press and any bindings. Anyone else who joins is a customer, and `stet run` prints the code that it would mail them. Admins appoint estimators on the People screen, and can demote or disable each other. An admin's invitations outlast them, so check the People screen after disabling or demoting one, and withdraw any that shouldn't stand.
 
 To check a change, run `stet prove --thorough` and then `stet test --thorough --scripts`, which needs Node 22.15 or later, Chromium and curl. If a saved type has changed, run `stet accept` too.
 
@@ -36,6 +36,12 @@ The sums behind "Fill the blank pages" and "Take the spare copies":
 - On a screen that's up to date, the picked version is in range and has today's price, blank pages and spare copies, even if the grid doesn't show it.
 - Only Accept's form can accept a quote, which the compiler checks. That a second press doesn't land on it is only tested.
 
+What the page remembers of the picked version:
+- A save that leaves the pages, copies, bends and binding as they were keeps the pick. Any other picks the request as asked.
+- Once another price or binding's name has been shown for the pick, the next press of Accept is stopped. Neither of the two buttons, nor a save that keeps the pick, nor picking the same version again, undoes that or forgets the first price.
+- If nothing more changes, the press after that goes through.
+- That the page tells this record of each save, each price that it shows and each press, and draws the warning from it, is only tested.
+
 Accepting and answering:
 - A customer can accept just when the quote is theirs, open and unchanged, and the version is in range. The price, blank pages, spare copies and binding's name that their page sends all have to be today's, and are just what's saved.
 - From a screen that's up to date, a customer can withdraw until the shop confirms, and an estimator can answer an order that's waiting, with a reason if they decline. Their verdict is saved on the version and price that they saw. An estimator can look a quote up as an order once it's accepted, and not before.
@@ -53,7 +59,7 @@ Privacy:
 - Of the presses and the bindings, they tell only the list of bindings, and the winning prices with their blank pages and spare copies. That the list has only names, steps and limits is only tested.
 
 ### Where the proofs stop
-- They're about the server's functions and the page's sums in share/extras.stet, and only about calls that don't panic. What the page draws and sends is only tested.
+- They're about the server's functions, the page's sums in share/extras.stet and its record in site/src/selection.stet, and only about calls that don't panic. What the page draws and sends is only tested.
 - They take Stet's word for its store, for who is signed in, and for keeping customers out of the calls that are for estimators.
 - Where they say that someone can do something, they leave out the limit of 2,000 saves a day.
 - The privacy proof covers only the ten calls that src/privacy.stet lists, by which a customer reaches their quotes, the bindings and their name. It says nothing of timing, so it doesn't hide when the shop is busy, and it takes the clock and each new id as given. One preview's exact prices still reveal the rates and costs behind them, which the owner has decided is no leak.
@@ -63,18 +69,20 @@ Privacy:
 - That a suggestion takes its free pages before its free copies, by comparison with a slow model that tries every version.
 - Which other rows and columns the grid has, and that it stays small.
 - That no other route leaks a quote, a press or a binding's costs to a customer, and that no reply to an estimator depends on someone else's open quote. Tests compare replies with and without each secret. Those rows are also private, and the compiler checks that only the six functions listed in src/main.stet can open one.
-- That a press, a binding or a request is saved as it was typed, that an old screen can't overwrite or delete one, that no two presses or two bindings have the same name, and that no binding is called Unbound.
+- That a press, a binding or a request is saved as it was typed, that an old screen can't overwrite or delete one, and that a name is refused if it looks like another, is kept or is too long. Letters that look alike in different alphabets count as different.
+- That presses and bindings with names from an earlier release still work.
 - That a new binding doesn't take a removed one's place, which rests on its getting a new id, and that a new or changed request can't choose a removed one.
 - That each button is wired to its own version, and is drawn only on an open quote that has something to take.
 - That a second press accepts nothing and picks nothing new, for twelve buttons in several windows. A tap that comes before the page's script was only tried by hand.
+- That every suggestion, cell and button scrolls into view past Accept's bar, in eleven windows.
 - That the page sends the version that the customer picked, with the binding that it showed. The server can only tell that it's on offer.
 - Which quotes count toward the 500, and the limit on an account's saves in a day.
 - Accounts and roles, the estimators' lists and costings, the reason that's given for having no price, the mail, and all that the page shows and sends, including with old screens, races, lost replies and a crash.
 
 ## Where things are
 - share/ has the types that the server and the page both use.
-- In src/, pricing goes from rates.stet to price_list, suggestions, neighbors and pricing. share/binding.stet says which page counts a binding allows, and share/extras.stet takes the blank pages or the spare copies. state.stet has the saved data and its rules, and access.stet says who may see what. routes.stet lists the files that the page calls. privacy.stet and src/proofs/ hold only proofs.
-- site/src/ is the page, which starts in app.stet.
+- In src/, pricing goes from rates.stet to price_list, suggestions, neighbors and pricing. share/binding.stet says which page counts a binding allows, and share/extras.stet takes the blank pages or the spare copies. names.stet compares names. state.stet has the saved data and its rules, and access.stet says who may see what. routes.stet lists the files that the page calls. privacy.stet and src/proofs/ hold only proofs.
+- site/src/ is the page, which starts in app.stet. selection.stet keeps the picked version and its warning, and second_press.stet ignores a second press.
 - test/ has the scripts that run the built server. play.sh starts its browser through scripts/chromium.sh, which says why.
 
 The page uses Stet's look, data tables, dialogs, tabs, menus and icons. It leaves out the range slider, because a bend is an exact number that may be in the thousands. A binding is chosen with a plain select, and not the combobox, since a shop has only a few. The prices in other bindings are a list like the suggestions beside them, and not a data table, since each is just a name and a price. It has no toasts or tooltips, because each result and explanation stays on the screen.

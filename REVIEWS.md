@@ -1,4 +1,5 @@
 # Reviews
+The bugs in both reviews of 2027-01-08 have since been fixed, and NOTES.md has the answers to their questions.
 
 ## 2027-01-08, of 098182c
 A second look, where the review below didn't go. Three new bugs, all on the customer's screens. No wrong price, leak or loss of saved data was found. The code hasn't changed since that review, so its two bugs are still open too.
