@@ -51,6 +51,7 @@ pub fn Selection.note_save(edit self, was: Request, now: Request) {
 // The screen has shown this for the pick.
 pub fn Selection.note_shown(edit self, choice: Choice) {
   claim @pick == old @pick and @first == (old @first else choice) and @latest == choice
+  claim if (old self).is_settled_on(choice) { @is_settled_on(choice) }
   claim if old @has_changed { @has_changed }
   claim if old @latest is some(was) and was.offer.price != choice.offer.price { @has_changed }
   claim if old @latest is some(was) and was.binding_name != choice.binding_name { @has_changed }
