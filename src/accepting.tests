@@ -3,45 +3,19 @@ import tasks
 import test_tabs { css }
 import server/scenarios { TestClient, becomes_true, wait }
 import ../share/booklet { Booklet }
-import ../share/quote { Details }
 import ./account { joined }
+import ./call_helpers { choices, quote_of, reopening, send_accept }
 import ./comparing { open_program }
 import ./main { play }
-import ./presses
-import ./quotes { quote_of }
-import ./sample_shop { open_shop, program, set_offset_setup }
 import ./orders
+import ./presses
+import ./quotes
+import ./sample_shop { open_shop, program, remove_press, set_offset_setup, titled }
 
 with scenarios
 
-// Every version in the quote's grid. The program's first is 32 pages × 500 copies, for $320.
-pub fn choices(customer: TestClient, id: Str) -> List<Choice> {
-  priced = customer.send(Server.quotes.one(id))
-  pricing = priced.pricing else panic("the quote isn't open")
-  neighbors = pricing.neighbors else panic("the quote has no prices")
-  neighbors.grid.flat_map(row => row.map(offer => Choice {
-    quote_id: id,
-    revision: priced.quote.revision,
-    binding_name: pricing.binding.label(),
-    offer,
-  }))
-}
-
 fn ask_for_program(customer: TestClient) -> Choice {
   copy choices(customer, customer.send(Server.quotes.ask(program)))[0]
-}
-
-fn send_accept(customer: TestClient, choice: Choice) {
-  customer.send(Server.accepting.accept(Seen.of(choice)))
-}
-
-// Asks for the program, accepts its lowest price, and returns the quote's id.
-pub fn accept_lowest(customer: TestClient, title: Str = "Program") -> Text {
-  id = customer.send(Server.quotes.ask(Details { ..program, title }))
-  versions = choices(customer, id)
-  lowest = versions.min_by(it => (it.offer.price, -it.offer.booklet.pages)) else never
-  send_accept(customer, lowest)
-  id
 }
 
 // ## Through the page
@@ -175,10 +149,9 @@ test "a change to the presses only stops an acceptance if it changes the offer" 
   play(() => {
     (estimator, ann) = (open_shop(), joined("ann"))
     (first, second) = (ask_for_program(ann), ask_for_program(ann))
-    [digital, offset] = estimator.send(Server.presses.list()) else never
-    estimator.send(Server.presses.remove(Seen.of(digital)))
+    remove_press(estimator, "Digital")
     send_accept(ann, first)
-    estimator.send(Server.presses.remove(Seen.of(offset)))
+    remove_press(estimator, "Offset")
     expect send_accept(ann, second) fails e and e.message == "The shop has no prices at the moment."
   })
 }
@@ -201,7 +174,7 @@ test "nobody else can accept or withdraw a customer's quote" {
     choice = ask_for_program(ann)
     expect send_accept(other, choice) fails e and e.kind is :not_found
     send_accept(ann, choice)
-    withdrawing = Server.accepting.reopen(Seen.of(quote_of(ann, choice.quote_id)))
+    withdrawing = reopening(ann, choice.quote_id)
     expect other.send(withdrawing) fails e and e.kind is :not_found
   })
 }
@@ -212,7 +185,7 @@ test "an accepted quote can't be changed, deleted or accepted again" {
     choice = ask_for_program(ann)
     send_accept(ann, choice)
     shown = quote_of(ann, choice.quote_id)
-    renaming = Edit.of(program, Details { ..program, title: "Menu" })
+    renaming = Edit.of(program, titled("Menu"))
     refusal = "This quote has already been accepted."
     expect ann.send(Server.quotes.update(shown.id, renaming)) fails e and e.message == refusal
     expect ann.send(Server.quotes.delete(Seen.of(shown))) fails e and e.message == refusal
@@ -226,7 +199,7 @@ test "a late acceptance doesn't undo a withdrawal, or the other way round" {
     (_, ann) = (open_shop(), joined("ann"))
     choice = ask_for_program(ann)
     send_accept(ann, choice)
-    withdrawing = Server.accepting.reopen(Seen.of(quote_of(ann, choice.quote_id)))
+    withdrawing = reopening(ann, choice.quote_id)
     ann.send(withdrawing)
     expect send_accept(ann, choice) fails e and e.code == "changed_elsewhere"
     send_accept(ann, choices(ann, choice.quote_id)[0])

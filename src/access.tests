@@ -1,19 +1,18 @@
-import calls { Edit, Seen }
+import calls { Edit }
 import server/access_test { Customer }
 import server/scenarios { Reply, TestClient, anonymous, checkpoint }
 import server/two_worlds
 import ../share/booklet { Booklet }
-import ./accepting { accept_lowest }
 import ./account { joined, mailed_code, signed_in }
 import ./bindings
-import ./bound_quotes { accept_first }
+import ./call_helpers { place_order, reopening }
 import ./main { play }
 import ./people { invited }
 import ./presses
-import ./rates { CopyCost, Rates, SetupCost, Terms }
-import ./sample_shop { catalog, digital, open_shop, program, saddle }
 import ./quotes
+import ./rates { CopyCost, Rates, SetupCost, Terms }
 import ./reset
+import ./sample_shop { catalog, digital, open_shop, program, saddle, titled }
 
 // This fails if a user can see or change what's another's, or use what's only for staff. It finds
 // each export by itself.
@@ -51,7 +50,7 @@ test "a customer can't tell that another has a quote" with scenarios {
       outsiders: [copy bo, anonymous()],
       () => ann.post_call(Server.quotes.ask(program)),
     )
-    _ = accept_lowest(bo)
+    _ = place_order(bo)
     follow_invitations([bo, anonymous()])
     try_to_edit_a_binding([bo, anonymous()])
   })
@@ -62,10 +61,10 @@ test "an estimator can't tell that a customer has an open quote, even one that w
   set_time_limit(5m)
   two_worlds.run(play, worlds => {
     (_, ann, (eve, _)) = (open_shop(), joined("ann"), invited("eve", :estimator))
-    _ = accept_lowest(ann, title: "Menu")
+    _ = place_order(ann, titled("Menu"))
     _ = worlds.secretly(owner: ann, outsiders: [copy eve], () => {
-      withdrawn = accept_lowest(ann)
-      ann.send(Server.accepting.reopen(Seen.of(quotes.quote_of(ann, withdrawn))))
+      withdrawn = place_order(ann)
+      ann.send(reopening(ann, withdrawn))
       ann.post_call(Server.quotes.ask(program))
     })
 
@@ -83,7 +82,7 @@ test "a customer learns nothing of a press beyond the prices that it wins" with 
       () => add_winner_and_loser(admin, "Indigo", 30),
       () => add_winner_and_loser(admin, "Xeikon", 40),
     )
-    _ = accept_lowest(bo)
+    _ = place_order(bo)
     follow_invitations([bo, anonymous()])
     try_to_edit_a_binding([bo, anonymous()])
     _ = bo.send(Server.quotes.preview(program.request))
@@ -105,12 +104,12 @@ test "a customer learns nothing of a binding's costs beyond the prices that they
       () => add_wire(admin, 1_000, 0.2),
       () => add_wire(admin, 0, 0.21),
     )
-    _ = accept_lowest(bo)
+    _ = place_order(bo)
     follow_invitations([bo, anonymous()])
     try_to_edit_a_binding([bo, anonymous()])
     bound = catalog(bo.send(Server.bindings.offered())[0].id)
     _ = bo.send(Server.quotes.preview(bound.request))
-    _ = bo.send(Server.quotes.one(accept_first(bo, bound)))
+    _ = bo.send(Server.quotes.one(place_order(bo, bound)))
   })
 }
 
@@ -169,7 +168,7 @@ fn set_up_users(name: Str) -> Customer {
   ((clerk, _), (leaver, leaver_id)) =
     (invited("clerk-{name}", :estimator), invited("left-{name}", :estimator))
   _ = admin.send(Server.presses.add(presses.Press { ..digital, name: "Press {name}" }))
-  _ = accept_lowest(user, title: "{name}'s program")
+  _ = place_order(user, titled("{name}'s program"))
 
   // The test may have edited the binding since the other user was set up.
   shown = copy admin.send(Server.bindings.offered())[0]

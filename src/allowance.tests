@@ -2,12 +2,11 @@
 import calls { Edit, Seen }
 import tasks
 import server/scenarios { TestClient }
-import ./accepting { accept_lowest }
 import ./account { joined }
+import ./call_helpers { answering, place_order, quote_of, reopening }
 import ./main { play }
-import ./orders { answering }
 import ./people { invited }
-import ./quotes { quote_of }
+import ./quotes
 import ./sample_shop { open_shop, program }
 
 with scenarios
@@ -35,7 +34,7 @@ test "accepting or declining a quote makes no room, but confirming or deleting o
   set_time_limit(2m)
   play(() => {
     (estimator, ann) = (open_shop(), joined("ann"))
-    (first, second) = (accept_lowest(ann), accept_lowest(ann))
+    (first, second) = (place_order(ann), place_order(ann))
     estimator.send(answering(estimator, first, :decline))
     ask_often(ann, 498)
     expect is_full(ann)
@@ -44,7 +43,7 @@ test "accepting or declining a quote makes no room, but confirming or deleting o
     ask_often(ann, 1)
     expect is_full(ann)
 
-    ann.send(Server.accepting.reopen(Seen.of(quote_of(ann, first))))
+    ann.send(reopening(ann, first))
     ann.send(Server.quotes.delete(Seen.of(quote_of(ann, first))))
     replies = tasks.map_index(4, _ => ann.post_call(Server.quotes.ask(program)))
     expect replies.map(reply => reply.status()).sorted() == [200, 400, 400, 400]

@@ -1,18 +1,16 @@
 // An estimator answers an order through the page, while its customer watches.
-import calls { Seen }
 import test_tabs { css }
 import server/scenarios { becomes_true, wait }
 import ../share/quote { reference }
-import ./accepting { accept_lowest, choices }
 import ./account { joined }
 import ./bindings
-import ./bound_quotes { accept_first }
+import ./call_helpers { choices, place_order, quote_of, reopening, send_accept }
 import ./main { play }
 import ./people { invited }
-import ./presses
-import ./quotes { quote_of }
+import ./quotes
 import ./sample_shop {
-  catalog, change_saddle, open_bindery, open_shop, program, remove_saddle, saddle, set_offset_setup,
+  catalog, change_saddle, open_bindery, open_shop, program, remove_presses, remove_saddle, saddle,
+  set_offset_setup,
 }
 
 with scenarios, test_tabs
@@ -21,7 +19,7 @@ test "an order keeps the costing that it was accepted on, beside today's" {
   play(() => {
     (estimator, ann) = (open_shop(), joined("ann"))
     id = ann.send(Server.quotes.ask(program))
-    ann.send(Server.accepting.accept(Seen.of(choices(ann, id)[4])))
+    send_accept(ann, choices(ann, id)[4])
     set_offset_setup(estimator, 300)
 
     tab = estimator.open_tab("/orders/{id}")
@@ -38,10 +36,7 @@ test "an order keeps the costing that it was accepted on, beside today's" {
     expect tab.texts(css("tbody tr"))
       == ["Digital Cheapest 9 21 4,725 $492.50", "Offset 3 3 2,250 $570.00"]
 
-    for press in estimator.send(Server.presses.list()) {
-      estimator.send(Server.presses.remove(Seen.of(press)))
-    }
-
+    remove_presses(estimator)
     expect becomes_true(
       5s,
       () => tab.is_visible("The shop no longer has a press to print this on."),
@@ -53,7 +48,7 @@ test "an order keeps the costing that it was accepted on, beside today's" {
 test "an estimator confirms, and the customer can no longer withdraw" {
   play(() => {
     (_, (eve, _), ann) = (open_shop(), invited("eve", :estimator), joined("ann"))
-    id = accept_lowest(ann)
+    id = place_order(ann)
     (desk, home) = (eve.open_tab("/orders/{id}"), ann.open_tab("/quotes/{id}"))
     expect desk.count(css(".alert")) == 0
     desk.type("Message to the customer", "Ready on Friday.")
@@ -73,7 +68,7 @@ test "an estimator confirms, and the customer can no longer withdraw" {
 test "declining takes a reason, and the customer can then choose again" {
   play(() => {
     (estimator, ann) = (open_shop(), joined("ann"))
-    id = accept_lowest(ann)
+    id = place_order(ann)
     desk = estimator.open_tab("/orders/{id}")
     desk.click("Decline")
     expect desk.is_visible("Tell the customer why you're declining.")
@@ -92,12 +87,12 @@ test "declining takes a reason, and the customer can then choose again" {
 test "a version that's swapped in while the estimator is being asked isn't confirmed" {
   play(() => {
     (estimator, ann) = (open_shop(), joined("ann"))
-    id = accept_lowest(ann)
+    id = place_order(ann)
     desk = estimator.open_tab("/orders/{id}")
     desk.click("Confirm")
     desk.hide()
-    ann.send(Server.accepting.reopen(Seen.of(quote_of(ann, id))))
-    ann.send(Server.accepting.accept(Seen.of(choices(ann, id)[1])))
+    ann.send(reopening(ann, id))
+    send_accept(ann, choices(ann, id)[1])
     desk.show()
     wait(3s)
     desk.click("Confirm it")
@@ -109,7 +104,7 @@ test "a version that's swapped in while the estimator is being asked isn't confi
 test "a bound order shows its bound pages, its split price, and today's price in that binding" {
   play(() => {
     ((estimator, saddle_id), ann) = (open_bindery(), joined("ann"))
-    id = accept_first(ann, catalog(saddle_id, copies: 520, bend: 0))
+    id = place_order(ann, catalog(saddle_id, copies: 520, bend: 0))
     tab = estimator.open_tab("/orders/{id}")
     expect tab.is_visible("Today's price in this binding is $612.50.")
 
@@ -132,7 +127,7 @@ test "a bound order shows its bound pages, its split price, and today's price in
 test "an order whose binding was replaced is listed as accepted, and can be confirmed" {
   play(() => {
     ((estimator, saddle_id), ann) = (open_bindery(), joined("ann"))
-    id = accept_first(ann, catalog(saddle_id))
+    id = place_order(ann, catalog(saddle_id))
     open_id = ann.send(Server.quotes.ask(catalog(saddle_id)))
     home = ann.open_tab("/quotes")
     expect home.texts(css("tbody tr"))[0].contains("34 500 Saddle stitch $495.00 Open")

@@ -3,11 +3,11 @@ import test_tabs { BrowserTab, css }
 import server/scenarios
 import ../share/booklet { Booklet, Request }
 import ../share/quote { Details, reference }
-import ./accepting { accept_lowest }
 import ./account { joined }
+import ./call_helpers { place_order, quote_of }
 import ./main { play }
 import ./quotes
-import ./sample_shop { open_shop, program }
+import ./sample_shop { open_shop, program, titled }
 
 with scenarios, test_tabs
 
@@ -64,7 +64,7 @@ test "a request is saved once, whatever the network does" {
     scenarios.wait(45s)
     [row] = ann.send(Server.quotes.mine()) else panic("there isn't just one quote")
     expect tab.address() == "/quotes/{row.id}"
-    expect quotes.quote_of(ann, row.id).details == program
+    expect quote_of(ann, row.id).details == program
   })
 }
 
@@ -102,7 +102,7 @@ test "a customer's search finds the quotes that are awaiting confirmation" {
   play(() => {
     (_, ann) = (open_shop(), joined("ann"))
     _ = ann.send(Server.quotes.ask(program))
-    _ = accept_lowest(ann, "Menu")
+    _ = place_order(ann, titled("Menu"))
     tab = ann.open_tab("/quotes")
     tab.type("Search", "Awaiting")
     scenarios.wait(2s)

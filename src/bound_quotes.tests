@@ -1,27 +1,24 @@
 // Quotes that have a binding. These scenes call the server directly, as anyone could.
 import calls { Edit, Seen }
 import tasks
-import server/scenarios { TestClient, kill, start }
+import server/scenarios { kill, start }
 import ../share/binding { Sizes }
 import ../share/booklet { Booklet, Offer }
 import ../share/money { Usd }
 import ../share/quote { Details }
-import ./accepting { Choice, choices }
+import ./accepting { Choice }
 import ./account { joined }
 import ./bindings
+import ./call_helpers {
+  answering, choices, listed_price, place_order, quote_of, reopening, send_accept,
+}
 import ./main { play }
-import ./orders { answering }
+import ./orders
 import ./presses
-import ./quotes { quote_of }
+import ./quotes
 import ./sample_shop { catalog, change_saddle, open_bindery, remove_saddle, saddle }
 
 with scenarios
-
-fn listed_price(customer: TestClient) -> Usd? { customer.send(Server.quotes.mine())[0].price }
-
-fn send_accept(customer: TestClient, choice: Choice) {
-  customer.send(Server.accepting.accept(Seen.of(choice)))
-}
 
 // A choice that no screen would offer, with the price and blank pages that it would have.
 fn made_up(quote_id: Str, pages: Int, price: Usd, blank_pages: Int) -> Choice {
@@ -136,18 +133,11 @@ test "a screen that has the binding's old name is refused, though its price is r
 
 // ## Orders
 
-// Asks for this, accepts the first version in its grid, and returns the quote's id.
-pub fn accept_first(customer: TestClient, details: Details) -> Text {
-  id = customer.send(Server.quotes.ask(details))
-  send_accept(customer, choices(customer, id)[0])
-  id
-}
-
 test "an order is on the press that's cheapest with its binding, and splits its price" {
   play(() => {
     ((estimator, saddle_id), ann) = (open_bindery(), joined("ann"))
     asked = catalog(saddle_id, copies: 520, bend: 0)
-    order = estimator.send(Server.orders.one(accept_first(ann, asked)))
+    order = estimator.send(Server.orders.one(place_order(ann, asked)))
     (press, run) = (order.job.press, order.job.run)
     expect (press.name, run.bound_pages, run.printing_price, run.binding_price, run.price)
       == ("Digital", 36, 492.5, 120, 612.5)
@@ -164,7 +154,7 @@ test "an order is on the press that's cheapest with its binding, and splits its 
 test "an order keeps its binding as accepted, and can be confirmed whatever becomes of that" {
   play(() => {
     ((estimator, saddle_id), ann) = (open_bindery(), joined("ann"))
-    id = accept_first(ann, catalog(saddle_id))
+    id = place_order(ann, catalog(saddle_id))
     var price_today: Usd? = none
     match each("dearer", "coarser", "longer", "replaced") {
       "dearer" => {
@@ -199,9 +189,9 @@ test "an order keeps its binding as accepted, and can be confirmed whatever beco
 test "reopening an order gives up its binding's old name and terms" {
   play(() => {
     ((estimator, saddle_id), ann) = (open_bindery(), joined("ann"))
-    id = accept_first(ann, catalog(saddle_id))
+    id = place_order(ann, catalog(saddle_id))
     change_saddle(estimator, (edit it) => { (it.name, it.terms.copy_cost) = ("Stapled", 0.25) })
-    ann.send(Server.accepting.reopen(Seen.of(quote_of(ann, id))))
+    ann.send(reopening(ann, id))
     choice = copy choices(ann, id)[0]
     expect (choice.binding_name, choice.offer.price) == ("Stapled", 460)
 

@@ -5,8 +5,9 @@ import server/scenarios { TestClient, becomes_true, wait }
 import ../share/quote { Details }
 import ./account { joined }
 import ./bindings
+import ./call_helpers { quote_of }
 import ./main { play }
-import ./quotes { quote_of }
+import ./quotes
 import ./sample_shop { catalog, change_saddle, open_bindery, remove_saddle, saddle }
 
 with scenarios, test_tabs

@@ -2,9 +2,8 @@
 import ../share/booklet { Booklet, Offer, Request }
 import ../share/extras { Extra, Pick }
 import ./neighbors { Neighbors }
-import ./price_list { prices_of }
 import ./rates { Terms }
-import ./sample_shop { digital, offset, program_request, roomy_request, saddle }
+import ./sample_shop { digital, offset, prices_of, program_request, roomy_request, saddle }
 
 // Presses the buttons in turn, starting from the request as asked.
 fn after(request: Request, taken: [Extra], binding: Terms? = none) -> Text {

@@ -2,8 +2,8 @@
 import test_tabs { BrowserTab, css }
 import server/scenarios { wait }
 import ./account { joined }
+import ./call_helpers { quote_of }
 import ./main { play }
-import ./quotes { quote_of }
 import ./sample_shop { open_bindery, open_shop }
 import ./taking_extras { open_quote, picked }
 

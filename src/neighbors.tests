@@ -1,6 +1,5 @@
-import ./price_list { prices_of }
 import ./rates { Rates }
-import ./sample_shop { digital, offset, program_request, saddle }
+import ./sample_shop { digital, offset, prices_of, program_request, saddle }
 
 test "the grid stops at the request, and wherever the price is about to rise" {
   grid = Neighbors(prices_of([digital.rates, offset.rates]), program_request).grid

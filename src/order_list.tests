@@ -1,11 +1,10 @@
 import test_tabs { css }
 import server/scenarios { becomes_true, wait }
-import ./accepting { accept_lowest }
 import ./account { joined, signed_in }
+import ./call_helpers { answering, place_order }
 import ./main { play }
-import ./orders { answering }
 import ./quotes
-import ./sample_shop { open_shop, program, set_offset_setup }
+import ./sample_shop { open_shop, program, set_offset_setup, titled }
 
 with scenarios
 
@@ -14,16 +13,16 @@ test "each order is in the list for its status, and those that wait are counted"
     (estimator, ann, bo) = (open_shop(), joined("ann"), joined("bo"))
     _ = ann.send(Server.quotes.ask(program))
     for title in ["Menu", "Atlas"] {
-      estimator.send(answering(estimator, accept_lowest(ann, title), :confirm))
+      estimator.send(answering(estimator, place_order(ann, titled(title)), :confirm))
     }
 
-    estimator.send(answering(estimator, accept_lowest(bo, "Poems"), :decline))
-    zine = accept_lowest(bo, "Zine")
+    estimator.send(answering(estimator, place_order(bo, titled("Poems")), :decline))
+    zine = place_order(bo, titled("Zine"))
 
     tab = estimator.open_tab("/")
     expect tab.address() == "/orders" and tab.texts(css("nav .count")) == ["1"]
     set_offset_setup(estimator, 210)
-    guide = accept_lowest(ann, "Guide")
+    guide = place_order(ann, titled("Guide"))
     expect becomes_true(5s, () => tab.texts(css("nav .count")) == ["2"])
     expect tab.texts(css("tbody tr")) == [
       "Zine bo {reference(zine)} 32 500 Unbound $320.00 now",
@@ -52,10 +51,10 @@ test "orders can be searched, sorted and paged, but open quotes can't be listed"
   play(() => {
     (estimator, ann, bo) = (open_shop(), joined("ann"), joined("bo"))
     _ = ann.send(Server.quotes.ask(program))
-    menu = accept_lowest(bo, "Menu")
-    _ = accept_lowest(ann, "Zine")
+    menu = place_order(bo, titled("Menu"))
+    _ = place_order(ann, titled("Zine"))
     set_offset_setup(estimator, 190)
-    _ = accept_lowest(bo, "atlas")
+    _ = place_order(bo, titled("atlas"))
 
     cases: List<(Query, Text)> = [
       (Query { search: "ZINE ann" }, "Zine"),

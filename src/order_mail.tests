@@ -1,17 +1,17 @@
 import calls { Seen }
-import server/scenarios { Checkpoint, TestClient, checkpoint, last_as_reply, set_peer, wait }
-import ./accepting { accept_lowest, choices }
+import server/scenarios { Checkpoint, checkpoint, last_as_reply, set_peer, wait }
 import ./account { joined }
+import ./call_helpers { answering, choices, place_order, quote_of, reopening, send_accept }
 import ./main { play }
-import ./orders { Verdict, answering }
-import ./quotes { quote_of }
+import ./orders { Verdict }
+import ./quotes
 import ./sample_shop { open_shop }
 
 test "a customer gets one mail with the shop's answer" with scenarios {
   play(() => {
     (verdict, verb) = each((Verdict.confirm, "confirmed"), (Verdict.decline, "declined"))
     (estimator, ann) = (open_shop(), joined("ann"))
-    (id, since) = (accept_lowest(ann), checkpoint())
+    (id, since) = (place_order(ann), checkpoint())
     estimator.send(answering(estimator, id, verdict))
     wait(1m)
     sent = since.outgoing_calls("MAIL ann@example.com")
@@ -26,26 +26,18 @@ fn verbs_mailed(since: Checkpoint) -> List<Text> {
   since.outgoing_calls("MAIL ann@example.com").map(sent => Text(sent.body.words().list()[3]))
 }
 
-fn reopen(customer: TestClient, id: Str) {
-  customer.send(Server.accepting.reopen(Seen.of(quote_of(customer, id))))
-}
-
-fn accept_again(customer: TestClient, id: Str) {
-  customer.send(Server.accepting.accept(Seen.of(choices(customer, id)[1])))
-}
-
 test "a decline whose mail was held up isn't mailed after the order is confirmed" with scenarios {
   play(() => {
     (estimator, ann) = (open_shop(), joined("ann"))
-    id = accept_lowest(ann)
+    id = place_order(ann)
     set_peer("smtp", :status(451))
     estimator.send(answering(estimator, id, :decline))
     wait(20s)
     set_peer("smtp", :ok)
 
     since = checkpoint()
-    reopen(ann, id)
-    accept_again(ann, id)
+    ann.send(reopening(ann, id))
+    send_accept(ann, choices(ann, id)[1])
     estimator.send(answering(estimator, id, :confirm))
     wait(1h)
     expect verbs_mailed(since) == ["confirmed"]
@@ -63,14 +55,14 @@ test "whatever happens to a quote while the relay is out, its mail says how it s
     )
     moves = life[..min(life.size, each(1..=6))]
     (estimator, ann, bo) = (open_shop(), joined("ann"), joined("bo"))
-    (earlier, id, later) = (accept_lowest(bo), accept_lowest(ann), accept_lowest(bo))
+    (earlier, id, later) = (place_order(bo), place_order(ann), place_order(bo))
     for other in [earlier, later] { estimator.send(answering(estimator, other, :decline)) }
     set_peer("smtp", each(:down, :status(451), :stall))
     for move in moves {
       match move {
         :decline => estimator.send(answering(estimator, id, :decline))
-        :reopen => reopen(ann, id)
-        :accept => accept_again(ann, id)
+        :reopen => ann.send(reopening(ann, id))
+        :accept => send_accept(ann, choices(ann, id)[1])
         :confirm => estimator.send(answering(estimator, id, :confirm))
         :delete => ann.send(Server.quotes.delete(Seen.of(quote_of(ann, id))))
       }

@@ -1,30 +1,20 @@
 // These scenes call the server directly, as anyone could.
-import calls { ExportCall }
 import tasks
-import server/scenarios { TestClient }
-import ./accepting { accept_lowest, choices }
+import server/scenarios
+import ./accepting
 import ./account { joined }
+import ./call_helpers { answering, choices, place_order, quote_of, reopening, send_accept }
 import ./main { play }
 import ./people { invited }
-import ./quotes { quote_of }
+import ./quotes
 import ./sample_shop { open_shop, program, set_offset_setup }
 
 with scenarios
 
-// The call that an estimator's screen would make, if it were opened now.
-pub fn answering(estimator: TestClient, id: Str, verdict: Verdict) -> ExportCall<()> {
-  review = estimator.send(Server.orders.one(id)).review
-  Server.orders.answer(Seen.of(review), verdict, "Thank you.")
-}
-
-fn reopening(customer: TestClient, id: Str) -> ExportCall<()> {
-  Server.accepting.reopen(Seen.of(quote_of(customer, id)))
-}
-
 test "a customer can't see how their order is costed, or confirm it" {
   play(() => {
     (estimator, ann) = (open_shop(), joined("ann"))
-    id = accept_lowest(ann)
+    id = place_order(ann)
     expect ann.send(Server.orders.one(id)) fails e and e.kind is :forbidden
     expect ann.send(Server.presses.compare(program.request.booklet, none)) fails e
       and e.kind is :forbidden
@@ -35,7 +25,7 @@ test "a customer can't see how their order is costed, or confirm it" {
 test "an order can't be declined for a reason that shows as nothing" {
   play(() => {
     (estimator, ann) = (open_shop(), joined("ann"))
-    review = estimator.send(Server.orders.one(accept_lowest(ann))).review
+    review = estimator.send(Server.orders.one(place_order(ann))).review
     for reason in ["", " \n", "\u{85}", "\u{A0}", "\u{FEFF}", "\u{200B}", " \u{2060} "] {
       expect estimator.send(Server.orders.answer(Seen.of(review), :decline, reason)) fails e
         and e.message == "Tell the customer why you're declining."
@@ -46,7 +36,7 @@ test "an order can't be declined for a reason that shows as nothing" {
 test "a confirmed order can't be withdrawn, deleted or declined" {
   play(() => {
     (estimator, ann) = (open_shop(), joined("ann"))
-    id = accept_lowest(ann)
+    id = place_order(ann)
     estimator.send(answering(estimator, id, :confirm))
     expect ann.send(reopening(ann, id)) fails e and e.message.contains("can't be withdrawn")
     expect ann.send(Server.quotes.delete(Seen.of(quote_of(ann, id)))) fails e
@@ -59,12 +49,12 @@ test "a confirmed order can't be withdrawn, deleted or declined" {
 test "an old screen can't confirm an order that was withdrawn, or swapped for another version" {
   play(() => {
     (estimator, ann) = (open_shop(), joined("ann"))
-    id = accept_lowest(ann)
+    id = place_order(ann)
     confirming = answering(estimator, id, :confirm)
     ann.send(reopening(ann, id))
     expect estimator.send(Server.orders.one(id)) fails e and e.kind is :not_found
     expect estimator.send(confirming) fails e and e.message.contains("may have withdrawn it")
-    ann.send(Server.accepting.accept(Seen.of(choices(ann, id)[1])))
+    send_accept(ann, choices(ann, id)[1])
     expect estimator.send(confirming) fails e and e.code == "changed_elsewhere"
   })
 }
@@ -72,7 +62,7 @@ test "an old screen can't confirm an order that was withdrawn, or swapped for an
 test "after the rates change, an estimator has to look again, and confirms the accepted price" {
   play(() => {
     (estimator, ann) = (open_shop(), joined("ann"))
-    id = accept_lowest(ann)
+    id = place_order(ann)
     confirming = answering(estimator, id, :confirm)
     set_offset_setup(estimator, 210)
     expect estimator.send(confirming) fails e and e.code == "changed_elsewhere"
@@ -84,7 +74,7 @@ test "after the rates change, an estimator has to look again, and confirms the a
 test "if an order is confirmed, declined and withdrawn at once, just one of those happens" {
   play(() => {
     people = [open_shop(), invited("eve", :estimator).0, joined("ann")]
-    id = accept_lowest(people[2])
+    id = place_order(people[2])
     moves = [
       answering(people[0], id, :confirm),
       answering(people[1], id, :decline),

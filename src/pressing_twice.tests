@@ -4,12 +4,11 @@ import test_tabs { BrowserTab, css }
 import server/scenarios { TestClient, anonymous, wait }
 import ../share/booklet { Booklet, Request }
 import ../share/quote { Details }
-import ./accepting { choices }
 import ./account { joined }
+import ./call_helpers { answering, place_order, quote_of }
 import ./main { play }
-import ./orders { answering }
 import ./presses { Press }
-import ./quotes { quote_of }
+import ./quotes
 import ./rates { PagesPerSheet, Rates }
 import ./sample_shop { offset, open_shop, program, roomy_request }
 import ./taking_extras { fill, open_quote, picked, spares }
@@ -52,12 +51,6 @@ fn scroll(tab: BrowserTab, target: Str, y: Int) {
   tab.scroll_by(css(".shell > header"), 0.0, tab.bounding_box(target).y - F64(y))
 }
 
-// Accepts 24 pages × 225 copies, for $155.
-fn accept_lowest(customer: TestClient, id: Str) {
-  lowest = choices(customer, id).min_by(it => (it.offer.price, -it.offer.booklet.copies)) else never
-  customer.send(Server.accepting.accept(Seen.of(lowest)))
-}
-
 fn add_wide_press(estimator: TestClient, pages_per_sheet: PagesPerSheet) {
   wide = Press { name: "Wide", rates: Rates { ..offset.rates, pages_per_sheet } }
   _ = estimator.send(Server.presses.add(wide))
@@ -73,8 +66,7 @@ test "a second tap on Choose again accepts nothing, and a later tap on Accept do
   set_time_limit(2m)
   play(() => {
     (estimator, ann) = (open_shop(), joined("ann"))
-    id = ann.send(Server.quotes.ask(Details { ..program, request: roomy_request }))
-    accept_lowest(ann, id)
+    id = place_order(ann, Details { ..program, request: roomy_request })
     estimator.send(answering(estimator, id, :decline))
     tab = ann.open_tab("/quotes/{id}")
     expect picked(tab) == "24 pages × 225 copies, Unbound, $155.00"
@@ -184,8 +176,12 @@ fn bring_up(button: Button, tab: BrowserTab, estimator: TestClient, ann: TestCli
     return "Save and compare"
   }
 
-  id = ann.send(Server.quotes.ask(Details { ..program, request: long_request }))
-  if button is :choose_again | :withdraw_it { accept_lowest(ann, id) }
+  details = Details { ..program, request: long_request }
+  id = match button {
+    :choose_again | :withdraw_it => place_order(ann, details)
+    else => ann.send(Server.quotes.ask(details))
+  }
+
   if button is :choose_again { estimator.send(answering(estimator, id, :decline)) }
   tab.visit(if button is :quotes_link { "/quotes" } else { "/quotes/{id}" })
   match button {

@@ -1,8 +1,4 @@
-import ./sample_shop { digital, offset, perfect, saddle }
-
-pub fn prices_of(presses: [Rates], binding: Terms? = none) -> PriceList {
-  PriceList.for_presses(presses, binding) else panic("there are no presses")
-}
+import ./sample_shop { digital, offset, perfect, prices_of, saddle }
 
 // Returns the price, the blank pages and the spare copies.
 fn quoted(presses: [Rates], pages: Int, copies: Int, binding: Terms? = none) -> (Usd, Int, Int) {

@@ -1,16 +1,11 @@
 // These scenes call the server directly, as anyone could.
-import server/scenarios { TestClient, anonymous, kill, start }
+import server/scenarios { anonymous, kill, start }
 import ./account { joined }
+import ./call_helpers { listed_price, quote_of }
 import ./main { play }
-import ./sample_shop { open_shop, program, set_offset_setup }
+import ./sample_shop { open_shop, program, set_offset_setup, titled }
 
 with scenarios
-
-pub fn quote_of(customer: TestClient, id: Str) -> ShownQuote {
-  customer.send(Server.quotes.one(id)).quote
-}
-
-fn listed_price(customer: TestClient) -> Usd? { customer.send(Server.quotes.mine())[0].price }
 
 test "an open quote has no price until there's a press, and then follows the rates" {
   play(() => {
@@ -28,7 +23,7 @@ test "nobody else can see, change or delete an open quote" {
   play(() => {
     (estimator, ann) = (open_shop(), joined("ann"))
     id = ann.send(Server.quotes.ask(program))
-    renaming = Server.quotes.update(id, Edit.of(program, Details { ..program, title: "Mine" }))
+    renaming = Server.quotes.update(id, Edit.of(program, titled("Mine")))
     deleting = Server.quotes.delete(Seen.of(quote_of(ann, id)))
     for other in [joined("bo"), estimator] {
       expect other.send(Server.quotes.mine()).is_empty()
@@ -47,7 +42,7 @@ test "an old screen can't overwrite or delete a quote that has changed" {
     ann = joined("ann")
     id = ann.send(Server.quotes.ask(program))
     deleting = Server.quotes.delete(Seen.of(quote_of(ann, id)))
-    _ = ann.send(Server.quotes.update(id, Edit.of(program, Details { ..program, title: "Menu" })))
+    _ = ann.send(Server.quotes.update(id, Edit.of(program, titled("Menu"))))
     noting = Server.quotes.update(id, Edit.of(program, Details { ..program, note: "Gloss." }))
     expect ann.send(noting) fails e and e.code == "changed_elsewhere"
     expect ann.send(deleting) fails e and e.code == "changed_elsewhere"

@@ -5,8 +5,9 @@ import ../share/binding { Sizes }
 import ../share/booklet { Booklet, Request }
 import ../share/quote { Details }
 import ./account { signed_in }
-import ./bindings { Binding, ListedBinding }
+import ./bindings { Binding }
 import ./presses { ListedPress, Press }
+import ./price_list { PriceList }
 import ./rates { Rates, SetupCost, Terms }
 
 // This is the cheaper press for a short run.
@@ -51,27 +52,8 @@ pub const roomy_request = Request {
   more_copies: 500,
 }
 
-// Adds both presses, and returns the estimator who did.
-pub fn open_shop() -> TestClient {
-  estimator = signed_in("admin")
-  for press in [digital, offset] { _ = estimator.send(Server.presses.add(press)) }
-  estimator
-}
-
-// This moves each of the program's prices by as much as it moves the offset press's $200.
-pub fn set_offset_setup(estimator: TestClient, setup_cost: SetupCost) {
-  ListedPress { id, press } = copy estimator.send(Server.presses.list())[1]
-  changed = Press { ..press, rates: Rates { ..press.rates, setup_cost } }
-  _ = estimator.send(Server.presses.update(id, Edit.of(press, changed)))
-}
-
-// Adds both presses and both bindings, and returns the estimator who did, and Saddle stitch's id.
-pub fn open_bindery() -> (TestClient, Text) {
-  estimator = open_shop()
-  saddle_id = estimator.send(Server.bindings.add(saddle))
-  _ = estimator.send(Server.bindings.add(perfect))
-  (estimator, saddle_id)
-}
+// The program, under another title.
+pub fn titled(title: Str) -> Details { Details { ..program, title } }
 
 // With the defaults and Saddle stitch, this costs $495 as asked, and $435 for 32 pages.
 pub fn catalog(binding_id: Text?, pages: Int = 34, copies: Int = 500, bend: Int = 4) -> Details {
@@ -87,11 +69,62 @@ pub fn catalog(binding_id: Text?, pages: Int = 34, copies: Int = 500, bend: Int 
   Details { title: "Catalog", request, note: "" }
 }
 
-pub fn change_saddle(estimator: TestClient, change: fn(edit Binding)) {
-  ListedBinding { id, binding } = copy estimator.send(Server.bindings.list())[0]
-  var changed = copy binding
+pub fn prices_of(presses: [Rates], binding: Terms? = none) -> PriceList {
+  PriceList.for_presses(presses, binding) else panic("there are no presses")
+}
+
+// ## What an estimator does to the shop
+
+// Adds both presses, and returns the estimator who did.
+pub fn open_shop() -> TestClient {
+  estimator = signed_in("admin")
+  for press in [digital, offset] { _ = estimator.send(Server.presses.add(press)) }
+  estimator
+}
+
+// Adds both presses and both bindings, and returns the estimator who did, and Saddle stitch's id.
+pub fn open_bindery() -> (TestClient, Text) {
+  estimator = open_shop()
+  saddle_id = estimator.send(Server.bindings.add(saddle))
+  _ = estimator.send(Server.bindings.add(perfect))
+  (estimator, saddle_id)
+}
+
+// What a form would send, if it began with `saved` and this change were typed in it.
+pub fn edit_of<T: Copy + Owned + Equal>(saved: T, change: fn(edit T)) -> Edit<T> {
+  var changed = copy saved
   change(edit changed)
-  _ = estimator.send(Server.bindings.update(id, Edit.of(binding, changed)))
+  Edit.of(saved, changed)
+}
+
+fn listed_press(estimator: TestClient, name: Str) -> ListedPress {
+  estimator.send(Server.presses.list()).first_where(row => row.press.name == name)
+    else panic("there's no such press")
+}
+
+pub fn change_press(estimator: TestClient, name: Str, change: fn(edit Press)) {
+  row = listed_press(estimator, name)
+  _ = estimator.send(Server.presses.update(row.id, edit_of(row.press, change)))
+}
+
+// This moves each of the program's prices by as much as it moves the offset press's $200.
+pub fn set_offset_setup(estimator: TestClient, setup_cost: SetupCost) {
+  change_press(estimator, "Offset", (edit it) => { it.rates.setup_cost = setup_cost })
+}
+
+pub fn remove_press(estimator: TestClient, name: Str) {
+  estimator.send(Server.presses.remove(Seen.of(listed_press(estimator, name))))
+}
+
+// Offset goes first, since a stitched program would otherwise show its dearer price on the way.
+pub fn remove_presses(estimator: TestClient) {
+  for name in ["Offset", "Digital"] { remove_press(estimator, name) }
+}
+
+// These two take the first binding, so they find Saddle stitch after it's renamed too.
+pub fn change_saddle(estimator: TestClient, change: fn(edit Binding)) {
+  row = copy estimator.send(Server.bindings.list())[0]
+  _ = estimator.send(Server.bindings.update(row.id, edit_of(row.binding, change)))
 }
 
 pub fn remove_saddle(estimator: TestClient) {

@@ -3,13 +3,12 @@ import test_tabs { BrowserTab, css }
 import server/scenarios { wait }
 import ../share/booklet { Booklet, Request }
 import ../share/quote { Details }
-import ./accepting { accept_lowest }
 import ./account { joined, signed_in }
+import ./call_helpers { answering, place_order }
 import ./main { play }
-import ./orders { answering }
 import ./people { invited }
 import ./quotes
-import ./sample_shop { open_shop, program }
+import ./sample_shop { open_shop, program, titled }
 
 with scenarios, test_tabs
 
@@ -37,9 +36,9 @@ test "a quote is found by whatever its row shows, apart from its age" {
     _ = ann.send(Server.quotes.ask(Details { ..program, request }))
     if each(true, false) {
       estimator = open_shop()
-      _ = accept_lowest(ann, "Menu")
-      estimator.send(answering(estimator, accept_lowest(ann, "Zine"), :confirm))
-      estimator.send(answering(estimator, accept_lowest(ann, "Atlas"), :decline))
+      _ = place_order(ann, titled("Menu"))
+      estimator.send(answering(estimator, place_order(ann, titled("Zine")), :confirm))
+      estimator.send(answering(estimator, place_order(ann, titled("Atlas")), :decline))
     }
 
     expect not_found_again(ann.open_tab("/quotes"), 7) == []

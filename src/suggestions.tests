@@ -2,9 +2,8 @@ import ../share/binding { Sizes }
 import ../share/extras { Extra, Pick }
 import ../share/money { FineUsd }
 import ./neighbors
-import ./price_list { prices_of }
 import ./rates { Rates, Terms }
-import ./sample_shop { digital, offset, perfect, program_request, saddle }
+import ./sample_shop { digital, offset, perfect, prices_of, program_request, saddle }
 
 fn suggested(request: Request, binding: Terms? = none) -> List<Text> {
   for_request(prices_of([digital.rates, offset.rates], binding), request).map(found => {

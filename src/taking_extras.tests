@@ -1,14 +1,15 @@
 // A customer takes the blank pages or the spare copies, through the page.
-import calls { Edit, Seen }
 import test_tabs { BrowserTab, css }
 import server/scenarios { TestClient, becomes_true, wait }
 import ../share/booklet { Booklet, Request }
 import ../share/quote { Details }
 import ./account { joined }
+import ./call_helpers { change_request, quote_of }
 import ./main { play }
-import ./presses
-import ./quotes { quote_of }
-import ./sample_shop { open_bindery, open_shop, program, roomy_request, set_offset_setup }
+import ./quotes
+import ./sample_shop {
+  change_press, open_bindery, open_shop, program, remove_press, roomy_request, set_offset_setup,
+}
 
 with scenarios, test_tabs
 
@@ -187,19 +188,12 @@ fn pick_off_the_grid(tab: BrowserTab) {
   tab.click(spares)
 }
 
-fn change_digital(estimator: TestClient, change: fn(edit presses.Press)) {
-  listed = copy estimator.send(Server.presses.list())[0]
-  var changed = copy listed.press
-  change(edit changed)
-  _ = estimator.send(Server.presses.update(listed.id, Edit.of(listed.press, changed)))
-}
-
 test "a version that's off the grid follows the rates, and a new price takes a second press" {
   play(() => {
     (estimator, ann) = (open_shop(), joined("ann"))
     (tab, _) = open_quote(ann)
     pick_off_the_grid(tab)
-    change_digital(estimator, (edit it) => { it.rates.setup_cost = 25 })
+    change_press(estimator, "Digital", (edit it) => { it.rates.setup_cost = 25 })
     wait(3s)
     expect tab.is_visible("The shop's prices have changed. This was $335.00.")
     tab.click("Accept for $340.00")
@@ -215,7 +209,7 @@ test "a change to a press that doesn't print it leaves a button's version as it 
     (estimator, ann) = (open_shop(), joined("ann"))
     (tab, _) = open_quote(ann)
     pick_off_the_grid(tab)
-    estimator.send(Server.presses.remove(Seen.of(estimator.send(Server.presses.list())[1])))
+    remove_press(estimator, "Offset")
     wait(3s)
     tab.click("Accept for $335.00")
     expect tab.is_visible("Awaiting confirmation")
@@ -229,11 +223,9 @@ test "if a button's version is no longer paid for or in range, none is picked in
     (tab, id) = open_quote(ann)
     pick_off_the_grid(tab)
     if each("batches", "bend") == "batches" {
-      change_digital(estimator, (edit it) => { it.rates.batch_size = 10 })
+      change_press(estimator, "Digital", (edit it) => { it.rates.batch_size = 10 })
     } else {
-      details = quote_of(ann, id).details
-      narrower = Details { ..details, request: Request { ..roomy_request, more_copies: 4 } }
-      _ = ann.send(Server.quotes.update(id, Edit.of(details, narrower)))
+      change_request(ann, id, (edit it) => { it.more_copies = 4 })
     }
 
     expect becomes_true(5s, () => tab.has_text(css("aside"), "Please pick a version again."))

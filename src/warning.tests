@@ -1,16 +1,16 @@
 // A customer is told of a new price or binding before they can accept it.
-import calls { Edit, Seen }
 import test_tabs { BrowserTab, css }
 import server/scenarios { TestClient, wait }
 import ../share/booklet { Request }
 import ./account { joined, signed_in }
+import ./call_helpers { change_request, quote_of }
 import ./keeping_the_pick { pick_suggestion, save }
 import ./main { play }
 import ./presses { Press }
-import ./quotes { quote_of }
 import ./rates { Rates }
 import ./sample_shop {
-  change_saddle, digital, offset, open_bindery, open_shop, roomy_request, set_offset_setup,
+  change_saddle, digital, offset, open_bindery, open_shop, remove_presses, roomy_request,
+  set_offset_setup,
 }
 import ./taking_extras { fill, open_quote, picked, spares }
 
@@ -33,15 +33,6 @@ fn presses_to_accept(tab: BrowserTab) -> Int {
   panic("Accept never worked")
 }
 
-// Offset goes first, since a stitched program would otherwise show its dearer price on the way.
-fn remove_presses(estimator: TestClient) {
-  for listed in estimator.send(Server.presses.list()).reversed() {
-    estimator.send(Server.presses.remove(Seen.of(listed)))
-  }
-
-  wait(3s)
-}
-
 test "taking the spare copies keeps the warning of a new price, and the next press is stopped" {
   play(() => {
     estimator = open_shop()
@@ -60,6 +51,7 @@ test "a new price after a spell with none is warned of, and the next press is st
     estimator = open_shop()
     (tab, _) = open_quote(joined("ann"))
     remove_presses(estimator)
+    wait(3s)
     dear = Press { ..offset, rates: Rates { ..offset.rates, setup_cost: 900 } }
     _ = estimator.send(Server.presses.add(dear))
     wait(3s)
@@ -72,14 +64,6 @@ test "a new price after a spell with none is warned of, and the next press is st
 
 type Change = no_change | new_price | new_name | other_binding
 type Step = fill_pages | take_copies | no_price | out_of_range | save_note | pick_same
-
-fn change_request(customer: TestClient, id: Str, change: fn(edit Request)) {
-  details = quote_of(customer, id).details
-  var changed = copy details
-  change(edit changed.request)
-  _ = customer.send(Server.quotes.update(id, Edit.of(details, changed)))
-  wait(3s)
-}
 
 test "only another pick clears a warning, and it stops just one press" {
   set_time_limit(10m)
@@ -100,11 +84,13 @@ test "only another pick clears a warning, and it stops just one press" {
       :take_copies => tab.click(spares)
       :no_price => {
         remove_presses(estimator)
+        wait(3s)
         expect picked(tab).is_empty()
         for press in [digital, offset] { _ = estimator.send(Server.presses.add(press)) }
       }
       :out_of_range => {
         change_request(ann, id, (edit it) => { it.booklet.copies = 5_000 })
+        wait(3s)
         expect picked(tab).is_empty()
         change_request(ann, id, (edit it) => { it.booklet.copies = 520 })
       }
