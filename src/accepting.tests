@@ -5,12 +5,12 @@ import server/scenarios { TestClient, becomes_true, wait }
 import ../share/booklet { Booklet }
 import ./account { joined }
 import ./call_helpers { choices, quote_of, reopening, send_accept }
-import ./comparing { open_program }
 import ./main { play }
 import ./orders
 import ./presses
 import ./quotes
 import ./sample_shop { open_shop, program, remove_press, set_offset_setup, titled }
+import ./screen_helpers { accept_button, ask_and_open, says_stopped }
 
 with scenarios
 
@@ -23,7 +23,7 @@ fn ask_for_program(customer: TestClient) -> Choice {
 test "a customer accepts a version, keeps its price, and can withdraw" with test_tabs {
   play(() => {
     (estimator, ann) = (open_shop(), joined("ann"))
-    tab = open_program(ann)
+    (tab, _) = ask_and_open(ann, program)
     tab.click("32 pages × 500 copies for $320.00")
     tab.click("Accept for $320.00")
     set_offset_setup(estimator, 210)
@@ -47,7 +47,7 @@ test "a press of Accept that's overtaken by a new price is refused, with both pr
     with test_tabs {
   play(() => {
     estimator = open_shop()
-    tab = open_program(joined("ann"))
+    (tab, _) = ask_and_open(joined("ann"), program)
     tab.set_network(:late_request(2s))
     tab.click("Accept for $470.00")
     set_offset_setup(estimator, 210)
@@ -60,12 +60,12 @@ test "a press of Accept that's overtaken by a new price is refused, with both pr
 test "a price that changes on the screen takes a second press" with test_tabs {
   play(() => {
     estimator = open_shop()
-    tab = open_program(joined("ann"))
+    (tab, _) = ask_and_open(joined("ann"), program)
     set_offset_setup(estimator, 210)
     wait(3s)
     expect tab.is_visible("The shop's prices have changed. This was $470.00.")
     tab.click("Accept for $480.00")
-    expect tab.has_text(css("aside"), "has changed since") and tab.is_visible("Open")
+    expect says_stopped(tab) and tab.is_visible("Open")
     tab.click("Accept for $480.00")
     expect tab.is_visible("Awaiting confirmation")
   })
@@ -76,7 +76,7 @@ test "if new rates take the picked version off the grid, none is picked in its p
   play(() => {
     estimator = open_shop()
     set_offset_setup(estimator, 900)
-    tab = open_program(joined("ann"))
+    (tab, _) = ask_and_open(joined("ann"), program)
     tab.click("28 pages × 475 copies for $352.50")  // 20 + 7 × 475 × 0.10
     set_offset_setup(estimator, 200)
     expect becomes_true(5s, () => tab.has_text(css("aside"), "Please pick a version again."))
@@ -88,7 +88,7 @@ test "a request that's changed in another tab doesn't swap the version under Acc
     with test_tabs {
   play(() => {
     (_, ann) = (open_shop(), joined("ann"))
-    tab = open_program(ann)
+    (tab, _) = ask_and_open(ann, program)
     tab.click("32 pages × 500 copies for $320.00")
 
     other_tab = ann.open_tab(tab.address())
@@ -96,9 +96,9 @@ test "a request that's changed in another tab doesn't swap the version under Acc
     other_tab.type("Could add (pages)", "5")
     other_tab.click("Save")
     wait(3s)
-    expect tab.texts(css("aside form button")) == ["Accept for $320.00"]
+    expect tab.texts(accept_button) == ["Accept for $320.00"]
     tab.click("Accept for $320.00")
-    expect tab.has_text(css("aside"), "has changed since") and tab.is_visible("Open")
+    expect says_stopped(tab) and tab.is_visible("Open")
     tab.click("Accept for $320.00")
     expect tab.is_visible("Awaiting confirmation")
   })
@@ -109,11 +109,10 @@ test "whatever changes elsewhere, a press of Accept saves what was picked, or no
   set_time_limit(2m)
   play(() => {
     (estimator, ann) = (open_shop(), joined("ann"))
-    id = ann.send(Server.quotes.ask(program))
-    picked = copy choices(ann, id)[each(0, 4)].offer  // the cheapest, or what was asked for
-    tab = ann.open_tab("/quotes/{id}")
-    Booklet { pages, copies } = picked.booklet
-    tab.click("{pages} pages × {copies} copies for ${picked.price}")
+    (tab, id) = ask_and_open(ann, program)
+    offer = copy choices(ann, id)[each(0, 4)].offer  // the cheapest, or what was asked for
+    Booklet { pages, copies } = offer.booklet
+    tab.click("{pages} pages × {copies} copies for ${offer.price}")
 
     var changed = copy program
     match each("rates", "note", "bend", "pages", "copies") {
@@ -129,8 +128,8 @@ test "whatever changes elsewhere, a press of Accept saves what was picked, or no
     }
 
     wait(3s)
-    if tab.count(css("aside button")) > 0 { tab.click(css("aside form button")) }
-    expect (quote_of(ann, id).stage.acceptance()?.offer else picked) == picked
+    if tab.count(css("aside button")) > 0 { tab.click(accept_button) }
+    expect (quote_of(ann, id).stage.acceptance()?.offer else offer) == offer
   })
 }
 

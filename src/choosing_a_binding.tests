@@ -1,14 +1,14 @@
 // A customer asks for a bound booklet, and accepts it, through the page.
 import calls { Edit }
 import test_tabs { BrowserTab, css }
-import server/scenarios { TestClient, becomes_true, wait }
-import ../share/quote { Details }
+import server/scenarios { becomes_true, wait }
 import ./account { joined }
 import ./bindings
 import ./call_helpers { quote_of }
 import ./main { play }
 import ./quotes
 import ./sample_shop { catalog, change_saddle, open_bindery, remove_saddle, saddle }
+import ./screen_helpers { accept_button, ask_and_open, other_prices, says_stopped }
 
 with scenarios, test_tabs
 
@@ -20,12 +20,6 @@ fn fill_in_catalog(tab: BrowserTab, pages: Str) {
   tab.type("Could add (copies)", "0")
   tab.type("Binding", "Saddle stitch")
 }
-
-fn open_quote(customer: TestClient, details: Details) -> BrowserTab {
-  customer.open_tab("/quotes/{customer.send(Server.quotes.ask(details))}")
-}
-
-fn other_prices(tab: BrowserTab) -> List<Text> { tab.texts(css(".other-prices li")) }
 
 const too_long = "Saddle stitch takes 8 to 60 pages, in steps of 4. Change the pages or the binding to get a price."
 
@@ -83,7 +77,7 @@ test "a request that its binding can't make gives the limits, until it's switche
 test "an unbound quote shows what each binding would cost, as the shop changes them" {
   play(() => {
     (estimator, _) = open_bindery()
-    tab = open_quote(joined("ann"), catalog(none, pages: 58))
+    (tab, _) = ask_and_open(joined("ann"), catalog(none, pages: 58))
     expect other_prices(tab) == ["Saddle stitch $555.00", "Perfect bound $1,250.00"]
     change_saddle(estimator, (edit it) => { it.terms.sizes.most = 56 })
     expect becomes_true(5s, () => other_prices(tab) == ["Perfect bound $1,250.00"])
@@ -93,7 +87,7 @@ test "an unbound quote shows what each binding would cost, as the shop changes t
 test "a quote says that its binding was removed, and has no price until another is chosen" {
   play(() => {
     ((estimator, saddle_id), ann) = (open_bindery(), joined("ann"))
-    tab = open_quote(ann, catalog(saddle_id))
+    (tab, _) = ask_and_open(ann, catalog(saddle_id))
     remove_saddle(estimator)
     _ = estimator.send(Server.bindings.add(saddle))
     expect becomes_true(5s, () => tab.has_text(css("main"), "you chose has been removed."))
@@ -114,8 +108,7 @@ test "a quote says that its binding was removed, and has no price until another 
 test "a binding that's renamed, or switched in another tab, takes a second press" {
   play(() => {
     ((estimator, saddle_id), ann) = (open_bindery(), joined("ann"))
-    id = ann.send(Server.quotes.ask(catalog(saddle_id)))
-    tab = ann.open_tab("/quotes/{id}")
+    (tab, id) = ask_and_open(ann, catalog(saddle_id))
     tab.click("32 pages × 500 copies for $435.00")
     (name, button) = each(("Stapled", "Accept for $435.00"), ("Unbound", "Accept for $320.00"))
     if name == "Stapled" {
@@ -127,7 +120,7 @@ test "a binding that's renamed, or switched in another tab, takes a second press
     wait(3s)
     expect tab.is_visible("The binding has changed. This was Saddle stitch, for $435.00.")
     tab.click(button)
-    expect tab.has_text(css("aside"), "has changed since") and tab.is_visible("Open")
+    expect says_stopped(tab) and tab.is_visible("Open")
     tab.click(button)
     expect quote_of(ann, id).stage.acceptance()?.binding_name == name
   })
@@ -136,11 +129,11 @@ test "a binding that's renamed, or switched in another tab, takes a second press
 test "the picked version is still picked after a spell with no price" {
   play(() => {
     ((estimator, saddle_id), ann) = (open_bindery(), joined("ann"))
-    tab = open_quote(ann, catalog(saddle_id))
+    (tab, _) = ask_and_open(ann, catalog(saddle_id))
     tab.click("32 pages × 500 copies for $435.00")
     change_saddle(estimator, (edit it) => { it.terms.sizes.most = 32 })
     expect becomes_true(5s, () => tab.count(css(".offer")) == 0)
     change_saddle(estimator, (edit it) => { it.terms.sizes.most = 60 })
-    expect becomes_true(5s, () => tab.texts(css("aside form button")) == ["Accept for $435.00"])
+    expect becomes_true(5s, () => tab.texts(accept_button) == ["Accept for $435.00"])
   })
 }

@@ -1,23 +1,18 @@
 // A customer compares the versions of an open quote, through the page.
-import test_tabs { BrowserTab, css }
-import server/scenarios { TestClient, becomes_true, wait }
+import test_tabs { css }
+import server/scenarios { becomes_true, wait }
 import ../share/booklet { Request }
-import ../share/quote { Details }
 import ./account { joined }
 import ./main { play }
-import ./quotes
-import ./sample_shop { open_shop, program }
+import ./sample_shop { open_shop, program, program_for }
+import ./screen_helpers { accept_button, ask_and_open }
 
 with scenarios, test_tabs
-
-pub fn open_program(customer: TestClient) -> BrowserTab {
-  customer.open_tab("/quotes/{customer.send(Server.quotes.ask(program))}")
-}
 
 test "a quote shows its suggestions, and the grid of nearby prices" {
   play(() => {
     _ = open_shop()
-    tab = open_program(joined("ann"))
+    (tab, _) = ask_and_open(joined("ann"), program)
     expect tab.texts(css(".choice")) == [
       "As you asked 34 pages × 520 copies $470.00",
       "More for the same money 38 pages × 600 copies 4 more pages, 80 more copies $470.00 Same price",
@@ -39,7 +34,7 @@ test "a quote shows its suggestions, and the grid of nearby prices" {
 test "picking a version shows what it pays for" {
   play(() => {
     _ = open_shop()
-    tab = open_program(joined("ann"))
+    (tab, _) = ask_and_open(joined("ann"), program)
     tab.click("32 pages × 520 copies for $380.00")
     expect tab.texts(css(".offer > *"))
       == ["32 pages × 520 copies", "Unbound", "$380.00", "$0.731 a copy"]
@@ -60,7 +55,7 @@ test "picking a version shows what it pays for" {
 test "a customer changes their request, and then deletes it" {
   play(() => {
     _ = open_shop()
-    tab = open_program(joined("ann"))
+    (tab, _) = ask_and_open(joined("ann"), program)
     tab.click("Change request")
     tab.type("Pages", "32")
     tab.click("Save")
@@ -80,7 +75,7 @@ test "saving a new request goes back to what's asked for, but saving a note keep
       ("Note for the shop", "Gloss.", "Accept for $320.00"),
     )
     _ = open_shop()
-    tab = open_program(joined("ann"))
+    (tab, _) = ask_and_open(joined("ann"), program)
     tab.click("32 pages × 500 copies for $320.00")
     tab.click("Change request")
     tab.type(label, typed)
@@ -94,7 +89,7 @@ test "saving a new request goes back to what's asked for, but saving a note keep
 
 test "a quote gets its prices as soon as the shop has presses" {
   play(() => {
-    tab = open_program(joined("ann"))
+    (tab, _) = ask_and_open(joined("ann"), program)
     expect tab.has_text(css("main"), "The shop has no prices yet.")
     _ = open_shop()
     expect becomes_true(5s, () => tab.texts(css(".total")) == ["$470.00"])
@@ -106,7 +101,7 @@ test "on a phone, Accept and what's picked stay in sight, whichever cell is pick
   play(() => {
     (_, ann) = (open_shop(), joined("ann"))
     request = Request { ..program.request, fewer_pages: 30, more_pages: 90 }
-    tab = ann.open_tab("/quotes/{ann.send(Server.quotes.ask(Details { ..program, request }))}")
+    (tab, _) = ask_and_open(ann, program_for(request))
     (width, height) = each((320, 568), (390, 800), (844, 390))
     tab.resize(width, height)
     for row in ["first", "last"] {
@@ -124,7 +119,7 @@ test "on a phone, Accept and what's picked stay in sight, whichever cell is pick
 
     expect tab.texts(css(".recap small")) == ["4 blank pages and 150 spare copies"]  // 124 × 600
     expect not tab.overflows_horizontally(css("html"))
-    tab.click(css("aside form button"))
+    tab.click(accept_button)
     expect tab.is_visible("Awaiting confirmation")
   })
 }

@@ -1,31 +1,18 @@
 // What a save does to the version that's picked.
-import test_tabs { BrowserTab, css }
-import server/scenarios { wait }
+import test_tabs { css }
+import server/scenarios
 import ./account { joined }
 import ./call_helpers { quote_of }
 import ./main { play }
-import ./sample_shop { open_bindery, open_shop }
-import ./taking_extras { open_quote, picked }
+import ./sample_shop { open_bindery, open_shop, roomy_program }
+import ./screen_helpers { ask_and_open, pick_suggestion, picked, save }
 
 with scenarios, test_tabs
-
-// Saves the request, with what's typed in each of these fields.
-pub fn save(tab: BrowserTab, entries: [(Str, Str)]) {
-  tab.click("Change request")
-  for (label, typed) in entries { tab.type(label, typed) }
-  tab.click("Save")
-  wait(3s)
-}
-
-pub fn pick_suggestion(tab: BrowserTab, heading: Str) {
-  tab.click(css(".choice strong", text: heading))
-  wait(2s)
-}
 
 test "after a change in another tab, saving a note or nothing keeps the pick" {
   play(() => {
     (_, ann) = (open_shop(), joined("ann"))
-    (tab, id) = open_quote(ann)
+    (tab, id) = ask_and_open(ann, roomy_program())
     pick_suggestion(tab, "Lowest price")
     save(ann.open_tab(tab.address()), [("Could add (copies)", "600")])
     if each(true, false) { save(tab, [("Note for the shop", "Gloss.")]) } else { save(tab, []) }
@@ -59,7 +46,7 @@ test "whatever another tab saved, a save picks what's asked for if it changes th
     (_, ann) = (open_bindery(), joined("ann"))
     (other_label, other_typed) = edits[each(1, 2, 3, 8)]
     for (label, typed) in edits {
-      (tab, id) = open_quote(ann)
+      (tab, id) = ask_and_open(ann, roomy_program())
       pick_suggestion(tab, "Lowest price")
       other_tab = ann.open_tab(tab.address())
       pick_suggestion(other_tab, "Trim the pages")

@@ -5,16 +5,14 @@ import server/members
 import server/private_rows { Private }
 import server/saved_state
 import server/scenarios { becomes_true }
-import ../share/booklet { Request }
 import ./account { joined, signed_in }
 import ./bindings
 import ./main { play_with }
 import ./presses { Press }
 import ./roles { Role }
-import ./sample_shop { digital, offset, roomy_request, saddle }
-import ./short_windows { expect_all_in_reach }
+import ./sample_shop { digital, offset, roomy_program, saddle }
+import ./screen_helpers { ask_and_open, expect_all_in_reach }
 import ./state { database }
-import ./taking_extras { open_quote }
 
 with scenarios
 
@@ -87,7 +85,7 @@ test "a binding with 5,000 letters takes an order, which is confirmed once it's 
     with test_tabs {
   set_time_limit(5m)
   play_with(upgraded, () => {
-    (tab, id) = open_quote(joined("ann"), Request { ..roomy_request, binding_id: "0" })
+    (tab, id) = ask_and_open(joined("ann"), roomy_program("0"))
     tab.resize(390, 844)
     expect_all_in_reach(tab, 844)
     tab.tap("Accept for $612.50")

@@ -3,15 +3,14 @@ import calls { Seen }
 import test_tabs { BrowserTab, css }
 import server/scenarios { TestClient, anonymous, wait }
 import ../share/booklet { Booklet, Request }
-import ../share/quote { Details }
 import ./account { joined }
 import ./call_helpers { answering, place_order, quote_of }
 import ./main { play }
 import ./presses { Press }
 import ./quotes
 import ./rates { PagesPerSheet, Rates }
-import ./sample_shop { offset, open_shop, program, roomy_request }
-import ./taking_extras { fill, open_quote, picked, spares }
+import ./sample_shop { offset, open_shop, program, program_for, roomy_program, roomy_request }
+import ./screen_helpers { ask_and_open, fill, picked, spares }
 
 with scenarios, test_tabs
 
@@ -66,7 +65,7 @@ test "a second tap on Choose again accepts nothing, and a later tap on Accept do
   set_time_limit(2m)
   play(() => {
     (estimator, ann) = (open_shop(), joined("ann"))
-    id = place_order(ann, Details { ..program, request: roomy_request })
+    id = place_order(ann, roomy_program())
     estimator.send(answering(estimator, id, :decline))
     tab = ann.open_tab("/quotes/{id}")
     expect picked(tab) == "24 pages × 225 copies, Unbound, $155.00"
@@ -85,7 +84,7 @@ test "a second tap on Save accepts nothing" {
   set_time_limit(2m)
   play(() => {
     (_, ann) = (open_shop(), joined("ann"))
-    (tab, id) = open_quote(ann)
+    (tab, id) = ask_and_open(ann, roomy_program())
     tab.resize(390, 844)
     tab.tap("Change request")
     tab.type("Pages", "60")
@@ -118,7 +117,7 @@ test "a second click on Fill the blank pages neither accepts nor takes the spare
     )
     (estimator, ann) = (open_shop(), joined("ann"))
     add_wide_press(estimator, pages_per_sheet)
-    (tab, id) = open_quote(ann, long_request)
+    (tab, id) = ask_and_open(ann, program_for(long_request))
     press_twice(tab, spot_on(tab, fill), :mouse)
     expect quote_of(ann, id).stage is :open and picked(tab) == filled
   })
@@ -129,7 +128,7 @@ test "just after another button, Accept works by keyboard, in another spot, or o
   play(() => {
     (estimator, ann) = (open_shop(), joined("ann"))
     add_wide_press(estimator, 64)
-    (tab, id) = open_quote(ann, long_request)
+    (tab, id) = ask_and_open(ann, program_for(long_request))
     (spot, accept) = (spot_on(tab, fill), "Accept for $380.00")
     press_at(tab, spot, :mouse)
     wait(700ms)
@@ -176,7 +175,7 @@ fn bring_up(button: Button, tab: BrowserTab, estimator: TestClient, ann: TestCli
     return "Save and compare"
   }
 
-  details = Details { ..program, request: long_request }
+  details = program_for(long_request)
   id = match button {
     :choose_again | :withdraw_it => place_order(ann, details)
     else => ann.send(Server.quotes.ask(details))

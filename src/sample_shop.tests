@@ -52,6 +52,12 @@ pub const roomy_request = Request {
   more_copies: 500,
 }
 
+pub fn roomy_program(binding_id: Text? = none) -> Details {
+  program_for(Request { ..roomy_request, binding_id })
+}
+
+pub fn program_for(request: Request) -> Details { Details { ..program, request } }
+
 // The program, under another title.
 pub fn titled(title: Str) -> Details { Details { ..program, title } }
 

@@ -2,13 +2,12 @@
 import test_tabs { BrowserTab, css }
 import server/scenarios { wait }
 import ../share/booklet { Booklet, Request }
-import ../share/quote { Details }
 import ./account { joined, signed_in }
 import ./call_helpers { answering, place_order }
 import ./main { play }
 import ./people { invited }
 import ./quotes
-import ./sample_shop { open_shop, program, titled }
+import ./sample_shop { open_shop, program, program_for, titled }
 
 with scenarios, test_tabs
 
@@ -33,7 +32,7 @@ test "a quote is found by whatever its row shows, apart from its age" {
   play(() => {
     ann = joined("ann")
     request = Request { ..program.request, booklet: Booklet { pages: 34, copies: 5_000 } }
-    _ = ann.send(Server.quotes.ask(Details { ..program, request }))
+    _ = ann.send(Server.quotes.ask(program_for(request)))
     if each(true, false) {
       estimator = open_shop()
       _ = place_order(ann, titled("Menu"))

@@ -1,35 +1,24 @@
 // A customer takes the blank pages or the spare copies, through the page.
-import test_tabs { BrowserTab, css }
-import server/scenarios { TestClient, becomes_true, wait }
+import test_tabs { css }
+import server/scenarios { becomes_true, wait }
 import ../share/booklet { Booklet, Request }
-import ../share/quote { Details }
 import ./account { joined }
 import ./call_helpers { change_request, quote_of }
 import ./main { play }
-import ./quotes
 import ./sample_shop {
-  change_press, open_bindery, open_shop, program, remove_press, roomy_request, set_offset_setup,
+  change_press, open_bindery, open_shop, program, program_for, remove_press, roomy_program,
+  roomy_request, set_offset_setup,
+}
+import ./screen_helpers {
+  ask_and_open, buttons, fill, paid_for, pick_off_the_grid, picked, says_stopped, spares,
 }
 
 with scenarios, test_tabs
 
-pub const fill = "Fill the blank pages"
-pub const spares = "Take the spare copies"
-
-// Asks for a quote, and returns its screen and its id.
-pub fn open_quote(customer: TestClient, request: Request = roomy_request) -> (BrowserTab, Text) {
-  id = customer.send(Server.quotes.ask(Details { ..program, request }))
-  (customer.open_tab("/quotes/{id}"), id)
-}
-
-pub fn picked(tab: BrowserTab) -> Text { tab.texts(css(".offer h2, .binding, .total")).join(", ") }
-fn paid_for(tab: BrowserTab) -> List<Text> { tab.texts(css("figcaption strong")) }
-fn buttons(tab: BrowserTab) -> List<Text> { tab.texts(css("aside button")) }
-
 test "a customer takes the spare copies, and the estimator sees them once they're accepted" {
   play(() => {
     (estimator, ann) = (open_shop(), joined("ann"))
-    (tab, id) = open_quote(ann)
+    (tab, id) = ask_and_open(ann, roomy_program())
     expect picked(tab) == "34 pages × 520 copies, Unbound, $470.00"
     expect paid_for(tab) == ["14 blank pages", "230 spare copies"]
     expect buttons(tab) == [fill, spares, "Accept for $470.00"]
@@ -55,7 +44,7 @@ test "the two buttons end at the same version in either order" {
       (spares, fill, "34 pages × 750 copies", "14 blank pages"),
     )
     (_, ann) = (open_shop(), joined("ann"))
-    (tab, id) = open_quote(ann)
+    (tab, id) = ask_and_open(ann, roomy_program())
     tab.click(first)
     expect picked(tab) == "{between}, Unbound, $470.00" and paid_for(tab) == [left]
     tab.click(second)
@@ -68,7 +57,7 @@ test "the two buttons end at the same version in either order" {
 test "the buttons keep the binding" {
   play(() => {
     ((_, saddle_id), ann) = (open_bindery(), joined("ann"))
-    (tab, _) = open_quote(ann, Request { ..roomy_request, binding_id: saddle_id })
+    (tab, _) = ask_and_open(ann, roomy_program(saddle_id))
     expect paid_for(tab) == ["2 blank pages", "5 spare copies"]
     tab.click(fill)
     expect picked(tab) == "36 pages × 520 copies, Saddle stitch, $612.50"
@@ -83,7 +72,7 @@ test "the buttons keep the binding" {
 test "a cell's spare copies give a version that the grid doesn't show, which can be accepted" {
   play(() => {
     (_, ann) = (open_shop(), joined("ann"))
-    (tab, _) = open_quote(ann)
+    (tab, _) = ask_and_open(ann, roomy_program())
     tab.click("24 pages × 520 copies for $335.00")
     expect paid_for(tab) == ["5 spare copies"] and buttons(tab) == [spares, "Accept for $335.00"]
     tab.click(spares)
@@ -98,7 +87,7 @@ test "a cell's spare copies give a version that the grid doesn't show, which can
 test "a suggestion has nothing left to take, and the buttons come back with the request" {
   play(() => {
     _ = open_shop()
-    (tab, _) = open_quote(joined("ann"), Request { ..roomy_request, fewer_pages: 0 })
+    (tab, _) = ask_and_open(joined("ann"), program_for(Request { ..roomy_request, fewer_pages: 0 }))
     tab.click(css(".choice strong", text: "Lowest price"))
     expect picked(tab) == "36 pages × 225 copies, Unbound, $222.50"
     expect buttons(tab) == ["Accept for $222.50"]  // A suggestion has taken all that's in range.
@@ -111,7 +100,7 @@ test "a suggestion has nothing left to take, and the buttons come back with the 
 test "an old price is refused for a version that a button picked, which then has the new one" {
   play(() => {
     (estimator, ann) = (open_shop(), joined("ann"))
-    (tab, id) = open_quote(ann)
+    (tab, id) = ask_and_open(ann, roomy_program())
     tab.click(spares)
     tab.set_network(:late_request(2s))
     tab.click("Accept for $470.00")
@@ -126,7 +115,7 @@ test "an old price is refused for a version that a button picked, which then has
 test "an accepted quote has neither button until it's withdrawn" {
   play(() => {
     _ = open_shop()
-    (tab, _) = open_quote(joined("ann"))
+    (tab, _) = ask_and_open(joined("ann"), roomy_program())
     tab.click("Accept for $470.00")
     expect paid_for(tab) == ["14 blank pages", "230 spare copies"] and buttons(tab) == ["Withdraw"]
     tab.click("Withdraw")
@@ -146,7 +135,7 @@ test "the new-quote screen has neither button" {
 test "a button stops at the customer's bends, and the summary says so" {
   play(() => {
     _ = open_shop()
-    (tab, _) = open_quote(joined("ann"), program.request)
+    (tab, _) = ask_and_open(joined("ann"), program)
     expect tab.texts(css(".taking small"))
       == ["Your range has room for 4 of them.", "Your range has room for 80 of them."]
     tab.click(spares)
@@ -163,13 +152,16 @@ test "a button stops at the customer's bends, and the summary says so" {
 test "the buttons reach the largest order, with the widest bends, and it can be accepted" {
   play(() => {
     _ = open_shop()
-    (tab, _) = open_quote(joined("ann"), Request {
-      booklet: Booklet { pages: 995, copies: 99_990 },
-      fewer_pages: 100_000,
-      more_pages: 100_000,
-      fewer_copies: 100_000,
-      more_copies: 100_000,
-    })
+    (tab, _) = ask_and_open(
+      joined("ann"),
+      program_for(Request {
+        booklet: Booklet { pages: 995, copies: 99_990 },
+        fewer_pages: 100_000,
+        more_pages: 100_000,
+        fewer_copies: 100_000,
+        more_copies: 100_000,
+      }),
+    )
 
     tab.click(fill)
     tab.click(spares)
@@ -182,22 +174,16 @@ test "the buttons reach the largest order, with the widest bends, and it can be 
 
 // ## When something else changes
 
-// Picks 24 pages × 525 copies, for $335, which the grid doesn't show.
-fn pick_off_the_grid(tab: BrowserTab) {
-  tab.click("24 pages × 520 copies for $335.00")
-  tab.click(spares)
-}
-
 test "a version that's off the grid follows the rates, and a new price takes a second press" {
   play(() => {
     (estimator, ann) = (open_shop(), joined("ann"))
-    (tab, _) = open_quote(ann)
+    (tab, _) = ask_and_open(ann, roomy_program())
     pick_off_the_grid(tab)
     change_press(estimator, "Digital", (edit it) => { it.rates.setup_cost = 25 })
     wait(3s)
     expect tab.is_visible("The shop's prices have changed. This was $335.00.")
     tab.click("Accept for $340.00")
-    expect tab.has_text(css("aside"), "has changed since") and tab.is_visible("Open")
+    expect says_stopped(tab) and tab.is_visible("Open")
     tab.click("Accept for $340.00")
     expect tab.is_visible("Awaiting confirmation")
     expect picked(tab) == "24 pages × 525 copies, Unbound, $340.00"
@@ -207,7 +193,7 @@ test "a version that's off the grid follows the rates, and a new price takes a s
 test "a change to a press that doesn't print it leaves a button's version as it is" {
   play(() => {
     (estimator, ann) = (open_shop(), joined("ann"))
-    (tab, _) = open_quote(ann)
+    (tab, _) = ask_and_open(ann, roomy_program())
     pick_off_the_grid(tab)
     remove_press(estimator, "Offset")
     wait(3s)
@@ -220,7 +206,7 @@ test "a change to a press that doesn't print it leaves a button's version as it 
 test "if a button's version is no longer paid for or in range, none is picked in its place" {
   play(() => {
     (estimator, ann) = (open_shop(), joined("ann"))
-    (tab, id) = open_quote(ann)
+    (tab, id) = ask_and_open(ann, roomy_program())
     pick_off_the_grid(tab)
     if each("batches", "bend") == "batches" {
       change_press(estimator, "Digital", (edit it) => { it.rates.batch_size = 10 })
@@ -239,7 +225,7 @@ test "pressing a button twice accepts nothing, though it's just above Accept" {
   set_time_limit(2m)
   play(() => {
     (_, ann) = (open_shop(), joined("ann"))
-    (tab, id) = open_quote(ann)
+    (tab, id) = ask_and_open(ann, roomy_program())
     tab.resize(1280, 900)
     tab.point_at(spares, 20.0, tab.bounding_box(spares).height - 2.0)
     match each("double click", "two clicks", "keyboard") {
@@ -268,7 +254,7 @@ test "on a phone, both buttons can be tapped, and the bar shows what they picked
   set_time_limit(2m)
   play(() => {
     (_, ann) = (open_shop(), joined("ann"))
-    (tab, id) = open_quote(ann)
+    (tab, id) = ask_and_open(ann, roomy_program())
     (width, height) = each((320, 568), (390, 800), (844, 390))
     tab.resize(width, height)
     tab.tap(fill)

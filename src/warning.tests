@@ -1,42 +1,28 @@
 // A customer is told of a new price or binding before they can accept it.
-import test_tabs { BrowserTab, css }
+import test_tabs { css }
 import server/scenarios { TestClient, wait }
-import ../share/booklet { Request }
 import ./account { joined, signed_in }
 import ./call_helpers { change_request, quote_of }
-import ./keeping_the_pick { pick_suggestion, save }
 import ./main { play }
 import ./presses { Press }
 import ./rates { Rates }
 import ./sample_shop {
-  change_saddle, digital, offset, open_bindery, open_shop, remove_presses, roomy_request,
+  change_saddle, digital, offset, open_bindery, open_shop, remove_presses, roomy_program,
   set_offset_setup,
 }
-import ./taking_extras { fill, open_quote, picked, spares }
+import ./screen_helpers {
+  accept_button, ask_and_open, fill, pick_suggestion, picked, presses_to_accept, save, says_stopped,
+  spares, warnings,
+}
 
 with scenarios, test_tabs
 
-const accept = css("aside form button")
 const was_470 = "The shop's prices have changed. This was $470.00."
-
-fn warnings(tab: BrowserTab) -> List<Text> { tab.texts(css("aside form .warning")) }
-
-// Presses Accept until that works, and returns how many presses it took.
-fn presses_to_accept(tab: BrowserTab) -> Int {
-  for count in 1..=3 {
-    wait(2s)
-    tab.click(accept)
-    if tab.is_visible("Awaiting confirmation") { return count }
-    expect tab.has_text(css("aside"), "has changed since")
-  }
-
-  panic("Accept never worked")
-}
 
 test "taking the spare copies keeps the warning of a new price, and the next press is stopped" {
   play(() => {
     estimator = open_shop()
-    (tab, _) = open_quote(joined("ann"))
+    (tab, _) = ask_and_open(joined("ann"), roomy_program())
     set_offset_setup(estimator, 210)
     wait(3s)
     tab.click(spares)
@@ -49,7 +35,7 @@ test "taking the spare copies keeps the warning of a new price, and the next pre
 test "a new price after a spell with none is warned of, and the next press is stopped" {
   play(() => {
     estimator = open_shop()
-    (tab, _) = open_quote(joined("ann"))
+    (tab, _) = ask_and_open(joined("ann"), roomy_program())
     remove_presses(estimator)
     wait(3s)
     dear = Press { ..offset, rates: Rates { ..offset.rates, setup_cost: 900 } }
@@ -70,7 +56,7 @@ test "only another pick clears a warning, and it stops just one press" {
   play(() => {
     (change, step) = (each(Change.all), each(Step.all))
     ((estimator, saddle_id), ann) = (open_bindery(), joined("ann"))
-    (tab, id) = open_quote(ann, Request { ..roomy_request, binding_id: saddle_id })
+    (tab, id) = ask_and_open(ann, roomy_program(saddle_id))
     match change {
       :no_change => {}
       :new_price => change_saddle(estimator, (edit it) => { it.terms.setup_cost = 25 })
@@ -114,7 +100,7 @@ test "only another pick clears a warning, and it stops just one press" {
 test "picking another suggestion or cell clears the warning, and a later change brings a new one" {
   play(() => {
     estimator = open_shop()
-    (tab, _) = open_quote(joined("ann"))
+    (tab, _) = ask_and_open(joined("ann"), roomy_program())
     set_offset_setup(estimator, 210)
     wait(3s)
     tab.click(each(css(".choice:nth-child(2)"), "48 pages × 520 copies for $480.00"))
@@ -132,7 +118,7 @@ test "picking another suggestion or cell clears the warning, and a later change 
 
 test "the first price that a screen shows needs no warning, though the next does" {
   play(() => {
-    (tab, _) = open_quote(joined("ann"))
+    (tab, _) = ask_and_open(joined("ann"), roomy_program())
     estimator = signed_in("admin")
     _ = estimator.send(Server.presses.add(offset))
     wait(3s)
@@ -155,24 +141,24 @@ fn add_cheap_press(estimator: TestClient) {
 test "a price that goes and comes back stops a press, and a double press doesn't get past that" {
   play(() => {
     (estimator, ann) = (open_shop(), joined("ann"))
-    (tab, id) = open_quote(ann)
+    (tab, id) = ask_and_open(ann, roomy_program())
     set_offset_setup(estimator, 100)
     wait(3s)
     set_offset_setup(estimator, 200)
     wait(3s)
     match each("mouse", "finger", "keyboard") {
-      "mouse" => tab.double_click(accept)
+      "mouse" => tab.double_click(accept_button)
       "finger" => {
-        for _tap in 0..2 { tab.tap(accept) }
+        for _tap in 0..2 { tab.tap(accept_button) }
       }
       else => {
-        tab.press_in(accept, "enter")
+        tab.press_in(accept_button, "enter")
         tab.press("enter")
       }
     }
 
     wait(3s)
-    expect tab.has_text(css("aside"), "has changed since") and quote_of(ann, id).stage is :open
+    expect says_stopped(tab) and quote_of(ann, id).stage is :open
     expect presses_to_accept(tab) == 1
   })
 }
@@ -180,7 +166,7 @@ test "a price that goes and comes back stops a press, and a double press doesn't
 test "a change to the request is the customer's own, and the next one from elsewhere is warned of" {
   play(() => {
     estimator = open_shop()
-    (tab, _) = open_quote(joined("ann"))
+    (tab, _) = ask_and_open(joined("ann"), roomy_program())
     set_offset_setup(estimator, 190)
     wait(3s)
     save(tab, [("Could add (copies)", "600")])
@@ -199,10 +185,10 @@ test "a change to the request is the customer's own, and the next one from elsew
 test "the reason for a stopped press is in sight, though Accept is at the foot of the window" {
   play(() => {
     estimator = open_shop()
-    (tab, _) = open_quote(joined("ann"))
+    (tab, _) = ask_and_open(joined("ann"), roomy_program())
     set_offset_setup(estimator, 210)
     wait(3s)
-    tab.click(accept)
+    tab.click(accept_button)
     wait(1s)
     reason = tab.bounding_box(css("aside [role=alert]"))
     expect reason.y + reason.height <= 801
