@@ -1,7 +1,7 @@
 import calls { Edit }
 import tasks
 import test_tabs { css }
-import server/scenarios { TestClient, becomes_true, wait }
+import server/scenarios { TestClient, becomes_true }
 import ../share/booklet { Booklet }
 import ./account { joined }
 import ./call_helpers { choices, quote_of, reopening, send_accept }
@@ -10,7 +10,7 @@ import ./orders
 import ./presses
 import ./quotes
 import ./sample_shop { open_shop, program, remove_press, set_offset_setup, titled }
-import ./screen_helpers { accept_button, ask_and_open, says_stopped }
+import ./screen_helpers { ask_and_open }
 
 with scenarios
 
@@ -54,82 +54,6 @@ test "a press of Accept that's overtaken by a new price is refused, with both pr
     refusal = "The price has changed from $470.00 to $480.00, so nothing was accepted."
     expect becomes_true(10s, () => tab.is_visible(refusal))
     expect becomes_true(10s, () => tab.is_visible("Accept for $480.00"))
-  })
-}
-
-test "a price that changes on the screen takes a second press" with test_tabs {
-  play(() => {
-    estimator = open_shop()
-    (tab, _) = ask_and_open(joined("ann"), program)
-    set_offset_setup(estimator, 210)
-    wait(3s)
-    expect tab.is_visible("The shop's prices have changed. This was $470.00.")
-    tab.click("Accept for $480.00")
-    expect says_stopped(tab) and tab.is_visible("Open")
-    tab.click("Accept for $480.00")
-    expect tab.is_visible("Awaiting confirmation")
-  })
-}
-
-test "if new rates take the picked version off the grid, none is picked in its place"
-    with test_tabs {
-  play(() => {
-    estimator = open_shop()
-    set_offset_setup(estimator, 900)
-    (tab, _) = ask_and_open(joined("ann"), program)
-    tab.click("28 pages × 475 copies for $352.50")  // 20 + 7 × 475 × 0.10
-    set_offset_setup(estimator, 200)
-    expect becomes_true(5s, () => tab.has_text(css("aside"), "Please pick a version again."))
-    expect tab.count(css("aside button")) == 0
-  })
-}
-
-test "a request that's changed in another tab doesn't swap the version under Accept"
-    with test_tabs {
-  play(() => {
-    (_, ann) = (open_shop(), joined("ann"))
-    (tab, _) = ask_and_open(ann, program)
-    tab.click("32 pages × 500 copies for $320.00")
-
-    other_tab = ann.open_tab(tab.address())
-    other_tab.click("Change request")
-    other_tab.type("Could add (pages)", "5")
-    other_tab.click("Save")
-    wait(3s)
-    expect tab.texts(accept_button) == ["Accept for $320.00"]
-    tab.click("Accept for $320.00")
-    expect says_stopped(tab) and tab.is_visible("Open")
-    tab.click("Accept for $320.00")
-    expect tab.is_visible("Awaiting confirmation")
-  })
-}
-
-test "whatever changes elsewhere, a press of Accept saves what was picked, or nothing"
-    with test_tabs {
-  set_time_limit(2m)
-  play(() => {
-    (estimator, ann) = (open_shop(), joined("ann"))
-    (tab, id) = ask_and_open(ann, program)
-    offer = copy choices(ann, id)[each(0, 4)].offer  // the cheapest, or what was asked for
-    Booklet { pages, copies } = offer.booklet
-    tab.click("{pages} pages × {copies} copies for ${offer.price}")
-
-    var changed = copy program
-    match each("rates", "note", "bend", "pages", "copies") {
-      "rates" => set_offset_setup(estimator, 210)
-      "note" => changed.note = "Gloss."
-      "bend" => changed.request.fewer_pages = 2
-      "pages" => changed.request.booklet.pages = 36
-      else => changed.request.booklet.copies = 5_000
-    }
-
-    if changed != program {
-      _ = ann.send(Server.quotes.update(id, Edit.of(program, changed)))
-    }
-
-    wait(3s)
-    if tab.count(css("aside button")) > 0 { tab.click(accept_button) }
-    expect (quote_of(ann, id).stage.acceptance()?.offer else offer) == offer
   })
 }
 

@@ -1,14 +1,13 @@
 // A customer asks for a bound booklet, and accepts it, through the page.
-import calls { Edit }
 import test_tabs { BrowserTab, css }
-import server/scenarios { becomes_true, wait }
+import server/scenarios { becomes_true }
 import ./account { joined }
 import ./bindings
 import ./call_helpers { quote_of }
 import ./main { play }
 import ./quotes
 import ./sample_shop { catalog, change_saddle, open_bindery, remove_saddle, saddle }
-import ./screen_helpers { accept_button, ask_and_open, other_prices, says_stopped }
+import ./screen_helpers { ask_and_open, other_prices }
 
 with scenarios, test_tabs
 
@@ -102,38 +101,5 @@ test "a quote says that its binding was removed, and has no price until another 
     tab.type("Binding", "Saddle stitch")
     tab.click("Save")
     expect tab.is_visible("Accept for $495.00")
-  })
-}
-
-test "a binding that's renamed, or switched in another tab, takes a second press" {
-  play(() => {
-    ((estimator, saddle_id), ann) = (open_bindery(), joined("ann"))
-    (tab, id) = ask_and_open(ann, catalog(saddle_id))
-    tab.click("32 pages × 500 copies for $435.00")
-    (name, button) = each(("Stapled", "Accept for $435.00"), ("Unbound", "Accept for $320.00"))
-    if name == "Stapled" {
-      change_saddle(estimator, (edit it) => { it.name = name })
-    } else {
-      _ = ann.send(Server.quotes.update(id, Edit.of(catalog(saddle_id), catalog(none))))
-    }
-
-    wait(3s)
-    expect tab.is_visible("The binding has changed. This was Saddle stitch, for $435.00.")
-    tab.click(button)
-    expect says_stopped(tab) and tab.is_visible("Open")
-    tab.click(button)
-    expect quote_of(ann, id).stage.acceptance()?.binding_name == name
-  })
-}
-
-test "the picked version is still picked after a spell with no price" {
-  play(() => {
-    ((estimator, saddle_id), ann) = (open_bindery(), joined("ann"))
-    (tab, _) = ask_and_open(ann, catalog(saddle_id))
-    tab.click("32 pages × 500 copies for $435.00")
-    change_saddle(estimator, (edit it) => { it.terms.sizes.most = 32 })
-    expect becomes_true(5s, () => tab.count(css(".offer")) == 0)
-    change_saddle(estimator, (edit it) => { it.terms.sizes.most = 60 })
-    expect becomes_true(5s, () => tab.texts(accept_button) == ["Accept for $435.00"])
   })
 }

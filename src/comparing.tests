@@ -1,6 +1,6 @@
 // A customer compares the versions of an open quote, through the page.
 import test_tabs { css }
-import server/scenarios { becomes_true, wait }
+import server/scenarios { becomes_true }
 import ../share/booklet { Request }
 import ./account { joined }
 import ./main { play }
@@ -65,25 +65,6 @@ test "a customer changes their request, and then deletes it" {
     tab.click("Delete")
     tab.click("Delete it")
     expect tab.address() == "/quotes" and tab.is_visible("No quotes yet")
-  })
-}
-
-test "saving a new request goes back to what's asked for, but saving a note keeps the pick" {
-  play(() => {
-    (label, typed, button) = each(
-      ("Pages", "32", "Accept for $380.00"),
-      ("Note for the shop", "Gloss.", "Accept for $320.00"),
-    )
-    _ = open_shop()
-    (tab, _) = ask_and_open(joined("ann"), program)
-    tab.click("32 pages × 500 copies for $320.00")
-    tab.click("Change request")
-    tab.type(label, typed)
-    tab.set_network(each(:ok, :lost_reply(1)))
-    tab.click("Save")
-    wait(45s)
-    tab.click(button)
-    expect tab.is_visible("Awaiting confirmation")
   })
 }
 

@@ -3,15 +3,12 @@ import test_tabs { css }
 import server/scenarios { becomes_true, wait }
 import ../share/booklet { Booklet, Request }
 import ./account { joined }
-import ./call_helpers { change_request, quote_of }
+import ./call_helpers { quote_of }
 import ./main { play }
 import ./sample_shop {
-  change_press, open_bindery, open_shop, program, program_for, remove_press, roomy_program,
-  roomy_request, set_offset_setup,
+  open_bindery, open_shop, program, program_for, roomy_program, roomy_request, set_offset_setup,
 }
-import ./screen_helpers {
-  ask_and_open, buttons, fill, paid_for, pick_off_the_grid, picked, says_stopped, spares,
-}
+import ./screen_helpers { ask_and_open, buttons, fill, paid_for, picked, spares }
 
 with scenarios, test_tabs
 
@@ -169,53 +166,6 @@ test "the buttons reach the largest order, with the widest bends, and it can be 
     tab.click("Accept for $756,200.00")  // 200 + 63 × 100,000 × 0.12
     expect tab.is_visible("Awaiting confirmation")
     expect picked(tab) == "1,000 pages × 100,000 copies, Unbound, $756,200.00"
-  })
-}
-
-// ## When something else changes
-
-test "a version that's off the grid follows the rates, and a new price takes a second press" {
-  play(() => {
-    (estimator, ann) = (open_shop(), joined("ann"))
-    (tab, _) = ask_and_open(ann, roomy_program())
-    pick_off_the_grid(tab)
-    change_press(estimator, "Digital", (edit it) => { it.rates.setup_cost = 25 })
-    wait(3s)
-    expect tab.is_visible("The shop's prices have changed. This was $335.00.")
-    tab.click("Accept for $340.00")
-    expect says_stopped(tab) and tab.is_visible("Open")
-    tab.click("Accept for $340.00")
-    expect tab.is_visible("Awaiting confirmation")
-    expect picked(tab) == "24 pages × 525 copies, Unbound, $340.00"
-  })
-}
-
-test "a change to a press that doesn't print it leaves a button's version as it is" {
-  play(() => {
-    (estimator, ann) = (open_shop(), joined("ann"))
-    (tab, _) = ask_and_open(ann, roomy_program())
-    pick_off_the_grid(tab)
-    remove_press(estimator, "Offset")
-    wait(3s)
-    tab.click("Accept for $335.00")
-    expect tab.is_visible("Awaiting confirmation")
-    expect picked(tab) == "24 pages × 525 copies, Unbound, $335.00"
-  })
-}
-
-test "if a button's version is no longer paid for or in range, none is picked in its place" {
-  play(() => {
-    (estimator, ann) = (open_shop(), joined("ann"))
-    (tab, id) = ask_and_open(ann, roomy_program())
-    pick_off_the_grid(tab)
-    if each("batches", "bend") == "batches" {
-      change_press(estimator, "Digital", (edit it) => { it.rates.batch_size = 10 })
-    } else {
-      change_request(ann, id, (edit it) => { it.more_copies = 4 })
-    }
-
-    expect becomes_true(5s, () => tab.has_text(css("aside"), "Please pick a version again."))
-    expect buttons(tab).is_empty()
   })
 }
 

@@ -7,17 +7,87 @@ import ./main { play }
 import ./presses { Press }
 import ./rates { Rates }
 import ./sample_shop {
-  change_saddle, digital, offset, open_bindery, open_shop, remove_presses, roomy_program,
-  set_offset_setup,
+  catalog, change_press, change_saddle, digital, offset, open_bindery, open_shop, program,
+  remove_presses, roomy_program, set_offset_setup,
 }
 import ./screen_helpers {
-  accept_button, ask_and_open, fill, pick_suggestion, picked, presses_to_accept, save, says_stopped,
-  spares, warnings,
+  accept_button, ask_and_open, fill, pick_off_the_grid, pick_suggestion, picked, presses_to_accept,
+  save, says_stopped, spares, warnings,
 }
 
 with scenarios, test_tabs
 
 const was_470 = "The shop's prices have changed. This was $470.00."
+
+test "a price that changes on the screen takes a second press" {
+  play(() => {
+    estimator = open_shop()
+    (tab, _) = ask_and_open(joined("ann"), program)
+    set_offset_setup(estimator, 210)
+    wait(3s)
+    expect tab.is_visible("The shop's prices have changed. This was $470.00.")
+    tab.click("Accept for $480.00")
+    expect says_stopped(tab) and tab.is_visible("Open")
+    tab.click("Accept for $480.00")
+    expect tab.is_visible("Awaiting confirmation")
+  })
+}
+
+test "a binding that's renamed, or switched in another tab, takes a second press" {
+  play(() => {
+    ((estimator, saddle_id), ann) = (open_bindery(), joined("ann"))
+    (tab, id) = ask_and_open(ann, catalog(saddle_id))
+    tab.click("32 pages × 500 copies for $435.00")
+    (name, button) = each(("Stapled", "Accept for $435.00"), ("Unbound", "Accept for $320.00"))
+    if name == "Stapled" {
+      change_saddle(estimator, (edit it) => { it.name = name })
+    } else {
+      change_request(ann, id, (edit it) => { it.binding_id = none })
+    }
+
+    wait(3s)
+    expect tab.is_visible("The binding has changed. This was Saddle stitch, for $435.00.")
+    tab.click(button)
+    expect says_stopped(tab) and tab.is_visible("Open")
+    tab.click(button)
+    expect quote_of(ann, id).stage.acceptance()?.binding_name == name
+  })
+}
+
+test "a request that's changed in another tab doesn't swap the version under Accept" {
+  play(() => {
+    (_, ann) = (open_shop(), joined("ann"))
+    (tab, _) = ask_and_open(ann, program)
+    tab.click("32 pages × 500 copies for $320.00")
+
+    other_tab = ann.open_tab(tab.address())
+    other_tab.click("Change request")
+    other_tab.type("Could add (pages)", "5")
+    other_tab.click("Save")
+    wait(3s)
+    expect tab.texts(accept_button) == ["Accept for $320.00"]
+    tab.click("Accept for $320.00")
+    expect says_stopped(tab) and tab.is_visible("Open")
+    tab.click("Accept for $320.00")
+    expect tab.is_visible("Awaiting confirmation")
+  })
+}
+
+test "a version that's off the grid follows the rates, and a new price takes a second press" {
+  play(() => {
+    (estimator, ann) = (open_shop(), joined("ann"))
+    (tab, _) = ask_and_open(ann, roomy_program())
+    pick_off_the_grid(tab)
+    change_press(estimator, "Digital", (edit it) => { it.rates.setup_cost = 25 })
+    wait(3s)
+    expect tab.is_visible("The shop's prices have changed. This was $335.00.")
+    tab.click("Accept for $340.00")
+    expect says_stopped(tab) and tab.is_visible("Open")
+    tab.click("Accept for $340.00")
+    expect tab.is_visible("Awaiting confirmation")
+    expect picked(tab) == "24 pages × 525 copies, Unbound, $340.00"
+  })
+}
 
 test "taking the spare copies keeps the warning of a new price, and the next press is stopped" {
   play(() => {
