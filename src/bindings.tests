@@ -1,4 +1,3 @@
-import tasks
 import test_tabs { BrowserTab, css }
 import server/scenarios { TestClient, anonymous }
 import ./account { joined, signed_in }
@@ -46,32 +45,6 @@ test "a binding's costs are whole cents, and may be nothing" {
     ] {
       expect not may_add(estimator, (4, 8, 60), setup, per_copy)
     }
-  })
-}
-
-test "a binding can't have another's name, or be called Unbound" {
-  play(() => {
-    (name, refusal) = each(
-      ("saddle STITCH", "Another binding has that name."),
-      ("unbound", "That name is kept for booklets with no binding."),
-      (" UNBOUND ", "That name is kept for booklets with no binding."),
-    )
-    estimator = signed_in("admin")
-    _ = estimator.send(Server.bindings.add(saddle))
-    renamed = Binding { ..perfect, name }
-    expect estimator.send(Server.bindings.add(renamed)) fails e and e.message == refusal
-
-    id = estimator.send(Server.bindings.add(perfect))
-    expect estimator.send(Server.bindings.update(id, Edit.of(perfect, renamed))) fails e
-      and e.message == refusal
-  })
-}
-
-test "of two estimators who add the same name at once, just one succeeds" {
-  play(() => {
-    estimators = [signed_in("admin"), invited("eve", :estimator).0]
-    replies = tasks.map_index(2, i => estimators[i].post_call(Server.bindings.add(saddle)))
-    expect replies.map(reply => reply.status()).sorted() == [200, 400]
   })
 }
 

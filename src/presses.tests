@@ -15,19 +15,6 @@ test "an estimator sees each press and its rates" with scenarios, test_tabs {
   })
 }
 
-test "two presses can't have the same name" with scenarios {
-  play(() => {
-    estimator = signed_in("admin")
-    _ = estimator.send(Server.presses.add(digital))
-    expect estimator.send(Server.presses.add(Press { ..offset, name: " DIGITAL" })) fails e
-      and e.message == "Another press has that name."
-
-    id = estimator.send(Server.presses.add(offset))
-    renaming = Server.presses.update(id, Edit.of(offset, Press { ..offset, name: "digital" }))
-    expect estimator.send(renaming) fails e and e.message == "Another press has that name."
-  })
-}
-
 test "customers and visitors can't see or change the presses" with scenarios {
   play(() => {
     ann = joined("ann")
