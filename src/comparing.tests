@@ -1,11 +1,10 @@
 // A customer compares the versions of an open quote, through the page.
 import test_tabs { css }
 import server/scenarios { becomes_true }
-import ../share/booklet { Request }
 import ./account { joined }
 import ./main { play }
-import ./sample_shop { open_shop, program, program_for }
-import ./screen_helpers { accept_button, ask_and_open }
+import ./sample_shop { open_shop, program }
+import ./screen_helpers { ask_and_open }
 
 with scenarios, test_tabs
 
@@ -74,33 +73,5 @@ test "a quote gets its prices as soon as the shop has presses" {
     expect tab.has_text(css("main"), "The shop has no prices yet.")
     _ = open_shop()
     expect becomes_true(5s, () => tab.texts(css(".total")) == ["$470.00"])
-  })
-}
-
-test "on a phone, Accept and what's picked stay in sight, whichever cell is picked" {
-  set_time_limit(2m)
-  play(() => {
-    (_, ann) = (open_shop(), joined("ann"))
-    request = Request { ..program.request, fewer_pages: 30, more_pages: 90 }
-    (tab, _) = ask_and_open(ann, program_for(request))
-    (width, height) = each((320, 568), (390, 800), (844, 390))
-    tab.resize(width, height)
-    for row in ["first", "last"] {
-      cell = css(".price-grid tbody tr:{row}-child td:last-child button")
-      tab.click(cell)
-      (size, _) = tab.name_of(cell).cut_text(" for ")
-      expect tab.texts(css(".recap strong")) == ["{size}, Unbound"]
-
-      bar = tab.bounding_box(css("aside form"))
-      expect bar.y >= 0 and bar.y + bar.height <= F64(height)
-      for other in [cell, css("nav"), css(".shell > header")] {
-        expect not bar.overlaps(tab.bounding_box(other))
-      }
-    }
-
-    expect tab.texts(css(".recap small")) == ["4 blank pages and 150 spare copies"]  // 124 × 600
-    expect not tab.overflows_horizontally(css("html"))
-    tab.click(accept_button)
-    expect tab.is_visible("Awaiting confirmation")
   })
 }

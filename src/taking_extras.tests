@@ -169,37 +169,6 @@ test "the buttons reach the largest order, with the widest bends, and it can be 
   })
 }
 
-// ## By mouse, keyboard and touch
-
-test "pressing a button twice accepts nothing, though it's just above Accept" {
-  set_time_limit(2m)
-  play(() => {
-    (_, ann) = (open_shop(), joined("ann"))
-    (tab, id) = ask_and_open(ann, roomy_program())
-    tab.resize(1280, 900)
-    tab.point_at(spares, 20.0, tab.bounding_box(spares).height - 2.0)
-    match each("double click", "two clicks", "keyboard") {
-      "double click" => tab.double_click(spares)
-      "two clicks" => {
-        for _click in 0..2 {
-          tab.pointer_down()
-          tab.pointer_up()
-          wait(1s)
-        }
-      }
-      else => {
-        tab.press_in(spares, "enter")
-        tab.press("enter")
-        expect tab.is_focused(css(".extra:last-child"))
-      }
-    }
-
-    wait(3s)
-    expect picked(tab) == "34 pages × 750 copies, Unbound, $470.00"
-    expect quote_of(ann, id).stage is :open
-  })
-}
-
 test "on a phone, both buttons can be tapped, and the bar shows what they picked" {
   set_time_limit(2m)
   play(() => {

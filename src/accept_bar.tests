@@ -1,12 +1,43 @@
-// Accept's bar mustn't hide the versions, however little room the window has.
+// Accept's bar stays in sight, and doesn't hide the versions, however little room the window has.
 import test_tabs { css }
 import server/scenarios { wait }
+import ../share/booklet { Request }
 import ./account { joined }
 import ./main { play }
-import ./sample_shop { change_saddle, open_bindery, open_shop, roomy_program, set_offset_setup }
+import ./sample_shop {
+  change_saddle, open_bindery, open_shop, program, program_for, roomy_program, set_offset_setup,
+}
 import ./screen_helpers { accept_button, ask_and_open, expect_all_in_reach, says_stopped }
 
 with scenarios, test_tabs
+
+test "on a phone, Accept and what's picked stay in sight, whichever cell is picked" {
+  set_time_limit(2m)
+  play(() => {
+    (_, ann) = (open_shop(), joined("ann"))
+    request = Request { ..program.request, fewer_pages: 30, more_pages: 90 }
+    (tab, _) = ask_and_open(ann, program_for(request))
+    (width, height) = each((320, 568), (390, 800), (844, 390))
+    tab.resize(width, height)
+    for row in ["first", "last"] {
+      cell = css(".price-grid tbody tr:{row}-child td:last-child button")
+      tab.click(cell)
+      (size, _) = tab.name_of(cell).cut_text(" for ")
+      expect tab.texts(css(".recap strong")) == ["{size}, Unbound"]
+
+      bar = tab.bounding_box(css("aside form"))
+      expect bar.y >= 0 and bar.y + bar.height <= F64(height)
+      for other in [cell, css("nav"), css(".shell > header")] {
+        expect not bar.overlaps(tab.bounding_box(other))
+      }
+    }
+
+    expect tab.texts(css(".recap small")) == ["4 blank pages and 150 spare copies"]  // 124 × 600
+    expect not tab.overflows_horizontally(css("html"))
+    tab.click(accept_button)
+    expect tab.is_visible("Awaiting confirmation")
+  })
+}
 
 test "on a small phone held sideways, every button scrolls into view, with or without a warning" {
   set_time_limit(5m)
