@@ -4,14 +4,15 @@ import server/scenarios { becomes_true, wait }
 import ../share/quote { reference }
 import ./account { joined }
 import ./bindings
-import ./call_helpers { choices, place_order, quote_of, reopening, send_accept }
+import ./call_helpers { answering, choices, place_order, quote_of, reopening, send_accept }
 import ./main { play }
 import ./people { invited }
 import ./quotes
 import ./sample_shop {
-  catalog, change_saddle, open_bindery, open_shop, program, remove_presses, remove_saddle, saddle,
-  set_offset_setup,
+  catalog, change_saddle, open_bindery, open_shop, program, remove_presses, remove_saddle,
+  roomy_program, saddle, set_offset_setup,
 }
+import ./screen_helpers { ask_and_open, other_prices, picked }
 
 with scenarios, test_tabs
 
@@ -151,5 +152,40 @@ test "an order whose binding was replaced is listed as accepted, and can be conf
     expect desk.texts(css("hgroup .badge, .binding, .total"))
       == ["Confirmed", "Saddle stitch", "$435.00"]
     expect desk.is_visible("It has no price in this binding today.")
+  })
+}
+
+test "an admin can confirm their own order, even once the shop has no presses" {
+  play(() => {
+    admin = open_shop()
+    (tab, id) = ask_and_open(admin, roomy_program())
+    tab.click("Accept for $470.00")
+    remove_presses(admin)
+    tab.visit("/orders/{id}")
+    expect tab.is_visible("The shop no longer has a press to print this on.")
+    tab.click("Confirm")
+    tab.click("Confirm it")
+    expect tab.texts(css("hgroup .badge, .total")) == ["Confirmed", "$470.00"]
+    expect tab.is_visible("Priced on Offset")
+  })
+}
+
+test "a declined quote keeps its removed binding and its reason, until it's reopened" {
+  play(() => {
+    ((estimator, saddle_id), ann) = (open_bindery(), joined("ann"))
+    (tab, id) = ask_and_open(ann, roomy_program(saddle_id))
+    tab.click("Accept for $612.50")
+    estimator.send(answering(estimator, id, :decline, message: "No staples."))
+    remove_saddle(estimator)
+    wait(3s)
+    expect picked(tab) == "34 pages × 520 copies, Saddle stitch, $612.50"
+    expect tab.is_visible("No staples.")
+
+    tab.click("Choose again")
+    expect tab.is_visible("Open") and tab.has_text(css("main"), "you chose has been removed.")
+    expect other_prices(tab) == ["Unbound $470.00"] and not tab.has_text(css("main"), "No staples.")
+    desk = estimator.open_tab("/orders")
+    desk.click("Declined")
+    expect desk.has_text(css("main"), "There are no declined orders.")
   })
 }

@@ -16,6 +16,12 @@ pub fn quote_of(customer: TestClient, id: Str) -> ShownQuote {
 // The price of the newest quote in their list.
 pub fn listed_price(customer: TestClient) -> Usd? { customer.send(Server.quotes.mine())[0].price }
 
+// The pages, the copies and the price that are saved with an order.
+pub fn accepted_version(customer: TestClient, id: Str) -> Text {
+  offer = quote_of(customer, id).stage.acceptance()?.offer else panic("the quote is open")
+  "{offer.booklet.pages} × {offer.booklet.copies} for {offer.price}"
+}
+
 // Every version in the quote's grid. The program's first is 32 pages × 500 copies, for $320.
 pub fn choices(customer: TestClient, id: Str) -> List<Choice> {
   priced = customer.send(Server.quotes.one(id))

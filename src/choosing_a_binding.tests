@@ -1,12 +1,12 @@
 // A customer asks for a bound booklet, and accepts it, through the page.
 import test_tabs { BrowserTab, css }
 import server/scenarios { becomes_true }
-import ./account { joined }
+import ./account { joined, signed_in }
 import ./bindings
 import ./call_helpers { quote_of }
 import ./main { play }
 import ./quotes
-import ./sample_shop { catalog, change_saddle, open_bindery, remove_saddle, saddle }
+import ./sample_shop { catalog, change_saddle, open_bindery, remove_saddle, roomy_program, saddle }
 import ./screen_helpers { ask_and_open, other_prices }
 
 with scenarios, test_tabs
@@ -101,5 +101,18 @@ test "a quote says that its binding was removed, and has no price until another 
     tab.type("Binding", "Saddle stitch")
     tab.click("Save")
     expect tab.is_visible("Accept for $495.00")
+  })
+}
+
+test "with no presses, a quote only gives its binding's limits if it's outside them" {
+  play(() => {
+    no_prices = "The shop has no prices yet. Yours will appear here as soon as it does."
+    (pages, reason, other_reason) = each((62, too_long, no_prices), (34, no_prices, too_long))
+    saddle_id = signed_in("admin").send(Server.bindings.add(saddle))
+    var details = roomy_program(saddle_id)
+    details.request.booklet.pages = pages
+    (tab, _) = ask_and_open(joined("ann"), details)
+    expect tab.is_visible(reason) and not tab.is_visible(other_reason)
+    expect not tab.has_text(css("main"), "$")
   })
 }

@@ -13,7 +13,10 @@ import ./main { play, play_with }
 import ./people { invited }
 import ./presses { Press }
 import ./roles { Role }
-import ./sample_shop { digital, offset, open_bindery, perfect, roomy_program, saddle }
+import ./sample_shop {
+  change_press, change_saddle, digital, offset, open_bindery, open_shop, perfect, roomy_program,
+  saddle,
+}
 import ./screen_helpers { ask_and_open, expect_all_in_reach }
 import ./state { database }
 
@@ -23,6 +26,7 @@ const taken = "Another binding has that name."
 const kept_for_unbound = "That name is kept for booklets with no binding."
 const kept_for_removed = "That name is kept for bindings that have been removed."
 const too_long = "Enter a name of up to 60 characters."
+const field_errors = css("div:has(> label > input[aria-invalid]) > .field-error")
 
 test "two presses can't have the same name" {
   play(() => {
@@ -78,7 +82,7 @@ test "a binding's name that's taken, kept or too long is refused, with the reaso
         and e.message == reason
       tab.type("Name", name)
       tab.click("Save")
-      expect tab.texts(css("div:has(> label > input[aria-invalid]) > .field-error")) == [reason]
+      expect tab.texts(field_errors) == [reason]
       expect tab.attribute("Name", "aria-invalid") == "true"
     }
 
@@ -96,6 +100,33 @@ test "a press can't have another's name with an invisible character after it" {
     expect estimator.send(Server.presses.add(Press { ..offset, name: "Digital\u{200b}" })) fails e
       and e.message == "Another press has that name."
       and e.field == "name"
+  })
+}
+
+test "a name only has to differ from the others of its kind, and only bindings have kept ones" {
+  play(() => {
+    (estimator, _) = open_bindery()
+    change_saddle(estimator, (edit it) => { it.name = "SADDLE STITCH" })
+    change_press(estimator, "Offset", (edit it) => { it.name = "OFFSET" })
+    _ = estimator.send(Server.bindings.add(Binding { ..perfect, name: "Digital" }))
+    _ = estimator.send(Server.presses.add(Press { ..offset, name: "Unbound" }))
+    expect estimator.send(Server.bindings.list()).map(row => row.binding.name)
+      == ["SADDLE STITCH", "Perfect bound", "Digital"]
+    expect estimator.send(Server.presses.list()).map(row => row.press.name)
+      == ["Digital", "OFFSET", "Unbound"]
+  })
+}
+
+test "a press's name that's taken or too long is refused, with the reason by it" with test_tabs {
+  play(() => {
+    (name, reason) = each(("digital", "Another press has that name."), ("a".repeat(61), too_long))
+    estimator = open_shop()
+    tab = estimator.open_tab("/presses")
+    tab.click("Edit Offset")
+    tab.type("Name", name)
+    tab.click("Save")
+    expect tab.texts(field_errors) == [reason] and tab.attribute("Name", "aria-invalid") == "true"
+    expect estimator.send(Server.presses.list()).map(row => row.press) == [digital, offset]
   })
 }
 

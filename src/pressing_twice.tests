@@ -180,6 +180,25 @@ test "just after another button, Accept works by keyboard, in another spot, or o
   })
 }
 
+test "a suggestion that's been scrolled under the pointer takes the next click at once" {
+  set_time_limit(2m)
+  play(() => {
+    (_, ann) = (open_shop(), joined("ann"))
+    (tab, id) = ask_and_open(ann, roomy_program())
+    tab.resize(1280, 800)
+    trim = css(".choice strong", text: "Trim the quantity")
+    (spot, top) = (spot_on(tab, trim), tab.bounding_box(trim).y)
+    press_at(tab, spot, :mouse)
+    expect picked(tab) == "48 pages × 500 copies, Unbound, $380.00"
+
+    scroll(tab, css(".choice strong", text: "Lowest price"), top.to_int_clamped(0, 800))
+    wait(700ms)
+    press_at(tab, spot, :mouse)
+    expect picked(tab) == "24 pages × 225 copies, Unbound, $155.00"
+    expect quote_of(ann, id).stage is :open
+  })
+}
+
 // ## Every button that leads to an open quote, or moves what's on it
 
 type Button =

@@ -2,7 +2,7 @@
 import test_tabs { css }
 import server/scenarios { TestClient, wait }
 import ./account { joined, signed_in }
-import ./call_helpers { change_request, quote_of }
+import ./call_helpers { accepted_version, change_request, quote_of }
 import ./main { play }
 import ./presses { Press }
 import ./rates { Rates }
@@ -11,8 +11,8 @@ import ./sample_shop {
   remove_presses, roomy_program, set_offset_setup,
 }
 import ./screen_helpers {
-  accept_button, ask_and_open, fill, pick_off_the_grid, pick_suggestion, picked, presses_to_accept,
-  save, says_stopped, spares, warnings,
+  accept_button, ask_and_open, fill, paid_for, pick_off_the_grid, pick_suggestion, picked,
+  presses_to_accept, save, says_stopped, spares, warnings,
 }
 
 with scenarios, test_tabs
@@ -113,6 +113,51 @@ test "a new price after a spell with none is warned of, and the next press is st
     wait(3s)
     expect picked(tab) == "34 pages × 520 copies, Unbound, $1,170.00" and warnings(tab) == [was_470]
     expect presses_to_accept(tab) == 2
+  })
+}
+
+test "new blank pages at the same price stop one press, with no warning" {
+  play(() => {
+    (estimator, ann) = (open_shop(), joined("ann"))
+    (tab, id) = ask_and_open(ann, roomy_program())
+    change_press(estimator, "Offset", (edit it) => { it.rates.pages_per_sheet = 15 })
+    wait(3s)
+    expect paid_for(tab) == ["11 blank pages", "230 spare copies"] and warnings(tab).is_empty()
+    expect picked(tab) == "34 pages × 520 copies, Unbound, $470.00"
+    expect presses_to_accept(tab) == 2
+    expect accepted_version(ann, id) == "34 × 520 for 470.00"
+  })
+}
+
+test "a second new price is warned of against the first, and stops another press" {
+  play(() => {
+    (estimator, ann) = (open_shop(), joined("ann"))
+    (tab, id) = ask_and_open(ann, roomy_program())
+    set_offset_setup(estimator, 210)
+    wait(3s)
+    tab.click("Accept for $480.00")
+    expect says_stopped(tab)
+
+    set_offset_setup(estimator, 220)
+    wait(3s)
+    expect picked(tab) == "34 pages × 520 copies, Unbound, $490.00" and warnings(tab) == [was_470]
+    expect not says_stopped(tab)
+    expect presses_to_accept(tab) == 2
+    expect accepted_version(ann, id) == "34 × 520 for 490.00"
+  })
+}
+
+test "a reload picks the request as asked, and clears the warning" {
+  play(() => {
+    (estimator, ann) = (open_shop(), joined("ann"))
+    (tab, id) = ask_and_open(ann, roomy_program())
+    tab.click(spares)
+    set_offset_setup(estimator, 210)
+    wait(3s)
+    tab.reload()
+    expect picked(tab) == "34 pages × 520 copies, Unbound, $480.00" and warnings(tab).is_empty()
+    expect presses_to_accept(tab) == 1
+    expect accepted_version(ann, id) == "34 × 520 for 480.00"
   })
 }
 
