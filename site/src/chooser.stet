@@ -8,6 +8,7 @@ import ../../src/neighbors { Neighbors }
 import ./badges { PriceChangeBadge }
 import ./picked_summary { PickedSummary }
 import ./price_grid { PriceGrid }
+import ./second_press { pause_after_stop }
 import ./selection { Selection }
 import ./words { dollars }
 
@@ -21,6 +22,7 @@ pub view Chooser(
   live offers = neighbors.grid.flat_map(row => row)
   live request = shown.details.request
 
+  // second_press.stet finds the buttons that it guards by this class.
   <div class="with-aside chooser">
     <div class="stack">
       <div class="choices" role="group" aria-label="Suggested versions">
@@ -82,25 +84,13 @@ pub view Chooser(
 view AcceptForm(choice: accepting.Choice, edit selection: Selection) {
   live first = @selection.first else choice
   var stopped: accepting.Choice? = none
+  live pause = pause_after_stop()
 
   // A save can start the selection afresh after its choice has been drawn.
   task note_shown {
     restart on choice, @selection.first is none
 
     @selection.note_shown(choice)
-  }
-
-  action stop_press() {
-    restart if running
-
-    @stopped = choice
-    await sleep(500ms)
-  }
-
-  // The rest of a double click, tap or Enter would get past the stop before it could be read.
-  fn drop_if_double(event: PointerEvent) {
-    is_single_click = event.click_count == 1 and not event.touch
-    if stop_press.running and not is_single_click { event.prevent_default() }
   }
 
   <form
@@ -110,7 +100,8 @@ view AcceptForm(choice: accepting.Choice, edit selection: Selection) {
         // allow(unchecked-edit): `press` does deciding_on's job, and outlasts this form.
         await Server.accepting.accept(calls.Seen.of(choice))
       } else {
-        stop_press()
+        @stopped = choice
+        @pause.start()
       }
     }
   >
@@ -127,7 +118,7 @@ view AcceptForm(choice: accepting.Choice, edit selection: Selection) {
       <strong>"{words.size(choice.offer.booklet)}, {choice.binding_name}"</strong>
       <small class="muted">{words.unused(choice.offer)}</small>
     </p>
-    <button class="primary full-width" on.click={drop_if_double(event)}>
+    <button class="primary full-width" on.click={@pause.drop_if_double(event)}>
       "Accept for {dollars(choice.offer.price)}"
     </button>
     if @stopped == choice {
