@@ -1,5 +1,5 @@
-// The tests that `State.rules` makes of each change to a quote. `was` is none for a quote that's
-// being added, and `now` for one that's being deleted.
+// What the rules in state_rules.stet ask about a change to one quote. `was` is none for a quote
+// that's being added, and `now` for one that's being deleted.
 import ../share/booklet { Offer, Request }
 import ../share/quote { Acceptance }
 import ./state { Quote }
