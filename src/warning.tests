@@ -8,7 +8,7 @@ import ./presses { Press }
 import ./rates { Rates }
 import ./sample_shop {
   catalog, change_press, change_saddle, digital, offset, open_bindery, open_shop, program,
-  remove_presses, roomy_program, set_offset_setup,
+  remove_press, remove_presses, roomy_program, set_offset_setup,
 }
 import ./screen_helpers {
   accept_button, ask_and_open, fill, paid_for, pick_off_the_grid, pick_suggestion, picked,
@@ -144,6 +144,27 @@ test "a second new price is warned of against the first, and stops another press
     expect not says_stopped(tab)
     expect presses_to_accept(tab) == 2
     expect accepted_version(ann, id) == "34 × 520 for 490.00"
+  })
+}
+
+test "a spell with no price keeps the warning, but not the reason for a stopped press" {
+  play(() => {
+    estimator = open_shop()
+    (tab, _) = ask_and_open(joined("ann"), roomy_program())
+    set_offset_setup(estimator, 210)
+    wait(3s)
+    tab.click(accept_button)
+    expect says_stopped(tab)
+
+    remove_press(estimator, "Digital")
+    remove_press(estimator, "Offset")
+    wait(3s)
+    expect picked(tab).is_empty()
+    dearer = Press { ..offset, rates: Rates { ..offset.rates, setup_cost: 210 } }
+    _ = estimator.send(Server.presses.add(dearer))
+    wait(3s)
+    expect warnings(tab) == [was_470] and not says_stopped(tab)
+    expect presses_to_accept(tab) == 1
   })
 }
 
