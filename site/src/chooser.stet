@@ -1,26 +1,25 @@
 // Where a customer compares the versions of an open quote, and accepts one.
 import calls
 import ../../share/binding { Sizes }
-import ../../share/booklet { Offer }
-import ../../share/quote { ShownQuote }
-import ../../src/accepting
+import ../../share/booklet { Offer, Request }
+import ../../src/accepting { Choice }
 import ../../src/neighbors { Neighbors }
 import ./badges { PriceChangeBadge }
 import ./picked_summary { PickedSummary }
 import ./price_grid { PriceGrid }
 import ./second_press { pause_after_stop }
-import ./selection { Selection }
+import ./selection { Selection, Warning }
 import ./words { dollars }
 
+// `choice` is none if the grid has moved away from the pick. No other version is put in its place.
 pub view Chooser(
-  shown: ShownQuote,
-  binding_name: Text,
+  request: Request,
   sizes: Sizes,
   neighbors: Neighbors,
+  choice: Choice?,
   edit selection: Selection,
 ) {
   live offers = neighbors.grid.flat_map(row => row)
-  live request = shown.details.request
 
   // second_press.stet finds the buttons that it guards by this class.
   <div class="with-aside chooser">
@@ -48,27 +47,17 @@ pub view Chooser(
       }
     </div>
     <aside class="card stack" aria-label="Your choice">
-      // The grid can move. No other version is put in the place of the one that's gone.
-      if @selection.pick.offer(neighbors.grid, sizes, @request) is some(offer) {
+      if choice is some(priced) {
         <div class="stack summary">
           <PickedSummary
-            offer={offer}
-            binding_name={binding_name}
+            offer={priced.offer}
+            binding_name={priced.binding_name}
             sizes={sizes}
-            request={@request}
+            request={request}
             selection={edit @selection}
           />
         </div>
-        <AcceptForm
-          key={@selection.pick.version}
-          choice={accepting.Choice {
-            quote_id: shown.id,
-            revision: shown.revision,
-            binding_name,
-            offer,
-          }}
-          selection={edit @selection}
-        />
+        <AcceptForm key={priced.offer.booklet} choice={priced} selection={edit @selection}/>
       } else {
         <p class="alert warning in-reach">
           "The shop's prices or your request have just changed. Please pick a version again."
@@ -81,17 +70,8 @@ pub view Chooser(
   </div>
 }
 
-view AcceptForm(choice: accepting.Choice, edit selection: Selection) {
-  live first = @selection.first else choice
-  var stopped: accepting.Choice? = none
+view AcceptForm(choice: Choice, edit selection: Selection) {
   live pause = pause_after_stop()
-
-  // A save can start the selection afresh after its choice has been drawn.
-  task note_shown {
-    restart on choice, @selection.first is none
-
-    @selection.note_shown(choice)
-  }
 
   <form
     class="in-reach"
@@ -100,19 +80,12 @@ view AcceptForm(choice: accepting.Choice, edit selection: Selection) {
         // allow(unchecked-edit): `press` does deciding_on's job, and outlasts this form.
         await Server.accepting.accept(calls.Seen.of(choice))
       } else {
-        @stopped = choice
         @pause.start()
       }
     }
   >
-    if choice.binding_name != @first.binding_name {
-      <p class="alert warning" role="status">
-        "The binding has changed. This was {@first.binding_name}, for {dollars(@first.offer.price)}."
-      </p>
-    } else if choice.offer.price != @first.offer.price {
-      <p class="alert warning" role="status">
-        "The shop's prices have changed. This was {dollars(@first.offer.price)}."
-      </p>
+    if @selection.warning(choice) is some(warning) {
+      <p class="alert warning" role="status">{wording_of(warning)}</p>
     }
     <p class="recap">
       <strong>"{words.size(choice.offer.booklet)}, {choice.binding_name}"</strong>
@@ -121,7 +94,7 @@ view AcceptForm(choice: accepting.Choice, edit selection: Selection) {
     <button class="primary full-width" on.click={@pause.drop_if_double(event)}>
       "Accept for {dollars(choice.offer.price)}"
     </button>
-    if @stopped == choice {
+    if @selection.stopped == choice {
       <small id="stopped" class="danger" role="alert" on.mount={Window.scroll_into_view("stopped")}>
         "Not accepted, as this has changed since you picked it. Check it, and press again."
       </small>
@@ -131,6 +104,14 @@ view AcceptForm(choice: accepting.Choice, edit selection: Selection) {
       </small>
     }
   </form>
+}
+
+fn wording_of(warning: Warning) -> Text {
+  match warning {
+    :new_binding(was) =>
+      "The binding has changed. This was {was.binding_name}, for {dollars(was.offer.price)}."
+    :new_price(was) => "The shop's prices have changed. This was {dollars(was.offer.price)}."
+  }
 }
 
 view VersionButton(heading: Str, offer: Offer, asked: Offer, edit selection: Selection) {

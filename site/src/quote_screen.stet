@@ -5,7 +5,8 @@ import icons { Icon }
 import router
 import widgets/dialog { Dialog }
 import ../../share/binding { ShownBinding }
-import ../../share/quote { Acceptance, Details, ShownQuote, reference }
+import ../../share/booklet { Request }
+import ../../share/quote { Acceptance, ShownQuote, reference }
 import ../../src/accepting
 import ../../src/bindings
 import ../../src/pricing { Pricing }
@@ -42,21 +43,29 @@ view Heading(shown: ShownQuote) {
   </hgroup>
 }
 
-// What a save from this screen replaced, and with what.
-data Save { was: Details, now: Details }
+// The request before a save from this screen, and after it.
+data Save { was: Request, now: Request }
 
 view OpenQuote(shown: ShownQuote, pricing: Pricing, offered: List<ShownBinding>) {
   live request = shown.details.request
 
   // This is kept here so that it outlasts a spell with no price.
   var selection = Selection(shown.details.request.booklet)
+  live choice = @selection.choice(shown, pricing)
+
+  // A save can start the selection afresh after its choice has been drawn.
+  task note_shown {
+    restart on @choice, @selection.first is none
+
+    if @choice is some(priced) { @selection.note_shown(priced) } else { @selection.note_no_price() }
+  }
 
   <header>
     <Heading shown={shown}/>
     <OpenQuoteButtons
       shown={shown}
       offered={offered}
-      on.save={@selection.note_save(value.was.request, value.now.request)}
+      on.save={@selection.note_save(value.was, value.now)}
     />
   </header>
   <p>
@@ -69,10 +78,10 @@ view OpenQuote(shown: ShownQuote, pricing: Pricing, offered: List<ShownBinding>)
   </p>
   if pricing.neighbors is some(priced) and pricing.binding.sizes() is some(sizes) {
     <Chooser
-      shown={shown}
-      binding_name={pricing.binding.label()}
+      request={@request}
       sizes={sizes}
       neighbors={priced}
+      choice={@choice}
       selection={edit @selection}
     />
   } else {
@@ -145,7 +154,7 @@ view RequestEditor(shown: ShownQuote, offered: List<ShownBinding>, on.save: Save
       key={shown.id}
       on.submit={
         // These are read first, since the reply may bring another tab's change too.
-        (was, typed) = (shown.details, @draft.value())
+        (was, typed) = (shown.details.request, @draft.request.value())
         await Server.quotes.update(shown.id, form)
         on.save(Save { was, now: typed else panic("a form is only sent if it's valid") })
         on.close()
