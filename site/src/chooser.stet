@@ -59,7 +59,7 @@ pub view Chooser(
         </div>
         <AcceptForm key={priced.offer.booklet} choice={priced} selection={edit @selection}/>
       } else {
-        <p class="alert warning in-reach">
+        <p class="alert warning accept-bar">
           "The shop's prices or your request have just changed. Please pick a version again."
         </p>
       }
@@ -74,7 +74,7 @@ view AcceptForm(choice: Choice, edit selection: Selection) {
   live pause = pause_after_stop()
 
   <form
-    class="in-reach"
+    class="accept-bar"
     on.submit={
       if @selection.press(choice) {
         // allow(unchecked-edit): `press` does deciding_on's job, and outlasts this form.
