@@ -1,8 +1,9 @@
 // What anyone may know of a binding. Its costs are in src/rates.stet.
 import ./booklet { Booklet, Pages, Request, max_pages }
 
-// What a request with no binding is called. No binding may be given this name.
+// What's shown in place of a binding's name. No binding may be given either of these.
 pub const unbound = "Unbound"
+pub const removed_binding = "Removed binding"
 
 pub type BindingName = Text where not it.is_blank(), "Enter a name."
 pub type PageStep = Int where 1 <= it <= 32, "Enter a step from 1 to 32 pages."
@@ -92,7 +93,7 @@ pub fn ChosenBinding.label(self) -> Text {
   match self {
     :unbound => unbound
     :bound(shown) => shown.name
-    :removed => "Removed binding"
+    :removed => removed_binding
   }
 }
 

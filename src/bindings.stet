@@ -3,7 +3,7 @@ import calls { Edit, Seen }
 import fields
 import server/backend { Staff, Tx, User }
 import server/private_rows { Private }
-import ../share/binding { BindingName, ChosenBinding, ShownBinding, unbound }
+import ../share/binding { BindingName, ShownBinding }
 import ./access
 import ./names
 import ./rates { Terms }
@@ -12,7 +12,9 @@ import ./state { State }
 // What a customer can choose from.
 export query offered(_user: User, db: State) -> List<ShownBinding> { db.shown_bindings() }
 
+// A binding as the page has it. It's apart from state.Binding for the same reason as presses.Press.
 pub data Binding { name: BindingName, terms: Terms }
+
 pub data ListedBinding { key id: Text, binding: Binding }
 pub ListedBinding is fields.Fields
 
@@ -28,7 +30,7 @@ export query list(estimator: Staff, db: State) -> List<ListedBinding> {
 
 export mutation add(_estimator: Staff, edit db: State, edit tx: Tx, binding: Binding) -> Text {
   id = tx.new_id()
-  save(edit db, id, binding)
+  save(edit db, id, binding, old_name: none)
   id
 }
 
@@ -38,8 +40,9 @@ export mutation update(
   id: Text,
   change: Edit<Binding>,
 ) -> Binding {
-  binding = change.over(Binding(access.binding(db, estimator, id)))
-  save(edit db, id, binding)
+  was = Binding(access.binding(db, estimator, id))
+  binding = change.over(was)
+  save(edit db, id, binding, old_name: was.name)
   binding
 }
 
@@ -49,27 +52,11 @@ export mutation remove(estimator: Staff, edit db: State, seen: Seen<ListedBindin
   db.bindings.remove(id)
 }
 
-// This isn't in BindingName's `where`, since longer names have been saved.
-const max_name_length = 60
+fn save(edit db: State, id: Str, binding: Binding, old_name: Text?) {
+  names.check(:binding, binding.name, old_name, () => {
+    db.shown_bindings().filter(row => row.id != id).map(row => row.name)
+  })
 
-fn check_name(db: State, id: Str, name: Str) {
-  if name.char_count() > max_name_length {
-    fail calls.invalid("Enter a name of up to {max_name_length} characters.", field: "name")
-  }
-
-  names.check(name, [unbound], "That name is kept for booklets with no binding.")
-  names.check(
-    name,
-    [ChosenBinding.removed.label()],
-    "That name is kept for bindings that have been removed.",
-  )
-  others = db.shown_bindings().filter(other => other.id != id).map(other => other.name)
-  names.check(name, others, "Another binding has that name.")
-}
-
-fn save(edit db: State, id: Str, binding: Binding) {
-  // A binding can keep a name that an earlier release let it have.
-  if db.shown_binding(id)?.name != binding.name { check_name(db, id, binding.name) }
   db.bindings.put(id, Private(state.shop, state.Binding {
     name: binding.name,
     terms: binding.terms,

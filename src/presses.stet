@@ -9,7 +9,10 @@ import ./names
 import ./rates { Rates, Run, Terms }
 import ./state { State }
 
+// A press as the page has it. This is apart from state.Press, which is what's saved, so that a
+// field that's added to the saved row isn't sent to the page, or set by it, by accident.
 pub data Press { name: state.PressName, rates: Rates }
+
 pub data ListedPress { key id: Text, press: Press }
 pub ListedPress is fields.Fields
 
@@ -22,13 +25,14 @@ export query list(estimator: Staff, db: State) -> List<ListedPress> {
 
 export mutation add(estimator: Staff, edit db: State, edit tx: Tx, press: Press) -> Text {
   id = tx.new_id()
-  save(estimator, edit db, id, press)
+  save(estimator, edit db, id, press, old_name: none)
   id
 }
 
 export mutation update(estimator: Staff, edit db: State, id: Text, change: Edit<Press>) -> Press {
-  press = change.over(Press(access.press(db, estimator, id)))
-  save(estimator, edit db, id, press)
+  was = Press(access.press(db, estimator, id))
+  press = change.over(was)
+  save(estimator, edit db, id, press, old_name: was.name)
   press
 }
 
@@ -38,13 +42,10 @@ export mutation remove(estimator: Staff, edit db: State, seen: Seen<ListedPress>
   db.presses.remove(id)
 }
 
-fn save(estimator: Staff, edit db: State, id: Str, press: Press) {
-  // A press can keep a name that an earlier release let it have.
-  listed = list(estimator, db)
-  if not listed.any(row => row.id == id and row.press.name == press.name) {
-    others = listed.filter(row => row.id != id).map(row => row.press.name)
-    names.check(press.name, others, "Another press has that name.")
-  }
+fn save(estimator: Staff, edit db: State, id: Str, press: Press, old_name: Text?) {
+  names.check(:press, press.name, old_name, () => {
+    list(estimator, db).filter(row => row.id != id).map(row => row.press.name)
+  })
 
   db.presses.put(id, Private(state.shop, state.Press { name: press.name, rates: press.rates }))
 }

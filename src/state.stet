@@ -23,6 +23,7 @@ pub type UserName = Text
 pub type PressName = Text
   where not it.is_blank() and it.char_count() <= 60, "Enter a name of up to 60 characters."
 
+// These are only saved. The page has its own, in presses.stet and bindings.stet.
 pub data Press { name: PressName, rates: Rates }
 pub data Binding { name: BindingName, terms: Terms }
 

@@ -1,6 +1,6 @@
 // The fields of a request, for the form that asks for a quote and the one that changes it.
 import editing { Draft }
-import ../../share/binding { ChosenBinding, ShownBinding, unbound }
+import ../../share/binding { ShownBinding, removed_binding, unbound }
 import ../../share/booklet { Bend }
 import ../../share/quote { Details }
 import ./layout { Field }
@@ -58,7 +58,7 @@ view BindingField(edit binding_id: Draft<Text?>, offered: List<ShownBinding>) {
 
         // A removed binding stays chosen, so that nothing takes its place.
         if @chosen is none and not @binding_id.text().is_empty() {
-          <option value={@binding_id.text()}>{ChosenBinding.removed.label()}</option>
+          <option value={@binding_id.text()}>{removed_binding}</option>
         }
       </select>
       if @chosen is some(binding) { <small>"It takes {words.sizes(binding.sizes)}."</small> }
