@@ -118,6 +118,7 @@ test "a binding that makes no sense is explained" with test_tabs {
   play(() => {
     (label, typed, message) = each(
       ("Name", "unbound", "That name is kept for booklets with no binding."),
+      ("Name", "", "Enter a name."),
       ("Page step", "33", "Enter a step from 1 to 32 pages."),
       ("Fewest pages", "10", "have to be multiples of the step"),
       ("Fewest pages", "64", "with the fewest no higher"),

@@ -117,9 +117,11 @@ test "a name only has to differ from the others of its kind, and only bindings h
   })
 }
 
-test "a press's name that's taken or too long is refused, with the reason by it" with test_tabs {
+test "a press's name that's taken, too long or blank is refused, with the reason by it"
+    with test_tabs {
   play(() => {
-    (name, reason) = each(("digital", "Another press has that name."), ("a".repeat(61), too_long))
+    (name, reason) =
+      each(("digital", "Another press has that name."), ("a".repeat(61), too_long), ("", too_long))
     estimator = open_shop()
     tab = estimator.open_tab("/presses")
     tab.click("Edit Offset")

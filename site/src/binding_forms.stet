@@ -3,6 +3,7 @@ import editing { Draft }
 import widgets/dialog { Dialog }
 import ../../src/bindings { Binding, ListedBinding }
 import ./layout { Field }
+import ./rate_list_parts { FormContents }
 
 pub view NewBindingDialog(on.close) {
   var draft = Draft<Binding>.blank()
@@ -16,8 +17,7 @@ pub view NewBindingDialog(on.close) {
         on.close()
       }
     >
-      <h2>"New binding"</h2>
-      <BindingFields binding={edit @draft} on.cancel={on.close()}/>
+      <BindingFields title="New binding" binding={edit @draft} on.cancel={on.close()}/>
     </form>
   </Dialog>
 }
@@ -34,43 +34,45 @@ pub view EditBindingDialog(listed: ListedBinding, on.close) {
         on.close()
       }
     >
-      <h2>"Edit binding"</h2>
-      <BindingFields binding={edit @draft} on.cancel={on.close()}/>
+      <BindingFields title="Edit binding" binding={edit @draft} on.cancel={on.close()}/>
     </form>
   </Dialog>
 }
 
-view BindingFields(edit binding: Draft<Binding>, on.cancel) {
-  <Field label="Name" value={edit @binding.name} required autofocus/>
-  <Field label="Page step" inputmode="numeric" value={edit @binding.terms.sizes.step} required/>
-  <div class="field-row">
-    <Field
-      label="Fewest pages"
-      inputmode="numeric"
-      value={edit @binding.terms.sizes.fewest}
-      required
-    />
-    <Field label="Most pages" inputmode="numeric" value={edit @binding.terms.sizes.most} required/>
-  </div>
-  <div class="field-row">
-    <Field
-      label="Setup cost ($)"
-      inputmode="decimal"
-      value={edit @binding.terms.setup_cost}
-      required
-    />
-    <Field
-      label="Cost per copy ($)"
-      inputmode="decimal"
-      value={edit @binding.terms.copy_cost}
-      required
-    />
-  </div>
-  <p class="muted">
-    "A booklet's pages round up to the step. Setup is charged once for a job, and the cost per copy for every copy printed, spares included."
-  </p>
-  <footer>
-    <button type="button" on.click={on.cancel()}>"Cancel"</button>
-    <button class="primary">"Save"</button>
-  </footer>
+view BindingFields(title: Str, edit binding: Draft<Binding>, on.cancel) {
+  <FormContents title={title} on.cancel={on.cancel()}>
+    <Field label="Name" value={edit @binding.name} required autofocus/>
+    <Field label="Page step" inputmode="numeric" value={edit @binding.terms.sizes.step} required/>
+    <div class="field-row">
+      <Field
+        label="Fewest pages"
+        inputmode="numeric"
+        value={edit @binding.terms.sizes.fewest}
+        required
+      />
+      <Field
+        label="Most pages"
+        inputmode="numeric"
+        value={edit @binding.terms.sizes.most}
+        required
+      />
+    </div>
+    <div class="field-row">
+      <Field
+        label="Setup cost ($)"
+        inputmode="decimal"
+        value={edit @binding.terms.setup_cost}
+        required
+      />
+      <Field
+        label="Cost per copy ($)"
+        inputmode="decimal"
+        value={edit @binding.terms.copy_cost}
+        required
+      />
+    </div>
+    <p class="muted">
+      "A booklet's pages round up to the step. Setup is charged once for a job, and the cost per copy for every copy printed, spares included."
+    </p>
+  </FormContents>
 }

@@ -1,12 +1,11 @@
 // The shop's bindings and their costs. For a customer the query is refused, and they get the error
 // page.
-import calls
 import icons { Icon }
 import extra/data_table { column }
-import widgets/dialog
 import ../../src/bindings { ListedBinding }
 import ./binding_forms { EditBindingDialog, NewBindingDialog }
 import ./layout { Shell }
+import ./rate_list_parts { RowButtons }
 import ./words { dollars }
 
 view BindingsScreen() at "/bindings" in Shell {
@@ -59,30 +58,15 @@ view BindingTable(listed: List<ListedBinding>, on.open: Text) {
         "binding.terms.sizes.most" => "{row.binding.terms.sizes.most.with_commas()}"
         "binding.terms.setup_cost" => "{dollars(row.binding.terms.setup_cost)}"
         "binding.terms.copy_cost" => "{dollars(row.binding.terms.copy_cost)}"
-        "actions" => <BindingButtons listed={row} on.open={on.open(row.id)}/>
+        "actions" => <RowButtons
+          row={row}
+          name={row.binding.name}
+          consequence="Its open quotes will have no price until their customers choose again. Accepted ones keep it."
+          on.open={on.open(row.id)}
+          on.remove={await Server.bindings.remove(value)}
+        />
         else => "{@table.cell_text(row, field)}"
       }
     }
   </data_table.Table>
-}
-
-view BindingButtons(listed: ListedBinding, on.open) {
-  live name = listed.binding.name
-  live decision = calls.deciding_on(listed)
-
-  <button class="ghost icon" aria-label="Edit {@name}" on.click={on.open()}>
-    <Icon name={icons.pencil}/>
-  </button>
-  <button
-    class="ghost icon"
-    aria-label="Remove {@name}"
-    on.click={
-      detail = "Its open quotes will have no price until their customers choose again. Accepted ones keep it."
-      if await dialog.confirm("Remove {@name}?", detail, accept: "Remove", is_destructive: true) {
-        await Server.bindings.remove(@decision.seen)
-      }
-    }
-  >
-    <Icon name={icons.trash}/>
-  </button>
 }

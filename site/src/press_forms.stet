@@ -3,6 +3,7 @@ import editing { Draft }
 import widgets/dialog { Dialog }
 import ../../src/presses { ListedPress, Press }
 import ./layout { Field }
+import ./rate_list_parts { FormContents }
 
 pub view NewPressDialog(on.close) {
   var draft = Draft<Press>.blank()
@@ -16,8 +17,7 @@ pub view NewPressDialog(on.close) {
         on.close()
       }
     >
-      <h2>"New press"</h2>
-      <PressFields press={edit @draft} on.cancel={on.close()}/>
+      <PressFields title="New press" press={edit @draft} on.cancel={on.close()}/>
     </form>
   </Dialog>
 }
@@ -34,42 +34,39 @@ pub view EditPressDialog(listed: ListedPress, on.close) {
         on.close()
       }
     >
-      <h2>"Edit press"</h2>
-      <PressFields press={edit @draft} on.cancel={on.close()}/>
+      <PressFields title="Edit press" press={edit @draft} on.cancel={on.close()}/>
     </form>
   </Dialog>
 }
 
-view PressFields(edit press: Draft<Press>, on.cancel) {
-  <Field label="Name" value={edit @press.name} required autofocus/>
-  <div class="field-row">
-    <Field
-      label="Setup cost ($)"
-      inputmode="decimal"
-      value={edit @press.rates.setup_cost}
-      required
-    />
-    <Field
-      label="Cost per sheet ($)"
-      inputmode="decimal"
-      value={edit @press.rates.sheet_cost}
-      required
-    />
-  </div>
-  <div class="field-row">
-    <Field
-      label="Pages per sheet"
-      inputmode="numeric"
-      value={edit @press.rates.pages_per_sheet}
-      required
-    />
-    <Field label="Batch size" inputmode="numeric" value={edit @press.rates.batch_size} required/>
-  </div>
-  <p class="muted">
-    "Setup is charged once for a job. Count the pages on both sides of a sheet, and a batch in finished copies."
-  </p>
-  <footer>
-    <button type="button" on.click={on.cancel()}>"Cancel"</button>
-    <button class="primary">"Save"</button>
-  </footer>
+view PressFields(title: Str, edit press: Draft<Press>, on.cancel) {
+  <FormContents title={title} on.cancel={on.cancel()}>
+    <Field label="Name" value={edit @press.name} required autofocus/>
+    <div class="field-row">
+      <Field
+        label="Setup cost ($)"
+        inputmode="decimal"
+        value={edit @press.rates.setup_cost}
+        required
+      />
+      <Field
+        label="Cost per sheet ($)"
+        inputmode="decimal"
+        value={edit @press.rates.sheet_cost}
+        required
+      />
+    </div>
+    <div class="field-row">
+      <Field
+        label="Pages per sheet"
+        inputmode="numeric"
+        value={edit @press.rates.pages_per_sheet}
+        required
+      />
+      <Field label="Batch size" inputmode="numeric" value={edit @press.rates.batch_size} required/>
+    </div>
+    <p class="muted">
+      "Setup is charged once for a job. Count the pages on both sides of a sheet, and a batch in finished copies."
+    </p>
+  </FormContents>
 }

@@ -1,13 +1,12 @@
 // The shop's rate list. For a customer the query is refused, and they get the error page.
-import calls
 import icons { Icon }
 import extra/data_table { column }
-import widgets/dialog
 import ../../share/booklet { Booklet, Copies, Pages }
 import ../../src/presses { ListedPress }
 import ./layout { Field, Shell }
 import ./press_comparison { PressComparison }
 import ./press_forms { EditPressDialog, NewPressDialog }
+import ./rate_list_parts { RowButtons }
 import ./words { dollars, fine_dollars }
 
 view PressesScreen() at "/presses" in Shell {
@@ -59,32 +58,17 @@ view PressTable(listed: List<ListedPress>, on.open: Text) {
         "press.rates.setup_cost" => "{dollars(row.press.rates.setup_cost)}"
         "press.rates.sheet_cost" => "{fine_dollars(row.press.rates.sheet_cost)}"
         "press.rates.batch_size" => "{row.press.rates.batch_size.with_commas()}"
-        "actions" => <PressButtons listed={row} on.open={on.open(row.id)}/>
+        "actions" => <RowButtons
+          row={row}
+          name={row.press.name}
+          consequence="Open quotes will be priced without it. Accepted ones keep their price."
+          on.open={on.open(row.id)}
+          on.remove={await Server.presses.remove(value)}
+        />
         else => "{@table.cell_text(row, field)}"
       }
     }
   </data_table.Table>
-}
-
-view PressButtons(listed: ListedPress, on.open) {
-  live name = listed.press.name
-  live decision = calls.deciding_on(listed)
-
-  <button class="ghost icon" aria-label="Edit {@name}" on.click={on.open()}>
-    <Icon name={icons.pencil}/>
-  </button>
-  <button
-    class="ghost icon"
-    aria-label="Remove {@name}"
-    on.click={
-      detail = "Open quotes will be priced without it. Accepted ones keep their price."
-      if await dialog.confirm("Remove {@name}?", detail, accept: "Remove", is_destructive: true) {
-        await Server.presses.remove(@decision.seen)
-      }
-    }
-  >
-    <Icon name={icons.trash}/>
-  </button>
 }
 
 view TryAJob() {
