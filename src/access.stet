@@ -72,34 +72,35 @@ pub fn binding(db: State, estimator: Staff, id: Str) -> Binding {
   for_estimator(estimator, stored)
 }
 
-// A quote that its customer has accepted. It may have been answered since.
-pub data Order { id: Text, customer_id: Text, quote: Quote, acceptance: Acceptance }
+// A quote that its customer has accepted. It may have been answered since. orders.Order is what
+// the page is sent of it.
+pub data SavedOrder { id: Text, customer_id: Text, quote: Quote, acceptance: Acceptance }
 
 // An open quote is still its customer's own business, and gets the same refusal as a missing one.
-pub fn order(db: State, estimator: Staff, id: Str) -> Order {
+pub fn order(db: State, estimator: Staff, id: Str) -> SavedOrder {
   claim if succeeds { result.quote.stage is not :open }
 
   if db.quotes.get(id) is some(stored) {
     saved = for_estimator(estimator, stored)
     if saved.stage.acceptance() is some(acceptance) {
-      return Order { id, customer_id: stored.owner, quote: saved, acceptance }
+      return SavedOrder { id, customer_id: stored.owner, quote: saved, acceptance }
     }
   }
 
   fail calls.not_found("There's no such order. Its customer may have withdrawn it.")
 }
 
-pub fn orders(db: State, estimator: Staff, status: Status) -> List<Order> {
+pub fn orders(db: State, estimator: Staff, status: Status) -> List<SavedOrder> {
   if status is :open { return [] }
   db.quotes.all_with_key(it => it.status, status.name).keys().map(id => order(db, estimator, id))
 }
 
-pub fn job_press(db: State, estimator: Staff, accepted: Order) -> Press {
+pub fn job_press(db: State, estimator: Staff, accepted: SavedOrder) -> Press {
   stored = db.job_presses.get(accepted.id) else panic("accepting a quote saves its press")
   for_estimator(estimator, stored)
 }
 
 // This gives none if the order is unbound.
-pub fn job_binding(db: State, estimator: Staff, accepted: Order) -> Binding? {
+pub fn job_binding(db: State, estimator: Staff, accepted: SavedOrder) -> Binding? {
   for_estimator(estimator, try db.job_bindings.get(accepted.id))
 }

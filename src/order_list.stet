@@ -25,7 +25,7 @@ pub data OrderRow {
 
 pub OrderRow is fields.Fields
 
-fn OrderRow.new(db: State, order: access.Order) -> OrderRow {
+fn OrderRow.new(db: State, order: access.SavedOrder) -> OrderRow {
   OrderRow {
     id: order.id,
     reference: reference(order.id),

@@ -36,7 +36,7 @@ export query one(estimator: Staff, db: State, id: Text) -> Order {
   }
 }
 
-fn review_of(db: State, order: access.Order) -> Review {
+fn review_of(db: State, order: access.SavedOrder) -> Review {
   price_today =
     db.price_today(order.quote.details.request.binding_id, order.acceptance.offer.booklet)
   Review { quote: order.quote.shown(order.id), price_today }

@@ -23,6 +23,8 @@ view OrdersScreen(
 ) at "/orders" in Shell {
   live rate_list = await Server.presses.list()
   live query = Query { search: @search, sort: @sort, page: @page, page_size: @page_size }
+
+  // This can't use @query, since an awaited call runs before the view has any live values.
   live found = await Server.order_list.page(@tray.status, Query {
     search: @search,
     sort: @sort,
