@@ -31,6 +31,8 @@ pub fn Selection.new(version: Booklet) -> Selection { Selection { pick: Pick { v
 
 // This gives none if the quote has no price, or its grid has moved away from the pick.
 pub fn Selection.choice(self, shown: ShownQuote, pricing: Pricing) -> Choice? {
+  claim if result is some(found) { found.offer.booklet == @pick.version }
+
   (neighbors, sizes) = (try pricing.neighbors, try pricing.binding.sizes())
   Choice {
     quote_id: shown.id,
